@@ -1,0 +1,61 @@
+# Notes
+
+## Open questions
+- **Who counts as a resident?** Today it's anyone who confirms an email address, so one person with
+  several addresses gets several voices. To admit only people whom the office has checked, set
+  `anyone_may_join` to false in share/joining.stet, and planners invite each of them.
+- **Should endorsements still count once their account is disabled, or made a planner's?** Today
+  they do. If they didn't, the office could find out what someone endorses by disabling them and
+  watching the totals. The price is that disabling a fake account doesn't undo its endorsements.
+- **How many places does the front page have?** The brief doesn't say. It has ten.
+- **Can a suggestion that nobody endorses take a place?** Today it can, once nothing else is left,
+  since it then has the most remaining weight.
+- **How much of the count should be public?** Today each round's five leaders are shown with their
+  weights, so that anyone can check it. Those name nobody. But on a very small board, someone who
+  knows who a suggestion's only supporter is could work out which places that person endorses.
+  That's often its author, which is why only planners see authors' names.
+
+## Rules that must always hold
+
+### The front page
+1. Places are filled one at a time, and each goes to the open suggestion with the most remaining
+   weight.
+2. My endorsement counts in full until one of my choices is placed, then as a half, as a third after
+   two, and so on.
+3. Weights are compared exactly, and a tie goes to the older suggestion.
+4. No suggestion has two places, and a retired one has none.
+5. Everyone sees the same ranking, whether or not they're signed in.
+
+### Endorsements
+6. I endorse a suggestion at most once.
+7. Only I can give or take back my endorsement.
+8. Nobody else is shown what I endorse or where I'm represented, not even a planner or an admin.
+9. Only a resident can endorse, and only an open suggestion.
+10. What I've endorsed can't be reworded or deleted under me.
+
+### Suggestions and replies
+11. Only a resident can post a suggestion, and only in their own name.
+12. Only its author can reword or delete a suggestion, and not once a planner has answered it.
+13. Only a planner can reply to a suggestion, retire it or reopen it.
+14. Nothing is retired or reopened without a reason on the record, and the record never changes.
+
+### Who may do what
+| Person | Sees | Does |
+|-|-|-|
+| Visitor | The front page, the count, suggestions, their totals and planners' replies | Joins or signs in |
+| Resident | Also their own endorsements, and where they're represented | Posts, endorses, and takes an endorsement back |
+| Planner | What a visitor does, and authors' names, removed suggestions and the accounts | Replies, retires and reopens. Invites and disables residents |
+| Admin | What a planner does | What a planner does, and gives roles |
+
+## Other rules that a user would notice
+- Posting a suggestion doesn't endorse it. Its author may, like any other resident.
+- A resident can have posted at most five suggestions in the last 24 hours.
+- A title has up to 100 characters, a district 40, and details or a reply 2,000.
+- A district is only a label on a suggestion. The count never looks at it, and nobody is asked where
+  they live.
+- Rewording a suggestion or reopening it doesn't change its age.
+- If a suggestion changed after your screen showed it, your endorsement, reply or decision is
+  refused once, so that you can read it again.
+- A retired suggestion keeps its endorsements, which count again if it's reopened. Meanwhile they
+  don't reduce their owners' weight, and can still be taken back.
+- A suggestion that's retired as "Removed" is hidden from everyone but planners and its author.
