@@ -1,0 +1,13 @@
+// The first screen.
+import ../../src/account
+import ./layout { Layout }
+
+view FrontScreen() at "/" in Layout {
+  live name = await Server.account.my_name()
+
+  <header>
+    <h1><a href="/account">{@name}</a></h1>
+    <a href="/new" class="button primary">"Make a suggestion"</a>
+    <button on.click={Server.sign_out("/")}>"Sign out"</button>
+  </header>
+}
