@@ -1,0 +1,42 @@
+// `size` residents who all endorse the same suggestions.
+fn group(size: Size, choices: [Int]) -> List<Ballot> { List.filled(size, Set.of(choices)) }
+
+fn ten_from(first: Int) -> List<Int> { List.filled_by(10, i => first + i) }
+
+test "an empty board has no places, and one without endorsements goes by age" {
+  expect fill_places(0, []).is_empty()
+  expect fill_places(3, []) == [0, 1, 2]
+  expect fill_places(12, group(2, [])) == ten_from(0)
+}
+
+test "a smaller group gets a place before a larger one gets its second" {
+  expect fill_places(4, group(5, [0, 1, 2]) + group(3, [3])) == [0, 3, 1, 2]
+}
+
+test "an endorsement counts as a half after one choice is placed, and a third after two" {
+  ballots = group(1, [0, 1, 2])
+  expect remaining_weights(4, ballots, [3])[2] == 2_520
+  expect remaining_weights(4, ballots, [0])[2] == 1_260
+  expect remaining_weights(4, ballots, [0, 3, 1])[2] == 840
+}
+
+// In floating point, ten tenths add up to just under 1, and nine ninths to just over.
+test "ten tenths and nine ninths each tie with one, and the older suggestion wins" {
+  expect fill_places(11, group(10, ten_from(0)) + group(1, [10]))[9] == 9
+  expect fill_places(11, group(9, ten_from(1)) + group(1, [0]))[8] == 0
+}
+
+type GroupSize = Size where it <= 60
+
+test "groups that endorse only their own ideas each get their share of the places, rounded down" (
+  sizes: [GroupSize; 4],
+) {
+  var ballots = List<Ballot>()
+  for i, size in sizes { ballots += group(size, ten_from(i * 10)) }
+
+  placed = fill_places(40, ballots)
+  for i, size in sizes {
+    places_won = placed.count(suggestion => suggestion / 10 == i)
+    if size > 0 { expect places_won >= size * 10 / ballots.size }
+  }
+}
