@@ -3,7 +3,7 @@
 import calls
 import server/backend { User }
 import ./roles { Role }
-import ./state { State }
+import ./state { State, Suggestion }
 
 const max_posts_a_day = 5
 
@@ -16,4 +16,16 @@ pub fn check_may_post(db: State, user: User, now: Moment) {
   if recent.count() >= max_posts_a_day {
     fail calls.forbidden("You've posted five suggestions in the last 24 hours. Try again tomorrow.")
   }
+}
+
+pub fn visible_suggestion(db: State, id: Str) -> Suggestion {
+  db.suggestions.get(id) else fail calls.not_found("That suggestion isn't on the board.")
+}
+
+pub fn suggestion_to_endorse(db: State, user: User, id: Str) -> Suggestion {
+  if is_planner(user) {
+    fail calls.forbidden("Only residents can endorse suggestions.")
+  }
+
+  visible_suggestion(db, id)
 }

@@ -2,8 +2,10 @@ import server/access_test { Customer }
 import server/scenarios { anonymous }
 import server/two_worlds
 import ./account { joined, signed_in }
+import ./endorsing { endorsement_of }
 import ./main { play }
 import ./people { invited }
+import ./suggestions { posted }
 
 // This fails if a user can see or change what's another's, or use what's only for staff. It finds
 // each export by itself. What the board is meant to share is listed here.
@@ -13,12 +15,13 @@ test "each route keeps users apart" with scenarios {
     :shared("/_calls/account/join"),
     :shared("/_calls/reset/*"),
     :shared("/_calls/suggestions/detail"),
+    :shared_input("POST /_calls/endorsing/endorse", "id"),
+    :shared_input("POST /_calls/endorsing/endorse", "seen"),
   ])
 }
 
 // The test above lets a `:shared` route send anything. This one plays a scene twice, changing only
-// a secret, and fails if any route then sends an outsider something different. Copy it for each
-// thing that your app hides, such as a private title or a bid.
+// a secret, and fails if any route then sends an outsider something different.
 test "only staff can tell what a member's email address is" with scenarios {
   set_time_limit(5m)
   two_worlds.run(play, worlds => {
@@ -28,6 +31,21 @@ test "only staff can tell what a member's email address is" with scenarios {
       outsiders: [bo, anonymous()],
       () => admin.post_call(Server.people.invite("Ann", "ann@example.com", :resident)),
       () => admin.post_call(Server.people.invite("Ann", "amy@example.com", :resident)),
+    )
+  })
+}
+
+test "nobody else can tell who endorsed a suggestion, not even its author or an admin"
+    with scenarios {
+  set_time_limit(5m)
+  two_worlds.run(play, worlds => {
+    (ann, bo, author) = (joined("ann"), joined("bo"), joined("cy"))
+    endorsing = endorsement_of(posted(author, "Benches"))
+    _ = worlds.secretly_either(
+      owner: ann,
+      outsiders: [author, signed_in("admin"), anonymous()],
+      () => ann.post_call(endorsing),
+      () => bo.post_call(endorsing),
     )
   })
 }

@@ -3,6 +3,7 @@
 import server/members
 import server/saved_state
 import server/store
+import ./endorsements { Endorsements }
 import ./roles { Role }
 import ./wording { Wording }
 
@@ -26,6 +27,8 @@ pub type State {
 
   // By id. Later ids sort after earlier ones, so the oldest suggestion comes first.
   pub suggestions: store.Table<Text, Suggestion, store.InMemory, SuggestionIndexes> = store.Table(),
+
+  pub endorsements: Endorsements = Endorsements(),
 }
 
 pub State is store.Tables
@@ -52,7 +55,7 @@ pub State is saved_state.Stored {
   // nothing is saved. To add a rule, copy one of these, and test it in state.tests.
   fn rules(before: State, after: State, edit tx: saved_state.Tx) {
     // A new table won't compile until it's listed here. Give it a rule, or write `name: _`.
-    State { names, suggestions } = after
+    State { names, suggestions, endorsements } = after
 
     only_own_name = names.all_changes(before.names, (member_id, _, _) => member_id == tx.user_id)
     tx.guard_rule(
@@ -68,5 +71,16 @@ pub State is saved_state.Stored {
     kept_authors =
       tx.keeps_rule("only a resident can post, and only in their own name", is_own_post)
     proved require kept_authors
+
+    only_own = endorsements.changed_only_for(before.endorsements, tx.user_id)
+    kept_own = tx.keeps_rule("only its owner can give or take back an endorsement", only_own)
+    proved require kept_own
+
+    may_endorse = endorsements.all_newly_endorsed(before.endorsements, id => {
+      tx.role < Role.planner.rank() and suggestions.has(id)
+    })
+
+    kept_endorsers = tx.keeps_rule("only a resident can endorse, and only what's open", may_endorse)
+    proved require kept_endorsers
   }
 }

@@ -1,15 +1,18 @@
 // These tests break each rule in `State.rules` on purpose. The mutations never do, so nothing else
 // would notice if a rule were weakened or removed.
+import ./endorsements { erase, forge }
 
 fn benches() -> Suggestion {
   Suggestion { wording: Wording { title: "Benches" }, author_id: "ann", posted_at: Moment.epoch() }
 }
 
 // Returns whether the rules let `user_id` make this edit, starting from a State in which Ann has
-// one suggestion.
+// posted "1", and "endorsed", which Bo endorses.
 fn is_allowed(user_id: Str, role: Int = 0, make_edit: fn(edit State)) -> Bool {
   var before = State {}
   before.suggestions.insert("1", benches())
+  before.suggestions.insert("endorsed", benches())
+  forge(edit before.endorsements, "bo", "endorsed")
   var after = copy before, tx = saved_state.fake_tx(user_id, Moment.epoch(), role)
   make_edit(edit after)
   saved_state.run_rules(before, after, edit tx)
@@ -26,4 +29,18 @@ test "only a resident can post, and only in their own name" {
   expect is_allowed("ann", db => db.suggestions.put("2", benches()))
   expect not is_allowed("bo", db => db.suggestions.put("2", benches()))
   expect not is_allowed("ann", Role.planner.rank(), db => db.suggestions.put("2", benches()))
+}
+
+test "only its owner can give or take back an endorsement" {
+  expect is_allowed("bo", db => forge(edit db.endorsements, "bo", "1"))
+  expect not is_allowed("ann", db => forge(edit db.endorsements, "bo", "1"))
+
+  expect is_allowed("bo", db => erase(edit db.endorsements, "bo", "endorsed"))
+  role = each(Role.resident, Role.admin)
+  expect not is_allowed("ann", role.rank(), db => erase(edit db.endorsements, "bo", "endorsed"))
+}
+
+test "only a resident can endorse, and only what's open" {
+  expect not is_allowed("bo", Role.planner.rank(), db => forge(edit db.endorsements, "bo", "1"))
+  expect not is_allowed("bo", db => forge(edit db.endorsements, "bo", "made-up"))
 }

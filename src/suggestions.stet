@@ -1,7 +1,7 @@
 // Posting a suggestion, and reading one.
-import calls
 import server/backend { Tx, User }
 import ./access
+import ./cards { Card }
 import ./state { State, Suggestion }
 import ./wording { Wording }
 
@@ -13,9 +13,8 @@ export mutation post(user: User, edit db: State, edit tx: Tx, wording: Wording) 
   id
 }
 
-pub data Detail { id: Text, wording: Wording, posted_at: Moment }
+pub data Detail { card: Card }
 
 export query detail(_user: User?, db: State, id: Text) -> Detail by anyone {
-  saved = db.suggestions.get(id) else fail calls.not_found("That suggestion isn't on the board.")
-  Detail { id, wording: saved.wording, posted_at: saved.posted_at }
+  Detail { card: Card(db, id, access.visible_suggestion(db, id)) }
 }

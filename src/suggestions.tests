@@ -9,6 +9,9 @@ pub fn posted(author: TestClient, title: Title, district: District = "") -> Text
   author.send(Server.suggestions.post(Wording { title, district }))
 }
 
+// The suggestion as a visitor sees it.
+pub fn card(id: Str) -> Card { anonymous().send(Server.suggestions.detail(id)).card }
+
 test "a suggestion is posted once, even if it's sent again after a crash" with scenarios {
   play(() => {
     same_call = joined("ann").with_header("idempotency-key", "k1")
@@ -16,7 +19,7 @@ test "a suggestion is posted once, even if it's sent again after a crash" with s
     kill()
     start([])
     expect posted(same_call, "More benches") == id
-    expect anonymous().send(Server.suggestions.detail(id)).wording.title == "More benches"
+    expect card(id).wording.title == "More benches"
   })
 }
 

@@ -5,7 +5,7 @@ import ./layout { Layout }
 view SuggestionScreen(id: Text) at "/suggestions/{id}" in Layout {
   live detail = await Server.suggestions.detail(id)
 
-  <title>{@detail.wording.title}</title>
-  <h1>{@detail.wording.title}</h1>
-  <p>{@detail.wording.details}</p>
+  <title>{@detail.card.wording.title}</title>
+  <h1>{@detail.card.wording.title}</h1>
+  <p>{@detail.card.wording.details}</p>
 }

@@ -1,0 +1,55 @@
+// Who endorses what, which is the board's one real secret. The table is private to this module,
+// which gives out only totals, ballots with no names, and a user's own endorsements.
+import server/backend { User }
+import server/store
+
+// The key says it all. Not even the time is kept.
+data Endorsement {}
+
+data Indexes { suggestion: store.Index<Text> }
+
+Indexes is store.Indexes<(Text, Text), Endorsement> {
+  fn add_keys(edit self, key: (Text, Text), _row: Endorsement) { @suggestion.add(key.1) }
+}
+
+pub type Endorsements {
+  // The key is the resident's id and the suggestion's, so nobody can endorse the same one twice.
+  rows: store.Table<(Text, Text), Endorsement, store.InMemory, Indexes> = store.Table(),
+}
+
+pub Endorsements is store.Tables
+
+pub fn Endorsements.new() -> Endorsements { Endorsements {} }
+
+// ## What anyone may know
+
+pub fn Endorsements.total(self, suggestion_id: Str) -> Int {
+  @rows.count_by(it => it.suggestion, suggestion_id)
+}
+
+// ## A user's own
+// Only the server's sign-in can make a User, so an export can't ask on someone else's behalf.
+
+// Returns the ids of the suggestions that they endorse, oldest first.
+pub fn Endorsements.choices_of(self, user: User) -> List<Text> {
+  @rows.all().under(user.id).map(row => row.key().1)
+}
+
+pub fn Endorsements.give(edit self, user: User, suggestion_id: Str) {
+  @rows.put((user.id, suggestion_id), Endorsement {})
+}
+
+pub fn Endorsements.take_back(edit self, user: User, suggestion_id: Str) {
+  @rows.remove((user.id, suggestion_id))
+}
+
+// ## For State.rules
+
+pub fn Endorsements.changed_only_for(self, before: Endorsements, resident_id: Str) -> Bool {
+  @rows.all_changes(before.rows, (key, _, _) => key.0 == resident_id)
+}
+
+// Returns whether `rule` is true of the id of each suggestion that has gained an endorsement.
+pub fn Endorsements.all_newly_endorsed(self, before: Endorsements, rule: fn(Str) -> Bool) -> Bool {
+  @rows.all_changes(before.rows, (key, _, new_row) => new_row is none or rule(key.1))
+}

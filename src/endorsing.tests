@@ -1,0 +1,68 @@
+import tasks
+import server/scenarios { TestClient, anonymous, kill, start }
+import ./account { joined, signed_in }
+import ./main { play }
+import ./suggestions { card, posted }
+
+with scenarios
+
+pub fn endorse_all(resident: TestClient, ids: [Text]) {
+  for id in ids { resident.send(endorsement_of(id)) }
+}
+
+// The call that a page which is up to date would send.
+pub fn endorsement_of(id: Str) -> calls.ExportCall<()> {
+  Server.endorsing.endorse(id, Seen.of(card(id).wording))
+}
+
+test "endorsing twice counts once, and lasts through a crash" {
+  play(() => {
+    ann = joined("ann")
+    benches = posted(ann, "Benches")
+    expect card(benches).supporters == 0
+    endorse_all(ann, [benches, benches])
+    kill()
+    start([])
+    endorse_all(ann, [benches])
+    expect card(benches).supporters == 1 and ann.send(Server.endorsing.mine()) == [benches]
+  })
+}
+
+test "three residents who each endorse from two devices at once count as three" {
+  play(() => {
+    simulate(only: [], () => {
+      residents = ["ann", "bo", "cy"].map(name => joined(name))
+      benches = posted(residents[0], "Benches")
+      replies = tasks.map_index(6, i => residents[i % 3].post_call(endorsement_of(benches)))
+      expect replies.all(reply => reply.status() == 200)
+      expect card(benches).supporters == 3
+    })
+  })
+}
+
+test "a resident takes back their own endorsement, and nobody else's" {
+  play(() => {
+    (ann, bo) = (joined("ann"), joined("bo"))
+    benches = posted(ann, "Benches")
+    endorse_all(ann, [benches])
+    endorse_all(bo, [benches])
+    for _ in 0..2 { bo.send(Server.endorsing.take_back(benches)) }
+    signed_in("admin").send(Server.endorsing.take_back(benches))
+
+    expect card(benches).supporters == 1
+    expect ann.send(Server.endorsing.mine()) == [benches]
+    expect bo.send(Server.endorsing.mine()).is_empty()
+  })
+}
+
+test "visitors and planners can't endorse, and nobody can endorse what doesn't exist" {
+  play(() => {
+    ann = joined("ann")
+    benches = posted(ann, "Benches")
+    expect anonymous().send(endorsement_of(benches)) fails e and e.kind is :signed_out
+    expect signed_in("admin").send(endorsement_of(benches)) fails e
+      and e.message == "Only residents can endorse suggestions."
+    expect ann.send(Server.endorsing.endorse("made-up", Seen.of(card(benches).wording))) fails e
+      and e.kind is :not_found
+  })
+}
