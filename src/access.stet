@@ -7,6 +7,13 @@ import ./state { State, Suggestion }
 
 const max_posts_a_day = 5
 
+// On the board, an admin is a planner like any other.
+pub type Standing = visitor | resident | planner
+
+pub fn standing(user: User?) -> Standing {
+  if is_planner(user else return :visitor) { :planner } else { :resident }
+}
+
 fn is_planner(user: User) -> Bool { user.role >= Role.planner.rank() }
 
 pub fn check_may_post(db: State, user: User, now: Moment) {

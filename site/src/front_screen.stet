@@ -1,13 +1,11 @@
 // The first screen.
-import ../../src/account
-import ./layout { Layout }
+import ./layout { Shell }
 
-view FrontScreen() at "/" in Layout {
-  live name = await Server.account.my_name()
-
-  <header>
-    <h1><a href="/account">{@name}</a></h1>
-    <a href="/new" class="button primary">"Make a suggestion"</a>
-    <button on.click={Server.sign_out("/")}>"Sign out"</button>
-  </header>
+view FrontScreen() at "/" in Shell {
+  <main class="flow">
+    <header>
+      <h1>"What the whole city is asking for"</h1>
+      <a href="/new" class="button primary">"Make a suggestion"</a>
+    </header>
+  </main>
 }

@@ -3,25 +3,27 @@ import editing { Draft }
 import router
 import ../../src/suggestions
 import ../../src/wording { Wording }
-import ./layout { Field, Layout }
+import ./layout { Field, Shell }
 
-view PostScreen() at "/new" in Layout {
+view PostScreen() at "/new" in Shell {
   var draft = Draft<Wording>.blank()
 
   <title>"Make a suggestion"</title>
-  <h1>"Make a suggestion"</h1>
-  <form
-    edits={edit @draft}
-    key={1}
-    on.submit={
-      id = await Server.suggestions.post(form)
-      form.reset()
-      router.push("/suggestions/{id}")
-    }
-  >
-    <Field label="Title" value={edit @draft.title} required/>
-    <Field label="District" value={edit @draft.district}/>
-    <label>"Details" <textarea value={edit @draft.details}></textarea></label>
-    <button class="primary">"Post suggestion"</button>
-  </form>
+  <main class="flow narrow">
+    <h1>"Make a suggestion"</h1>
+    <form
+      edits={edit @draft}
+      key={1}
+      on.submit={
+        id = await Server.suggestions.post(form)
+        form.reset()
+        router.push("/suggestions/{id}")
+      }
+    >
+      <Field label="Title" value={edit @draft.title} required/>
+      <Field label="District" value={edit @draft.district}/>
+      <label>"Details" <textarea value={edit @draft.details}></textarea></label>
+      <button class="primary">"Post suggestion"</button>
+    </form>
+  </main>
 }
