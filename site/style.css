@@ -3,7 +3,7 @@
 @palette { color: #1f4e8c; gray: warm }
 
 :root {
-  --font-heading: Charter, "Bitstream Charter", "Iowan Old Style", "Sitka Text", Cambria, Georgia, serif;
+  --font-heading: Charter, "Bitstream Charter", "Iowan Old Style", "Sitka Text", Cambria, Georgia, "Liberation Serif", serif;
   --font-size: 15px;
   --radius: 8px;
 }
@@ -12,6 +12,22 @@ h1 { font-size: clamp(1.6rem, 1.2rem + 1.6vw, 2.4rem); line-height: 1.15; overfl
 hgroup > p { max-width: 44rem }
 .brand { font-family: var(--font-heading); font-size: 1.25rem }
 .account-name { max-width: 10rem; overflow: hidden; text-overflow: ellipsis }
+
+/* A list of suggestions */
+.sheet { margin: 0; padding: 0; border: 1px solid var(--border); border-radius: var(--radius); background: var(--card); list-style: none }
+.sheet > li { display: flex; flex-wrap: wrap; align-items: center; gap: 0.6rem 1.25rem; padding: 1rem 1.25rem }
+.sheet > li + li { border-top: 1px solid var(--border) }
+
+/* The districts' colors */
+.tint-0 { --tint: #767b83 }
+.tint-1 { --tint: #b5651d }
+.tint-2 { --tint: #1b8578 }
+.tint-3 { --tint: #3572c0 }
+.tint-4 { --tint: #b8508a }
+.tint-5 { --tint: #66802a }
+.tint-6 { --tint: #8a5bb8 }
+.tint-7 { --tint: #c24d42 }
+.tint-8 { --tint: #937410 }
 
 /* Signing in */
 .sign-in-dialog { width: 26rem }

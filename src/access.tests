@@ -13,6 +13,8 @@ test "each route keeps users apart" with scenarios {
   set_time_limit(5m)
   access_test.run(play, set_up_users, [
     :shared("/_calls/account/join"),
+    :shared("/_calls/districts/all"),
+    :shared("/_calls/ranking/*"),
     :shared("/_calls/reset/*"),
     :shared("/_calls/suggestions/detail"),
     :shared_input("POST /_calls/endorsing/endorse", "id"),

@@ -2,6 +2,7 @@
 // which gives out only totals, ballots with no names, and a user's own endorsements.
 import server/backend { User }
 import server/store
+import ../share/count { Ballot }
 
 // The key says it all. Not even the time is kept.
 data Endorsement {}
@@ -25,6 +26,21 @@ pub fn Endorsements.new() -> Endorsements { Endorsements {} }
 
 pub fn Endorsements.total(self, suggestion_id: Str) -> Int {
   @rows.count_by(it => it.suggestion, suggestion_id)
+}
+
+// Returns a ballot for each resident who endorses any of these suggestions, which are numbered by
+// their positions in the list.
+pub fn Endorsements.nameless_ballots(self, suggestion_ids: [Text]) -> List<Ballot> {
+  var numbers = Map<Text, Int>(), ballots = Map<Text, Ballot>()
+  for number, id in suggestion_ids { numbers[id] = number }
+
+  for row in @rows.all() {
+    (resident_id, suggestion_id) = row.key()
+    number = numbers.get(suggestion_id) else continue
+    ballots.get_or_insert(resident_id, Set()).add(number)
+  }
+
+  ballots.values()
 }
 
 // ## A user's own

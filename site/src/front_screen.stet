@@ -1,11 +1,37 @@
-// The first screen.
+// The ten places.
+import ../../src/ranking { Place }
+import ./card_parts { EndorseButton, Summary }
 import ./layout { Shell }
+import ./post_screen { PostLink }
+import ./weight { Weight }
 
 view FrontScreen() at "/" in Shell {
+  live front = await Server.ranking.front_page()
+
   <main class="flow">
     <header>
-      <h1>"What the whole city is asking for"</h1>
-      <a href="/new" class="button primary">"Make a suggestion"</a>
+      <hgroup>
+        <h1>"What the whole city is asking for"</h1>
+        <p>"Ten places, shared among groups of supporters in proportion to their size."</p>
+      </hgroup>
+      <PostLink/>
     </header>
+    if @front.places.is_empty() {
+      <p class="empty">"There are no open suggestions. The next one goes straight to the top."</p>
+    } else {
+      <ol class="sheet" aria-label="The front page">
+        for i, place in @front.places key place.card.id { <PlaceRow number={i + 1} place={place}/> }
+      </ol>
+    }
   </main>
+}
+
+view PlaceRow(number: Int, place: Place) {
+  <li>
+    <span class="place-number">"{number}"</span>
+    <Summary card={place.card}>
+      <span>"Placed with weight " <Weight weight={place.weight}/></span>
+    </Summary>
+    <EndorseButton card={place.card}/>
+  </li>
 }

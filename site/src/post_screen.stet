@@ -1,6 +1,8 @@
 // The form for a new suggestion.
 import editing { Draft }
+import icons { Icon }
 import router
+import ../../src/account
 import ../../src/suggestions
 import ../../src/wording { Wording }
 import ./layout { Field, Shell }
@@ -26,4 +28,12 @@ view PostScreen() at "/new" in Shell {
       <button class="primary">"Post suggestion"</button>
     </form>
   </main>
+}
+
+pub view PostLink() {
+  live me = Server.account.me()
+
+  if @me is some(me) and me.standing != :planner {
+    <a href="/new" class="button primary"><Icon name={icons.plus}/>"Make a suggestion"</a>
+  }
 }

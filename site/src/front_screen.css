@@ -1,0 +1,11 @@
+.sheet > li { position: relative; padding-inline-start: 4.25rem }
+
+.place-number {
+  position: absolute;
+  inset-block-start: 1rem;
+  inset-inline-start: 0;
+  width: 4.25rem;
+  color: var(--primary-text);
+  font: 700 2rem / 1 var(--font-heading);
+  text-align: center;
+}

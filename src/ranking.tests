@@ -1,0 +1,135 @@
+import test_tabs { BrowserTab, css, open_tab }
+import server/scenarios { anonymous, becomes_true, kill, start, wait }
+import ./account { joined, signed_in }
+import ./endorsements { forge }
+import ./main { play }
+import ./state { Suggestion }
+import ./suggestions { card, posted }
+import ./town { settled_town }
+import ./wording { Wording }
+
+pub fn titles(tab: BrowserTab) -> List<Text> { tab.texts(css(".sheet h2")) }
+
+test "five, three and two residents get five, three and two places" with scenarios, test_tabs {
+  play(() => {
+    _ = settled_town()
+    tab = open_tab("/")
+    expect titles(tab) == [
+      "Protected bike lanes on High Street",
+      "Repair the flood wall",
+      "Shade trees for Market Square",
+      "Reopen the branch library",
+      "A crossing by the primary school",
+      "Light the towpath",
+      "Longer hours at the pool",
+      // These three tie, so they go by age.
+      "A night bus to the hospital",
+      "A footbridge at the weir",
+      "Benches along Station Hill",
+    ]
+    expect tab.texts(css(".place-number")) == List.filled_by(10, i => "{i + 1}")
+    expect tab.texts(css(".sheet .weight"))
+      == ["5", "3", "2 1/2", "2", "1 2/3", "1 1/2", "1 1/4", "1", "1", "1"]
+    expect tab.texts(css(".sheet .supporters"))
+      == [5, 3, 5, 2, 5, 3, 5, 2, 3, 5].map(total => "{total} supporters")
+  })
+}
+
+test "everyone is sent the same front page, before a crash and after it" with scenarios {
+  play(() => {
+    town = settled_town()
+    visitors_page = anonymous().send(Server.ranking.front_page())
+    kill()
+    start([])
+    for person in town.old_mill.residents + town.northgate.residents + [signed_in("admin")] {
+      expect person.send(Server.ranking.front_page()) == visitors_page
+    }
+  })
+}
+
+test "an endorsement reorders other people's screens, until it's taken back"
+    with scenarios, test_tabs {
+  play(() => {
+    (ann, visitor) = (joined("ann"), open_tab("/"))
+    expect visitor.has_text(css("main"), "There are no open suggestions.")
+    _ = (posted(ann, "Benches"), posted(ann, "Trees"))
+
+    tab = ann.open_tab("/")
+    tab.click("Endorse Trees")
+    expect tab.attribute("Endorse Trees", "aria-pressed") == "true"
+    expect becomes_true(2s, () => titles(visitor) == ["Trees", "Benches"])
+    expect visitor.attribute("Endorse Trees", "aria-pressed") == "false"
+
+    wait(1s)
+    tab.click("Endorse Trees")
+    expect becomes_true(2s, () => titles(visitor) == ["Benches", "Trees"])
+  })
+}
+
+test "an endorsement counts once, whatever the network does" with scenarios, test_tabs {
+  play(() => {
+    ann = joined("ann")
+    (benches, tab) = (posted(ann, "Benches"), ann.open_tab("/"))
+    tab.set_network(each(:lost_request(1), :lost_reply(1), :repeat(5s)))
+    tab.click("Endorse Benches")
+    wait(45s)
+    expect card(benches).supporters == 1 and tab.is_visible("1 supporter")
+  })
+}
+
+test "Endorse asks a visitor to sign in, and isn't offered to a planner" with scenarios, test_tabs {
+  play(() => {
+    _ = posted(joined("ann"), "Benches")
+    visitor = open_tab("/")
+    visitor.click("Endorse Benches")
+    expect visitor.is_visible("Create an account")
+
+    planner = signed_in("admin").open_tab("/")
+    expect not planner.is_visible("Endorse Benches") and not planner.is_visible("Make a suggestion")
+  })
+}
+
+// ## Against a slow model
+// The count itself is proved. This also covers the step from saved rows to ballots and back.
+
+type Resident = Int where 0 <= it < 6
+type Idea = Int where 10 <= it < 23
+
+test "any endorsements give the ranking that the brief describes" (pairs: List<(Resident, Idea)>) {
+  var db = State {}
+  for idea in 10..23 {
+    wording = Wording { title: "An idea" }
+    db.suggestions.insert("{idea}", Suggestion {
+      wording,
+      author_id: "",
+      posted_at: Moment.epoch(),
+    })
+  }
+
+  for (resident, idea) in pairs { forge(edit db.endorsements, "{resident}", "{idea}") }
+
+  expect front_page(db).places.map(place => place.card.id) == model(pairs).map(idea => "{idea}")
+}
+
+fn model(pairs: [(Resident, Idea)]) -> List<Int> {
+  var waiting = List.filled_by(13, i => 10 + i), placed = List<Int>()
+  while placed.size < 10 {
+    waiting.sort_by(idea => (-model_weight(pairs, placed, idea), idea))
+    placed.push(waiting.remove(0))
+  }
+
+  placed
+}
+
+// This has a common denominator of its own, which is 10 factorial.
+fn model_weight(pairs: [(Resident, Idea)], placed: [Int], idea: Int) -> Int {
+  var weight = 0
+  for resident in 0..6 {
+    choices = pairs.filter(pair => pair.0 == resident).map(pair => Int(pair.1))
+    if choices.has(idea) {
+      weight += 3_628_800 / (1 + placed.count(it => choices.has(it)))
+    }
+  }
+
+  weight
+}
