@@ -13,6 +13,30 @@ hgroup > p { max-width: 44rem }
 .brand { font-family: var(--font-heading); font-size: 1.25rem }
 .account-name { max-width: 10rem; overflow: hidden; text-overflow: ellipsis }
 
+.eyebrow {
+  display: flex;
+  align-items: center;
+  gap: 0.4rem;
+  color: var(--primary-text);
+  font-size: 0.75rem;
+  font-weight: 600;
+  letter-spacing: 0.06em;
+  text-transform: uppercase;
+}
+
+/* A main column and a narrow one. On a phone, the private note moves to the top. */
+.with-aside { display: grid; grid-template-columns: minmax(0, 1fr); align-items: start; gap: 1.5rem }
+.with-aside > aside { display: contents }
+.with-aside > aside > section { --gap: 0.75rem; margin: 0 }
+.with-aside > aside :is(h2, p) { margin: 0 }
+.with-aside > aside h2 { font: 700 1.25rem / 1.25 var(--font-heading) }
+.with-aside .private-note { order: -1 }
+
+@media (min-width: 60rem) {
+  .with-aside { grid-template-columns: minmax(0, 1fr) 21rem }
+  .with-aside > aside { display: grid; gap: 1.5rem }
+}
+
 /* A list of suggestions */
 .sheet { margin: 0; padding: 0; border: 1px solid var(--border); border-radius: var(--radius); background: var(--card); list-style: none }
 .sheet > li { display: flex; flex-wrap: wrap; align-items: center; gap: 0.6rem 1.25rem; padding: 1rem 1.25rem }

@@ -2,6 +2,7 @@ import test_tabs { BrowserTab, css, open_tab }
 import server/scenarios { anonymous, becomes_true, kill, start, wait }
 import ./account { joined, signed_in }
 import ./endorsements { forge }
+import ./endorsing { endorse_all }
 import ./main { play }
 import ./state { Suggestion }
 import ./suggestions { card, posted }
@@ -86,6 +87,38 @@ test "Endorse asks a visitor to sign in, and isn't offered to a planner" with sc
 
     planner = signed_in("admin").open_tab("/")
     expect not planner.is_visible("Endorse Benches") and not planner.is_visible("Make a suggestion")
+  })
+}
+
+// ## The private note
+
+test "each resident's note has their own places, and what they counted for"
+    with scenarios, test_tabs {
+  play(() => {
+    town = settled_town()
+    flo = town.riverside.residents[0].open_tab("/")
+    expect flo.is_visible("You're represented in 3 places")
+    expect flo.texts(css(".private-note b")) == ["2", "6", "9"]
+    expect flo.texts(css(".private-note a"))
+      == ["Repair the flood wall", "Light the towpath", "A footbridge at the weir"]
+    expect flo.texts(css(".private-note small"))
+      == ["You counted in full", "You counted as a half", "You counted as a third"]
+
+    expect town.old_mill.residents[0].open_tab("/").texts(css(".private-note b")) == ["4", "8"]
+    expect open_tab("/").is_visible("Where are you represented?")
+    expect signed_in("admin").open_tab("/").count(css(".private-note")) == 0
+  })
+}
+
+test "a resident who has no place is told so" with scenarios, test_tabs {
+  play(() => {
+    (_, kim) = (settled_town(), joined("kim"))
+    tab = kim.open_tab("/")
+    expect tab.is_visible("You haven't endorsed anything yet")
+
+    // This ties for the last place, and loses it to an older suggestion.
+    endorse_all(kim, [posted(kim, "A skate park")])
+    expect becomes_true(2s, () => tab.is_visible("None of your choices has a place yet"))
   })
 }
 

@@ -3,6 +3,7 @@ import ../../src/ranking { Place }
 import ./card_parts { EndorseButton, Summary }
 import ./layout { Shell }
 import ./post_screen { PostLink }
+import ./private_note { PrivateNote }
 import ./weight { Weight }
 
 view FrontScreen() at "/" in Shell {
@@ -16,14 +17,21 @@ view FrontScreen() at "/" in Shell {
       </hgroup>
       <PostLink/>
     </header>
-    if @front.places.is_empty() {
-      <p class="empty">"There are no open suggestions. The next one goes straight to the top."</p>
-    } else {
-      <ol class="sheet" aria-label="The front page">
-        for i, place in @front.places key place.card.id { <PlaceRow number={i + 1} place={place}/> }
-      </ol>
-    }
+    <div class="with-aside">
+      <Places places={@front.places}/>
+      <aside><PrivateNote places={@front.places}/></aside>
+    </div>
   </main>
+}
+
+view Places(places: [Place]) {
+  if places.is_empty() {
+    <p class="empty">"There are no open suggestions. The next one goes straight to the top."</p>
+  } else {
+    <ol class="sheet" aria-label="The front page">
+      for i, place in places key place.card.id { <PlaceRow number={i + 1} place={place}/> }
+    </ol>
+  }
 }
 
 view PlaceRow(number: Int, place: Place) {
