@@ -1,7 +1,9 @@
 // Scenes run the real main on a simulated network, disk and clock.
 import server/scenarios
-
-// These are imported so that `stet eval` has them.
+import server/scenarios { anonymous, kill, start }
+import ./account { joined, signed_in }
+import ./ranking
+import ./town { settled_town }
 
 // Starts the server and runs a scene. Put any settings that the server needs here, as in "LIMIT=5".
 pub fn play(scene: fn()) {
@@ -14,4 +16,16 @@ pub fn play(scene: fn()) {
   ]
 
   scenarios.run(main, settings: settings, scene)
+}
+
+test "everyone is sent the same front page, before a crash and after it" with scenarios {
+  play(() => {
+    town = settled_town()
+    visitors_page = anonymous().send(Server.ranking.front_page())
+    kill()
+    start([])
+    for person in town.old_mill.residents + [joined("kim"), signed_in("admin")] {
+      expect person.send(Server.ranking.front_page()) == visitors_page
+    }
+  })
 }

@@ -1,5 +1,6 @@
 // The front page. It's counted afresh from the saved rows, so there's no copy to go out of date.
 // No query here is told who is asking, so everyone gets the same answer.
+import ../share/comparison
 import ../share/count
 import ../share/count { Ballot }
 import ./cards { Card }
@@ -8,7 +9,12 @@ import ./state { State }
 // `weight` is what the suggestion had when it won its place, in the units of `count.whole`.
 pub data Place { card: Card, weight: Int }
 
-pub data FrontPage { places: List<Place> }
+// `voters` is how many residents endorse an open suggestion, and `reached` is how many of those
+// have a choice among the places.
+pub data FrontPage { places: List<Place>, voters: Int, reached: Int, by_totals: ByTotals }
+
+// The front page that an ordinary board would have, with each place's district.
+pub data ByTotals { districts: List<Text>, reached: Int }
 
 export query front_page(db: State) -> FrontPage by anyone {
   tally = Tally(db)
@@ -17,7 +23,20 @@ export query front_page(db: State) -> FrontPage by anyone {
     Place { card: tally.card(db, winner), weight: tally.weights_for(place)[winner] }
   })
 
-  FrontPage { places }
+  FrontPage {
+    places,
+    voters: tally.ballots.size,
+    reached: comparison.residents_reached(tally.ballots, tally.placed),
+    by_totals: by_totals(db, tally),
+  }
+}
+
+fn by_totals(db: State, tally: Tally) -> ByTotals {
+  placed = comparison.fill_by_totals(tally.ids.size, tally.ballots)
+  ByTotals {
+    districts: placed.map(suggestion => tally.card(db, suggestion).wording.district),
+    reached: comparison.residents_reached(tally.ballots, placed),
+  }
 }
 
 // A finished count. A suggestion's number is its position in `ids`.

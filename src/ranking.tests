@@ -36,18 +36,6 @@ test "five, three and two residents get five, three and two places" with scenari
   })
 }
 
-test "everyone is sent the same front page, before a crash and after it" with scenarios {
-  play(() => {
-    town = settled_town()
-    visitors_page = anonymous().send(Server.ranking.front_page())
-    kill()
-    start([])
-    for person in town.old_mill.residents + town.northgate.residents + [signed_in("admin")] {
-      expect person.send(Server.ranking.front_page()) == visitors_page
-    }
-  })
-}
-
 test "an endorsement reorders other people's screens, until it's taken back"
     with scenarios, test_tabs {
   play(() => {
@@ -87,6 +75,20 @@ test "Endorse asks a visitor to sign in, and isn't offered to a planner" with sc
 
     planner = signed_in("admin").open_tab("/")
     expect not planner.is_visible("Endorse Benches") and not planner.is_visible("Make a suggestion")
+  })
+}
+
+test "the front page is compared with a ranking by totals" with scenarios, test_tabs {
+  play(() => {
+    (_, kim, _) = (settled_town(), joined("kim"), joined("onlooker"))
+    endorse_all(kim, [posted(kim, "A skate park")])
+    tab = open_tab("/")
+    expect tab.texts(css(".lineup strong")) == ["10 of 11 residents", "5 of 11 residents"]
+
+    // Old Mill was named first, so it has the first color, and Northgate has the third.
+    squares = [".tint-1", ".tint-2", ".tint-3"]
+    expect squares.map(it => tab.count(css(".lineup:first-of-type {it}"))) == [2, 3, 5]
+    expect squares.map(it => tab.count(css(".lineup:last-of-type {it}"))) == [0, 0, 10]
   })
 }
 

@@ -4,6 +4,7 @@ import ./card_parts { EndorseButton, Summary }
 import ./layout { Shell }
 import ./post_screen { PostLink }
 import ./private_note { PrivateNote }
+import ./reach { ReachCard }
 import ./weight { Weight }
 
 view FrontScreen() at "/" in Shell {
@@ -19,7 +20,10 @@ view FrontScreen() at "/" in Shell {
     </header>
     <div class="with-aside">
       <Places places={@front.places}/>
-      <aside><PrivateNote places={@front.places}/></aside>
+      <aside>
+        <PrivateNote places={@front.places}/>
+        if @front.voters > 0 { <ReachCard front={@front}/> }
+      </aside>
     </div>
   </main>
 }

@@ -3,6 +3,7 @@ import avatar { Avatar }
 import icons { Icon }
 import router
 import widgets/menus
+import widgets/tooltips
 import ../../src/account
 import ./sign_in { SignInAgain, SignInDialog }
 
@@ -41,6 +42,7 @@ pub view Shell(children: view()) in Layout {
     children()
   </div>
   <SignInDialog/>
+  <tooltips.Tooltips/>
 }
 
 fn current(section: Str) -> Literal? {
