@@ -1,5 +1,4 @@
 // What it takes to compare the count with an ordinary board, which ranks by totals.
-import ./count
 import ./count { Ballot }
 
 // Ties go to the older suggestion here too.

@@ -25,14 +25,36 @@ pub fn check_may_post(db: State, user: User, now: Moment) {
   }
 }
 
-pub fn visible_suggestion(db: State, id: Str) -> Suggestion {
-  db.suggestions.get(id) else fail calls.not_found("That suggestion isn't on the board.")
+pub fn may_read(user: User?, saved: Suggestion) -> Bool {
+  saved.status != :retired(:removed) or standing(user) is :planner or user?.id == saved.author_id
 }
 
-pub fn suggestion_to_endorse(db: State, user: User, id: Str) -> Suggestion {
-  if is_planner(user) {
-    fail calls.forbidden("Only residents can endorse suggestions.")
+// A removed suggestion gets the same answer as one that never existed.
+pub fn visible_suggestion(db: State, user: User?, id: Str) -> Suggestion {
+  if db.suggestions.get(id) is some(saved) and may_read(user, saved) { return saved }
+  fail calls.not_found("That suggestion isn't on the board.")
+}
+
+pub type Action = endorse | reply | retire | reopen
+
+// Returns the suggestion if `user` may do `action` to it. Otherwise the page shows why they may
+// not.
+pub fn suggestion(db: State, user: User, id: Str, action: Action) -> Suggestion {
+  saved = visible_suggestion(db, user, id)
+  if refusal(action, is_planner(user), saved.status is :open) is some(reason) {
+    fail calls.forbidden(reason)
   }
 
-  visible_suggestion(db, id)
+  saved
+}
+
+// The first row that matches wins.
+table refusal(action: Action, by_planner: Bool, is_open: Bool) -> Str? {
+  :endorse | true  | _     => "Only residents can endorse suggestions."
+  :endorse | false | false => "This suggestion has been retired, so it can't be endorsed."
+  :endorse | false | true  => none
+  _        | false | _     => "Only planners can do that."
+  :retire  | true  | false => "This suggestion has already been retired."
+  :reopen  | true  | true  => "This suggestion is already open."
+  _        | true  | _     => none
 }

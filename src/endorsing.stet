@@ -12,7 +12,7 @@ export query mine(user: User?, db: State) -> List<Text> by anyone {
 
 // `seen` is the wording that was on their screen, so nobody endorses words that they haven't seen.
 export mutation endorse(user: User, edit db: State, id: Text, seen: Seen<Wording>) {
-  saved = access.suggestion_to_endorse(db, user, id)
+  saved = access.suggestion(db, user, id, :endorse)
   seen.check_unchanged(saved.wording)
   db.endorsements.give(user, id)
 }

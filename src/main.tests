@@ -1,5 +1,4 @@
 // Scenes run the real main on a simulated network, disk and clock.
-import server/scenarios
 import server/scenarios { anonymous, kill, start }
 import ./account { joined, signed_in }
 import ./ranking

@@ -1,7 +1,6 @@
 // The front page. It's counted afresh from the saved rows, so there's no copy to go out of date.
 // No query here is told who is asking, so everyone gets the same answer.
 import ../share/comparison
-import ../share/count
 import ../share/count { Ballot }
 import ./cards { Card }
 import ./state { State }
@@ -43,7 +42,7 @@ fn by_totals(db: State, tally: Tally) -> ByTotals {
 type Tally { ids: List<Text>, ballots: List<Ballot>, placed: List<Int> }
 
 fn Tally.new(db: State) -> Tally {
-  ids = db.suggestions.all().keys()
+  ids = db.suggestions.all_by(it => it.open).keys()
   ballots = db.endorsements.nameless_ballots(ids)
   placed = count.fill_places(ids.size, ballots)
   Tally { ids, ballots, placed }

@@ -6,6 +6,7 @@ import ./account_mail
 import ./districts
 import ./endorsing
 import ./people
+import ./planning
 import ./ranking
 import ./reset
 import ./state { database }
@@ -24,6 +25,7 @@ pub fn add(edit router: backend.Router) {
   districts.add_routes(edit router)
   endorsing.add_routes(edit router)
   people.add_routes(edit router)
+  planning.add_routes(edit router)
   ranking.add_routes(edit router)
   reset.add_routes(edit router)
   suggestions.add_routes(edit router)

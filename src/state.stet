@@ -1,25 +1,32 @@
-// What the server saves, and the rules that it follows. Rows are held in memory, and each change is
-// synced to a log on disk before the reply is sent.
+// What the server saves. Rows are held in memory, and each change is synced to a log on disk before
+// the reply is sent. rules.stet says how they may change.
+part rules
+
 import server/members
-import server/saved_state
+import server/saved_state { Tx }
 import server/store
+import ../share/status { Status }
 import ./endorsements { Endorsements }
 import ./roles { Role }
-import ./wording { Wording }
+import ./wording { Message, Wording }
 
 // A form shows the message that follows each `where`.
 pub type UserName = Text
   where not it.is_blank() and it.char_count() <= 100, "Enter a name of up to 100 characters."
 
-pub data Suggestion { wording: Wording, author_id: Text, posted_at: Moment }
+pub data Suggestion { wording: Wording, author_id: Text, posted_at: Moment, status: Status = :open }
 
-pub data SuggestionIndexes { author: store.Index<(Text, Moment)> }
+pub data SuggestionIndexes { author: store.Index<(Text, Moment)>, open: store.Index<Text> }
 
 pub SuggestionIndexes is store.Indexes<Text, Suggestion> {
-  fn add_keys(edit self, _id: Text, suggestion: Suggestion) {
+  fn add_keys(edit self, id: Text, suggestion: Suggestion) {
     @author.add((suggestion.author_id, suggestion.posted_at))
+    if suggestion.status is :open { @open.add(id) }
   }
 }
+
+// A reply has a `new_status` if the planner retired or reopened the suggestion with it.
+pub data Reply { planner_id: Text, message: Message, sent_at: Moment, new_status: Status? }
 
 pub type State {
   // By user id.
@@ -27,6 +34,9 @@ pub type State {
 
   // By id. Later ids sort after earlier ones, so the oldest suggestion comes first.
   pub suggestions: store.Table<Text, Suggestion, store.InMemory, SuggestionIndexes> = store.Table(),
+
+  // By the suggestion's id, and then the reply's.
+  pub replies: store.Table<(Text, Text), Reply> = store.Table(),
 
   pub endorsements: Endorsements = Endorsements(),
 }
@@ -52,35 +62,44 @@ pub State is saved_state.Stored {
   staff_role = Role.planner.rank()  // The lowest rank for an export that takes `Staff`.
 
   // This runs after every change, whichever mutation, job or sign-up made it. If a rule is broken,
-  // nothing is saved. To add a rule, copy one of these, and test it in state.tests.
-  fn rules(before: State, after: State, edit tx: saved_state.Tx) {
-    // A new table won't compile until it's listed here. Give it a rule, or write `name: _`.
-    State { names, suggestions, endorsements } = after
+  // nothing is saved. Each `proved require` also shows that no mutation ever breaks its rule.
+  fn rules(before: State, after: State, edit tx: Tx) {
+    // A new table won't compile until it's listed here, as a reminder to give it rules.
+    State { names: _, suggestions: _, replies: _, endorsements: _ } = after
 
-    only_own_name = names.all_changes(before.names, (member_id, _, _) => member_id == tx.user_id)
     tx.guard_rule(
       "only a planner can set someone else's name",
-      only_own_name or tx.role >= Role.planner.rank(),
+      sets_only_own_name(before, after, tx),
     )
 
-    is_own_post = suggestions.all_new_values(
-      before.suggestions,
-      suggestion => suggestion.author_id,
-      id => id == tx.user_id and tx.role < Role.planner.rank(),
+    kept_authors = tx.keeps_rule(
+      "only a resident can post, and only in their own name",
+      posts_as_self(before, after, tx),
     )
-    kept_authors =
-      tx.keeps_rule("only a resident can post, and only in their own name", is_own_post)
     proved require kept_authors
 
-    only_own = endorsements.changed_only_for(before.endorsements, tx.user_id)
-    kept_own = tx.keeps_rule("only its owner can give or take back an endorsement", only_own)
+    kept_own = tx.keeps_rule(
+      "only its owner can give or take back an endorsement",
+      endorses_as_self(before, after, tx),
+    )
     proved require kept_own
 
-    may_endorse = endorsements.all_newly_endorsed(before.endorsements, id => {
-      tx.role < Role.planner.rank() and suggestions.has(id)
-    })
-
-    kept_endorsers = tx.keeps_rule("only a resident can endorse, and only what's open", may_endorse)
+    kept_endorsers = tx.keeps_rule(
+      "only a resident can endorse, and only what's open",
+      endorses_only_open(before, after, tx),
+    )
     proved require kept_endorsers
+
+    kept_record = tx.keeps_rule(
+      "only a planner can reply, and a reply never changes",
+      only_adds_replies(before, after, tx),
+    )
+    proved require kept_record
+
+    kept_reasons = tx.keeps_rule(
+      "only a planner can retire or reopen, with a reply",
+      explains_new_status(before, after, tx),
+    )
+    proved require kept_reasons
   }
 }

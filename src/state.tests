@@ -6,13 +6,20 @@ fn benches() -> Suggestion {
   Suggestion { wording: Wording { title: "Benches" }, author_id: "ann", posted_at: Moment.epoch() }
 }
 
+fn pats_reply(message: Message = "Thank you.") -> Reply {
+  Reply { planner_id: "pat", message, sent_at: Moment.epoch(), new_status: none }
+}
+
 // Returns whether the rules let `user_id` make this edit, starting from a State in which Ann has
-// posted "1", and "endorsed", which Bo endorses.
+// posted four suggestions: "1", "endorsed" (by Bo), "answered" (by Pat) and "retired".
 fn is_allowed(user_id: Str, role: Int = 0, make_edit: fn(edit State)) -> Bool {
   var before = State {}
   before.suggestions.insert("1", benches())
   before.suggestions.insert("endorsed", benches())
   forge(edit before.endorsements, "bo", "endorsed")
+  before.suggestions.insert("answered", benches())
+  before.replies.insert(("answered", "1"), pats_reply())
+  before.suggestions.insert("retired", Suggestion { ..benches(), status: :retired(:done) })
   var after = copy before, tx = saved_state.fake_tx(user_id, Moment.epoch(), role)
   make_edit(edit after)
   saved_state.run_rules(before, after, edit tx)
@@ -42,5 +49,30 @@ test "only its owner can give or take back an endorsement" {
 
 test "only a resident can endorse, and only what's open" {
   expect not is_allowed("bo", Role.planner.rank(), db => forge(edit db.endorsements, "bo", "1"))
-  expect not is_allowed("bo", db => forge(edit db.endorsements, "bo", "made-up"))
+  id = each("made-up", "retired")
+  expect not is_allowed("bo", db => forge(edit db.endorsements, "bo", id))
+}
+
+test "only a planner can reply, and a reply never changes" {
+  planner = Role.planner.rank()
+  expect is_allowed("pat", planner, db => db.replies.put(("1", "1"), pats_reply()))
+  expect not is_allowed("pat", db => db.replies.put(("1", "1"), pats_reply()))
+  expect not is_allowed("quinn", planner, db => db.replies.put(("1", "1"), pats_reply()))
+  expect not is_allowed("pat", planner, db => db.replies.put(("answered", "1"), pats_reply("No.")))
+  expect not is_allowed("pat", planner, db => db.replies.remove(("answered", "1")))
+}
+
+fn flip_status(edit db: State, id: Str, with_reply: Bool) {
+  _ = db.suggestions.update(
+    id,
+    row => row.status = if row.status is :open { :retired(:done) } else { :open },
+  )
+  if with_reply { db.replies.put((id, "2"), pats_reply()) }
+}
+
+test "only a planner can retire or reopen, with a reply" {
+  (id, planner) = (each("1", "retired"), Role.planner.rank())
+  expect is_allowed("pat", planner, db => flip_status(edit db, id, with_reply: true))
+  expect not is_allowed("pat", planner, db => flip_status(edit db, id, with_reply: false))
+  expect not is_allowed("ann", db => flip_status(edit db, id, with_reply: false))
 }

@@ -1,6 +1,8 @@
 // Posting a suggestion, and reading one.
 import server/backend { Tx, User }
+import ../share/status { Status }
 import ./access
+import ./account
 import ./cards { Card }
 import ./state { State, Suggestion }
 import ./wording { Wording }
@@ -13,8 +15,19 @@ export mutation post(user: User, edit db: State, edit tx: Tx, wording: Wording) 
   id
 }
 
-pub data Detail { card: Card }
+pub data Detail { card: Card, replies: List<SignedReply> }
+pub data SignedReply { planner: Text, message: Text, sent_at: Moment, new_status: Status? }
 
-export query detail(_user: User?, db: State, id: Text) -> Detail by anyone {
-  Detail { card: Card(db, id, access.visible_suggestion(db, id)) }
+export query detail(user: User?, db: State, id: Text) -> Detail by anyone {
+  saved = access.visible_suggestion(db, user, id)
+  Detail { card: Card(db, id, saved), replies: replies_to(db, id) }
+}
+
+fn replies_to(db: State, id: Str) -> List<SignedReply> {
+  db.replies.all().under(id).values().map(reply => SignedReply {
+    planner: account.name_of(db, reply.planner_id),
+    message: reply.message,
+    sent_at: reply.sent_at,
+    new_status: reply.new_status,
+  })
 }

@@ -11,3 +11,8 @@ pub type Details = Text where it.char_count() <= 2_000, "Keep the details to 2,0
 pub type District = Text where it.char_count() <= 40, "Keep the district to 40 characters."
 
 pub data Wording { title: Title, details: Details = "", district: District = "" }
+
+// What a planner says.
+pub type Message = Text
+  where not unicode.trim(it).is_empty() and it.char_count() <= 2_000,
+    "Write a message of up to 2,000 characters."

@@ -1,0 +1,17 @@
+// Why a planner has retired a suggestion.
+pub table Reason | label: Str        | meaning: Str {
+  adopted        | "Going ahead"     | "The city has agreed to do it."
+  done           | "Done"            | "It has been carried out."
+  declined       | "Not going ahead" | "The city can't or won't do it."
+  duplicate      | "Duplicate"       | "Another suggestion covers it."
+  removed        | "Removed"         | "It's spam or abuse, so only planners and its author can see it."
+}
+
+pub type Status = open | retired(Reason)
+
+pub fn Status.label(self) -> Text {
+  match self {
+    :open => "Open"
+    :retired(reason) => reason.label
+  }
+}

@@ -1,0 +1,58 @@
+// What planners do. Each call passes what was on the planner's screen, and is refused if that has
+// changed since.
+import calls { Seen }
+import server/backend { Tx, User }
+import ../share/status { Reason, Status }
+import ./access
+import ./state { Reply, State, Suggestion }
+import ./wording { Message, Wording }
+
+pub data Subject { key id: Text, wording: Wording, status: Status }
+
+export mutation reply(
+  user: User,
+  edit db: State,
+  edit tx: Tx,
+  seen: Seen<Subject>,
+  message: Message,
+) {
+  _ = as_seen(db, user, seen, :reply)
+  record(edit db, edit tx, seen.value.id, message, new_status: none)
+}
+
+export mutation retire(
+  user: User,
+  edit db: State,
+  edit tx: Tx,
+  seen: Seen<Subject>,
+  reason: Reason,
+  message: Message,
+) {
+  saved = as_seen(db, user, seen, :retire)
+  db.suggestions.put(seen.value.id, Suggestion { ..saved, status: :retired(reason) })
+  record(edit db, edit tx, seen.value.id, message, new_status: :retired(reason))
+}
+
+export mutation reopen(
+  user: User,
+  edit db: State,
+  edit tx: Tx,
+  seen: Seen<Subject>,
+  message: Message,
+) {
+  saved = as_seen(db, user, seen, :reopen)
+  db.suggestions.put(seen.value.id, Suggestion { ..saved, status: :open })
+  record(edit db, edit tx, seen.value.id, message, new_status: :open)
+}
+
+fn as_seen(db: State, user: User, seen: Seen<Subject>, action: access.Action) -> Suggestion {
+  id = seen.value.id
+  saved = access.suggestion(db, user, id, action)
+  seen.check_unchanged(Subject { id, wording: saved.wording, status: saved.status })
+  saved
+}
+
+fn record(edit db: State, edit tx: Tx, id: Str, message: Message, new_status: Status?) {
+  entry = Reply { planner_id: tx.user_id, message, sent_at: tx.now, new_status }
+  db.replies.insert((id, tx.new_id()), entry)
+}

@@ -1,0 +1,46 @@
+// How the saved rows may change. `State.rules` applies these, and state.tests breaks each on
+// purpose.
+part of state
+
+fn is_by_planner(tx: Tx) -> Bool { tx.role >= Role.planner.rank() }
+
+fn sets_only_own_name(before: State, after: State, tx: Tx) -> Bool {
+  is_by_planner(tx) or after.names.all_changes(before.names, (id, _, _) => id == tx.user_id)
+}
+
+// ## Suggestions
+
+fn posts_as_self(before: State, after: State, tx: Tx) -> Bool {
+  after.suggestions.all_new_values(
+    before.suggestions,
+    suggestion => suggestion.author_id,
+    id => id == tx.user_id and not is_by_planner(tx),
+  )
+}
+
+// ## Endorsements
+
+fn endorses_as_self(before: State, after: State, tx: Tx) -> Bool {
+  after.endorsements.changed_only_for(before.endorsements, tx.user_id)
+}
+
+fn endorses_only_open(before: State, after: State, tx: Tx) -> Bool {
+  after.endorsements.all_newly_endorsed(before.endorsements, id => {
+    not is_by_planner(tx) and after.suggestions.get(id)?.status == :open
+  })
+}
+
+// ## Planning
+
+fn only_adds_replies(before: State, after: State, tx: Tx) -> Bool {
+  after.replies.all_changes(before.replies, (_, old_reply, new_reply) => {
+    old_reply is none and is_by_planner(tx) and new_reply?.planner_id == tx.user_id
+  })
+}
+
+fn explains_new_status(before: State, after: State, tx: Tx) -> Bool {
+  after.suggestions.all_changes(before.suggestions, (id, old_row, new_row) => {
+    (old_row?.status else :open) == (new_row?.status else :open)
+      or (is_by_planner(tx) and after.replies.count_under(id) > before.replies.count_under(id))
+  })
+}
