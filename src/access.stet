@@ -29,6 +29,12 @@ pub fn may_read(user: User?, saved: Suggestion) -> Bool {
   saved.status != :retired(:removed) or standing(user) is :planner or user?.id == saved.author_id
 }
 
+// An author usually endorses their own suggestion, so naming them in public would name a supporter.
+pub fn byline(db: State, user: User?, saved: Suggestion) -> Text? {
+  if user?.id == saved.author_id { return "you" }
+  if standing(user) is :planner { db.names.get(saved.author_id) } else { none }
+}
+
 // A removed suggestion gets the same answer as one that never existed.
 pub fn visible_suggestion(db: State, user: User?, id: Str) -> Suggestion {
   if db.suggestions.get(id) is some(saved) and may_read(user, saved) { return saved }
@@ -46,6 +52,12 @@ pub fn suggestion(db: State, user: User, id: Str, action: Action) -> Suggestion 
   }
 
   saved
+}
+
+// The page offers just these, so it never has a button that the server would refuse.
+pub fn allowed_actions(user: User?, saved: Suggestion) -> List<Action> {
+  by_planner = is_planner(user else return [])
+  Action.all.filter(action => refusal(action, by_planner, saved.status is :open) is none)
 }
 
 // The first row that matches wins.

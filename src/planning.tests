@@ -1,5 +1,6 @@
 import tasks
-import server/scenarios { TestClient, anonymous }
+import test_tabs { css, open_tab }
+import server/scenarios { TestClient, anonymous, becomes_true }
 import ./account { joined, signed_in }
 import ./endorsing { endorse_all, endorsement_of }
 import ./main { play }
@@ -108,5 +109,65 @@ test "a planner can't undo a decision that they haven't seen" {
     expect planner.send(late) fails e and e.message == "This suggestion is already open."
     retire_as(planner, benches, :done)
     expect planner.send(late) fails e and e.message.contains("changed since you saw it")
+  })
+}
+
+// ## Through the page
+
+test "a planner replies, retires and reopens, and a resident sees each step" with test_tabs {
+  play(() => {
+    ann = joined("ann")
+    address = "/suggestions/{posted(ann, "Benches")}"
+    (office, home) = (invited("pat", :planner).0.open_tab(address), ann.open_tab(address))
+    expect home.is_visible("No planner has replied yet.")
+    expect not home.is_visible("Publish reply") and not home.is_visible("Retire…")
+
+    office.type("Your reply", " ")
+    office.click("Publish reply")
+    expect office.is_visible("Write a message of up to 2,000 characters.")
+    office.type("Your reply", "We're getting a quote.")
+    office.click("Publish reply")
+    expect becomes_true(2s, () => home.is_visible("Planners replied"))
+
+    office.click("Retire…")
+    office.click("Going ahead")
+    office.type("Explanation", "They're ordered.")
+    office.click("Retire it")
+    expect becomes_true(2s, () => home.is_visible("Retired"))
+    expect not home.is_visible("Endorse Benches")
+
+    office.click("Reopen…")
+    office.type("Explanation", "The supplier has closed.")
+    office.click("Reopen it")
+    expect becomes_true(2s, () => home.is_visible("Endorse Benches"))
+    expect home.texts(css(".reply p"))
+      == ["We're getting a quote.", "They're ordered.", "The supplier has closed."]
+    expect home.texts(css(".reply strong")) == ["pat", "pat", "pat"]
+    expect home.texts(css(".reply .badge")) == ["Going ahead", "Reopened"]
+  })
+}
+
+test "a reply is published once, even if the server's answer is lost" with test_tabs {
+  play(() => {
+    office = signed_in("admin").open_tab("/suggestions/{posted(joined("ann"), "Benches")}")
+    office.type("Your reply", "Thank you.")
+    office.set_network(:lost_reply(1))
+    office.click("Publish reply")
+    expect becomes_true(45s, () => office.value("Your reply") == "")
+    expect office.texts(css(".reply p")) == ["Thank you."]
+  })
+}
+
+test "a suggestion's screen gives its place, and names its author only to planners" with test_tabs {
+  play(() => {
+    town = settled_town()
+    towpath = "/suggestions/{town.riverside.ids[1]}"
+    neighbor = town.riverside.residents[0].open_tab(towpath)
+    expect neighbor.is_visible("Place 6 on the front page")
+    expect neighbor.texts(css(".weight")) == ["1 1/2"]
+    expect not neighbor.has_text(css(".byline"), " by ")
+    expect town.riverside.residents[1].open_tab(towpath).has_text(css(".byline"), "by you")
+    expect signed_in("admin").open_tab(towpath).has_text(css(".byline"), "by gus")
+    expect open_tab("/suggestions/{town.northgate.ids[5]}").is_visible("Not on the front page yet")
   })
 }

@@ -15,12 +15,23 @@ export mutation post(user: User, edit db: State, edit tx: Tx, wording: Wording) 
   id
 }
 
-pub data Detail { card: Card, replies: List<SignedReply> }
+pub data Detail {
+  card: Card,
+  author: Text?,
+  replies: List<SignedReply>,
+  allowed: List<access.Action>,
+}
+
 pub data SignedReply { planner: Text, message: Text, sent_at: Moment, new_status: Status? }
 
 export query detail(user: User?, db: State, id: Text) -> Detail by anyone {
   saved = access.visible_suggestion(db, user, id)
-  Detail { card: Card(db, id, saved), replies: replies_to(db, id) }
+  Detail {
+    card: Card(db, id, saved),
+    author: access.byline(db, user, saved),
+    replies: replies_to(db, id),
+    allowed: access.allowed_actions(user, saved),
+  }
 }
 
 fn replies_to(db: State, id: Str) -> List<SignedReply> {

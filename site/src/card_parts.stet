@@ -1,6 +1,7 @@
 // The pieces that show a suggestion, wherever it's listed.
 import calls
 import icons { Icon }
+import ../../share/status { Reason }
 import ../../src/account
 import ../../src/cards { Card }
 import ../../src/endorsing
@@ -21,7 +22,18 @@ pub view Facts(card: Card, children: view()) {
     <DistrictTag district={card.wording.district}/>
     <span class="supporters">{card.supporters.with_noun("supporter", "supporters")}</span>
     children()
+    if card.status is :retired(reason) {
+      <StatusBadge reason={reason}/>
+    } else if card.reply_count > 0 {
+      <span class="badge primary"><Icon name={icons.message_square}/>"Planners replied"</span>
+    }
   </p>
+}
+
+pub view StatusBadge(reason: Reason) {
+  <span class="badge" class.success={reason is :adopted | :done} class.danger={reason is :removed}>
+    {reason.label}
+  </span>
 }
 
 pub view EndorseButton(card: Card) {
@@ -40,7 +52,7 @@ pub view EndorseButton(card: Card) {
     }
   }
 
-  if @is_mine or (@me is some(me) and me.standing != :planner) {
+  if @is_mine or (card.status is :open and @me is some(me) and me.standing != :planner) {
     <button
       type="button"
       class="endorse"
