@@ -41,32 +41,62 @@ pub fn visible_suggestion(db: State, user: User?, id: Str) -> Suggestion {
   fail calls.not_found("That suggestion isn't on the board.")
 }
 
-pub type Action = endorse | reply | retire | reopen
+// To revise a suggestion is to reword it or delete it.
+pub type Action = endorse | revise | reply | retire | reopen
 
-// Returns the suggestion if `user` may do `action` to it. Otherwise the page shows why they may
-// not.
+// Returns the suggestion if `user` may do `action` to it. Otherwise the page shows why they can't.
 pub fn suggestion(db: State, user: User, id: Str, action: Action) -> Suggestion {
   saved = visible_suggestion(db, user, id)
-  if refusal(action, is_planner(user), saved.status is :open) is some(reason) {
-    fail calls.forbidden(reason)
-  }
-
+  if refusal(db, user, id, saved, action) is some(reason) { fail calls.forbidden(reason) }
   saved
 }
 
-// The page offers just these, so it never has a button that the server would refuse.
-pub fn allowed_actions(user: User?, saved: Suggestion) -> List<Action> {
-  by_planner = is_planner(user else return [])
-  Action.all.filter(action => refusal(action, by_planner, saved.status is :open) is none)
+// The page offers just these, so it has no button that the server would refuse.
+pub fn allowed_actions(db: State, user: User?, id: Str, saved: Suggestion) -> List<Action> {
+  signed_in = user else return []
+  Action.all.filter(action => refusal(db, signed_in, id, saved, action) is none)
 }
 
-// The first row that matches wins.
-table refusal(action: Action, by_planner: Bool, is_open: Bool) -> Str? {
-  :endorse | true  | _     => "Only residents can endorse suggestions."
-  :endorse | false | false => "This suggestion has been retired, so it can't be endorsed."
-  :endorse | false | true  => none
-  _        | false | _     => "Only planners can do that."
-  :retire  | true  | false => "This suggestion has already been retired."
-  :reopen  | true  | true  => "This suggestion is already open."
-  _        | true  | _     => none
+fn refusal(db: State, user: User, id: Str, saved: Suggestion, action: Action) -> Text? {
+  // State.rules would hold even if everything were refused, so these say exactly who is let
+  // through.
+  claim if action is :endorse {
+    (result is none) == (user.role < Role.planner.rank() and saved.status is :open)
+  }
+
+  claim if action is :retire {
+    (result is none) == (user.role >= Role.planner.rank() and saved.status is :open)
+  }
+
+  is_open = saved.status is :open
+  match action {
+    :endorse => endorsing_refusal(is_planner(user), is_open)
+    :revise => revising_refusal(
+      is_author: saved.author_id == user.id,
+      is_answered: db.replies.count_under(id) > 0,
+      is_endorsed: db.endorsements.total(id) > 0,
+    )
+    :reply | :retire | :reopen => planning_refusal(action, is_planner(user), is_open)
+  }
+}
+
+// In each table, the first row that matches wins.
+table endorsing_refusal(by_planner: Bool, is_open: Bool) -> Text? {
+  true | _     => "Only residents can endorse suggestions."
+  _    | false => "This suggestion has been retired, so it can't be endorsed."
+  _    | _     => none
+}
+
+table revising_refusal(is_author: Bool, is_answered: Bool, is_endorsed: Bool) -> Text? {
+  false | _    | _    => "Only its author can change a suggestion."
+  _     | true | _    => "A planner has replied to this suggestion, so it can't be changed."
+  _     | _    | true => "This suggestion has been endorsed, so it can't be changed."
+  _     | _    | _    => none
+}
+
+table planning_refusal(action: Action, by_planner: Bool, is_open: Bool) -> Text? {
+  _       | false | _     => "Only planners can do that."
+  :retire | _     | false => "This suggestion has already been retired."
+  :reopen | _     | true  => "This suggestion is already open."
+  _       | _     | _     => none
 }

@@ -18,6 +18,18 @@ fn posts_as_self(before: State, after: State, tx: Tx) -> Bool {
   )
 }
 
+// Apart from its status, a suggestion changes only by its author's hand, and only while nobody has
+// endorsed or answered it.
+fn revises_only_untouched(before: State, after: State, tx: Tx) -> Bool {
+  after.suggestions.all_changes(before.suggestions, (id, old_row, new_row) => {
+    earlier = old_row else return true
+    (new_row?.wording == earlier.wording and new_row?.author_id == earlier.author_id)
+      or (earlier.author_id == tx.user_id
+        and after.endorsements.total(id) == 0
+        and after.replies.count_under(id) == 0)
+  })
+}
+
 // ## Endorsements
 
 fn endorses_as_self(before: State, after: State, tx: Tx) -> Bool {

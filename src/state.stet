@@ -78,6 +78,12 @@ pub State is saved_state.Stored {
     )
     proved require kept_authors
 
+    kept_wording = tx.keeps_rule(
+      "only its author can revise a suggestion, until it's endorsed or answered",
+      revises_only_untouched(before, after, tx),
+    )
+    proved require kept_wording
+
     kept_own = tx.keeps_rule(
       "only its owner can give or take back an endorsement",
       endorses_as_self(before, after, tx),

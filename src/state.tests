@@ -38,6 +38,23 @@ test "only a resident can post, and only in their own name" {
   expect not is_allowed("ann", Role.planner.rank(), db => db.suggestions.put("2", benches()))
 }
 
+fn revise(edit db: State, id: Str, is_deleting: Bool) {
+  if is_deleting {
+    db.suggestions.remove(id)
+  } else {
+    _ = db.suggestions.update(id, row => row.wording.title = "A casino")
+  }
+}
+
+test "only its author can revise a suggestion, until it's endorsed or answered" {
+  is_deleting = each(false, true)
+  expect is_allowed("ann", db => revise(edit db, "1", is_deleting))
+  expect not is_allowed("bo", db => revise(edit db, "1", is_deleting))
+  expect not is_allowed("pat", Role.admin.rank(), db => revise(edit db, "1", is_deleting))
+  expect not is_allowed("ann", db => revise(edit db, "endorsed", is_deleting))
+  expect not is_allowed("ann", db => revise(edit db, "answered", is_deleting))
+}
+
 test "only its owner can give or take back an endorsement" {
   expect is_allowed("bo", db => forge(edit db.endorsements, "bo", "1"))
   expect not is_allowed("ann", db => forge(edit db.endorsements, "bo", "1"))

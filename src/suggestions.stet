@@ -1,4 +1,5 @@
-// Posting a suggestion, and reading one.
+// Posting a suggestion, revising it, and reading it.
+import calls { Edit, Seen }
 import server/backend { Tx, User }
 import ../share/status { Status }
 import ./access
@@ -13,6 +14,19 @@ export mutation post(user: User, edit db: State, edit tx: Tx, wording: Wording) 
   id = tx.new_id()
   db.suggestions.insert(id, Suggestion { wording, author_id: user.id, posted_at: tx.now })
   id
+}
+
+export mutation reword(user: User, edit db: State, id: Text, change: Edit<Wording>) -> Wording {
+  saved = access.suggestion(db, user, id, :revise)
+  wording = change.over(saved.wording)
+  db.suggestions.put(id, Suggestion { ..saved, wording })
+  wording
+}
+
+export mutation delete(user: User, edit db: State, id: Text, seen: Seen<Wording>) {
+  saved = access.suggestion(db, user, id, :revise)
+  seen.check_unchanged(saved.wording)
+  db.suggestions.remove(id)
 }
 
 pub data Detail {
@@ -30,7 +44,7 @@ export query detail(user: User?, db: State, id: Text) -> Detail by anyone {
     card: Card(db, id, saved),
     author: access.byline(db, user, saved),
     replies: replies_to(db, id),
-    allowed: access.allowed_actions(user, saved),
+    allowed: access.allowed_actions(db, user, id, saved),
   }
 }
 

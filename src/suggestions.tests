@@ -1,7 +1,10 @@
+import tasks
 import test_tabs { css }
 import server/scenarios { TestClient, anonymous, kill, start, wait }
 import ./account { joined, signed_in }
+import ./endorsing { endorse_all, endorsement_of }
 import ./main { play }
+import ./planning { reply_as }
 import ./wording { District, Title }
 
 // Returns the new suggestion's id.
@@ -46,6 +49,48 @@ test "a resident's sixth suggestion has to wait until their first is a day old" 
   })
 }
 
+fn rewording(id: Str, title: Title) -> calls.ExportCall<Wording> {
+  Server.suggestions.reword(id, Edit.of(card(id).wording, Wording { title }))
+}
+
+fn expect_no_revising(person: TestClient, id: Str, reason: Str) {
+  deleting = Server.suggestions.delete(id, Seen.of(card(id).wording))
+  expect person.send(deleting) fails e and e.message.contains(reason)
+  expect person.send(rewording(id, "A casino")) fails e and e.message.contains(reason)
+  expect not person.send(Server.suggestions.detail(id)).allowed.has(:revise)
+}
+
+test "only its author can revise a suggestion, until it's endorsed or answered" with scenarios {
+  play(() => {
+    (ann, bo, planner) = (joined("ann"), joined("bo"), signed_in("admin"))
+    (benches, trees) = (posted(ann, "Benches"), posted(ann, "Trees"))
+    expect_no_revising(bo, benches, "Only its author")
+    expect_no_revising(planner, benches, "Only its author")
+    endorse_all(bo, [benches])
+    expect_no_revising(ann, benches, "has been endorsed")
+    reply_as(planner, trees)
+    expect_no_revising(ann, trees, "A planner has replied")
+  })
+}
+
+test "if an endorsement races a rewording, nobody ends up endorsing the new words" with scenarios {
+  play(() => {
+    simulate(only: [], () => {
+      (ann, bo) = (joined("ann"), joined("bo"))
+      id = posted(ann, "Benches")
+      (changing, endorsing) = (rewording(id, "A casino"), endorsement_of(id))
+      _ = tasks.map_index(2, i => if i == 0 {
+        ann.post_call(changing)
+      } else {
+        bo.post_call(endorsing)
+      })
+
+      outcome = (card(id).wording.title, card(id).supporters)
+      expect outcome == ("Benches", 1) or outcome == ("A casino", 0)
+    })
+  })
+}
+
 // ## Through the page
 
 test "a resident posts a suggestion, but not without a title" with scenarios, test_tabs {
@@ -59,5 +104,40 @@ test "a resident posts a suggestion, but not without a title" with scenarios, te
     tab.type("Title", "More benches")
     tab.click("Post suggestion")
     expect tab.texts(css("h1")) == ["More benches"] and tab.is_visible("There's nowhere to sit.")
+  })
+}
+
+test "an author rewords a suggestion, and then deletes it" with scenarios, test_tabs {
+  play(() => {
+    ann = joined("ann")
+    id = posted(ann, "Bences")
+    tab = ann.open_tab("/suggestions/{id}")
+    tab.click("Edit")
+    tab.type("Title", "Benches")
+    tab.click("Save")
+    expect tab.texts(css("h1")) == ["Benches"]
+
+    tab.click("Delete")
+    tab.click("Delete it")
+    expect tab.address() == "/" and tab.is_visible("Your suggestion has been deleted.")
+    tab.visit("/suggestions/{id}")
+    expect tab.is_visible("That suggestion isn't on the board.")
+  })
+}
+
+test "an endorsement that's overtaken by a rewording is refused once" with scenarios, test_tabs {
+  play(() => {
+    ann = joined("ann")
+    id = posted(ann, "Benches")
+    tab = joined("bo").open_tab("/")
+    tab.set_network(:late_request(2s))
+    tab.click("Endorse Benches")
+    _ = ann.send(rewording(id, "A casino"))
+    wait(10s)
+    expect tab.has_text(css("body"), "changed since") and card(id).supporters == 0
+
+    tab.set_network(:ok)
+    tab.click("Endorse A casino")
+    expect card(id).supporters == 1
   })
 }

@@ -2,7 +2,9 @@
 import avatar { Avatar }
 import icons { Icon }
 import router
+import widgets/dialog
 import widgets/menus
+import widgets/toasts
 import widgets/tooltips
 import ../../src/account
 import ./sign_in { SignInAgain, SignInDialog }
@@ -42,6 +44,8 @@ pub view Shell(children: view()) in Layout {
     children()
   </div>
   <SignInDialog/>
+  <dialog.ConfirmDialog/>
+  <toasts.ToastList/>
   <tooltips.Tooltips/>
 }
 

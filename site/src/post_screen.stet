@@ -5,7 +5,8 @@ import router
 import ../../src/account
 import ../../src/suggestions
 import ../../src/wording { Wording }
-import ./layout { Field, Shell }
+import ./layout { Shell }
+import ./wording_fields { WordingFields }
 
 view PostScreen() at "/new" in Shell {
   var draft = Draft<Wording>.blank()
@@ -22,9 +23,7 @@ view PostScreen() at "/new" in Shell {
         router.push("/suggestions/{id}")
       }
     >
-      <Field label="Title" value={edit @draft.title} required/>
-      <Field label="District" value={edit @draft.district}/>
-      <label>"Details" <textarea value={edit @draft.details}></textarea></label>
+      <WordingFields wording={edit @draft}/>
       <button class="primary">"Post suggestion"</button>
     </form>
   </main>

@@ -5,6 +5,7 @@ import ../../src/cards { Card }
 import ../../src/planning { Subject }
 import ../../src/ranking
 import ../../src/suggestions { SignedReply }
+import ./author_tools { AuthorTools }
 import ./card_parts { EndorseButton, Facts, StatusBadge }
 import ./layout { Shell }
 import ./planner_forms { DecisionButton, ReplyForm }
@@ -45,6 +46,7 @@ view SuggestionScreen(id: Text) at "/suggestions/{id}" in Shell {
             <DecisionButton subject={@subject} decision={:reopen}/>
           }
         </section>
+        if @detail.allowed.has(:revise) { <AuthorTools card={@card}/> }
       </aside>
     </div>
   </main>
