@@ -4,6 +4,7 @@ import calls { CallError }
 import site
 import ./layout { Shell }
 import ./account_screen
+import ./browse_screen
 import ./front_screen
 import ./people_screen
 import ./post_screen

@@ -32,6 +32,9 @@ pub view Shell(children: view()) in Layout {
       <a class="brand" href="/"><Icon name={icons.landmark}/>"Front Page"</a>
       <nav aria-label="Main">
         <a href="/" aria-current={current("")}><Icon name={icons.newspaper}/>"Top ten"</a>
+        <a href="/suggestions" aria-current={current("suggestions")}>
+          <Icon name={icons.lightbulb}/>"Suggestions"
+        </a>
       </nav>
       <div class="row">
         if @me.standing is :visitor {

@@ -1,0 +1,79 @@
+// Finding suggestions, whether or not they have a place.
+import text_search
+import server/backend { User }
+import ./access
+import ./cards { Card }
+import ./state { State, Suggestion }
+import ./wording { Wording }
+
+// `endorsed` and `posted` are the user's own.
+pub type Shelf = open | retired | endorsed | posted
+pub type Order = newest | most_supporters | fewest_supporters
+
+// An empty `district` matches them all.
+pub data Filter {
+  shelf: Shelf = :open,
+  search: Text = "",
+  district: Text = "",
+  order: Order = :newest,
+  page: Int = 1,
+}
+
+pub data Listing { cards: List<Card>, total: Size, page: Size, page_count: Size }
+
+const page_size = 20
+
+// Only the start of a search is used, so that a long one can't keep the server busy.
+const max_search_bytes = 200
+
+export query list(user: User?, db: State, filter: Filter) -> Listing by anyone {
+  words = search_words(filter.search)
+  var found = List<Card>()
+  for (id, saved) in shelved(db, user, filter.shelf).reversed() {
+    if filter.district != "" and filter.district != saved.wording.district { continue }
+    if access.may_read(user, saved) and mentions_all(saved.wording, words) {
+      found.push(Card(db, id, saved))
+    }
+  }
+
+  match filter.order {
+    :newest => {}
+    :most_supporters => found.sort_by(card => -card.supporters)
+    :fewest_supporters => found.sort_by(card => card.supporters)
+  }
+
+  page_of(found, filter.page)
+}
+
+// Oldest first.
+fn shelved(db: State, user: User?, shelf: Shelf) -> List<(Text, Suggestion)> {
+  match shelf {
+    :open => db.suggestions.all_by(it => it.open).to_list()
+    :retired => db.suggestions.all().to_list().filter(((_, saved)) => saved.status is not :open)
+    :endorsed => db.suggestions.get_all(db.endorsements.choices_of(user else return []))
+    :posted => db.suggestions.all_by(it => it.author).under(user?.id else return []).to_list()
+  }
+}
+
+fn search_words(search: Str) -> List<Text> {
+  text_search.fold(search.first_bytes(max_search_bytes)).words().list().map(word => Text(word))
+}
+
+fn mentions_all(wording: Wording, words: [Text]) -> Bool {
+  if words.is_empty() { return true }
+  text = text_search.fold("{wording.title} {wording.details} {wording.district}")
+  words.all(word => text.contains(word))
+}
+
+// A page that doesn't exist gives the nearest one that does.
+fn page_of(found: [Card], wanted: Int) -> Listing {
+  page_count = max(1, found.size.ceil_div(page_size))
+  page = wanted.clamp(1, page_count)
+  start = (page - 1) * page_size
+  Listing {
+    cards: found[start..min(start + page_size, found.size)],
+    total: found.size,
+    page,
+    page_count,
+  }
+}

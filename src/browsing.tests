@@ -1,0 +1,74 @@
+import test_tabs { css, open_tab }
+import server/scenarios { anonymous }
+import ./account { joined, signed_in }
+import ./main { play }
+import ./planning { retire_as }
+import ./ranking { titles }
+import ./suggestions { posted }
+import ./town { settled_town }
+
+with scenarios, test_tabs
+
+test "a visitor searches, filters and sorts the open suggestions" {
+  play(() => {
+    _ = settled_town()
+    tab = open_tab("/suggestions")
+    expect tab.is_visible("15 suggestions") and not tab.is_visible("You endorsed")
+
+    tab.type("Search", "SCHOOL")
+    expect titles(tab) == ["A crossing by the primary school", "A footbridge at the weir"]
+    expect tab.texts(css(".placed")) == ["Place 5", "Place 9"]
+    tab.type("Order", "fewest_supporters")
+    expect titles(tab) == ["A footbridge at the weir", "A crossing by the primary school"]
+    tab.type("Search", "weir school")
+    expect titles(tab) == ["A footbridge at the weir"]
+
+    tab.type("District", "Old Mill")
+    expect tab.has_text(css("main"), "Nothing here matches.")
+    tab.type("Search", "")
+    expect titles(tab) == ["A night bus to the hospital", "Reopen the branch library"]
+  })
+}
+
+test "the newest suggestion comes last by supporters if it has none" {
+  play(() => {
+    _ = (settled_town(), posted(joined("kim"), "A skate park"))
+    expect titles(open_tab("/suggestions"))[0] == "A skate park"
+    expect titles(open_tab("/suggestions?order=most_supporters"))[15] == "A skate park"
+  })
+}
+
+test "each tab has its own suggestions, and a removed one is listed only for its author" {
+  play(() => {
+    (riverside, planner) = (settled_town().riverside, signed_in("admin"))
+    retire_as(planner, riverside.ids[0], :done)
+    retire_as(planner, riverside.ids[1], :removed)
+
+    flo = riverside.residents[0].open_tab("/suggestions")
+    expect flo.is_visible("13 suggestions")
+    flo.click("Retired")
+    expect titles(flo) == ["Repair the flood wall"] and flo.is_visible("Done")
+    flo.click("You endorsed")
+    expect titles(flo) == ["A footbridge at the weir", "Repair the flood wall"]
+
+    gus = riverside.residents[1].open_tab("/suggestions?shelf=posted")
+    expect titles(gus) == ["Light the towpath"] and gus.is_visible("Removed")
+    expect anonymous().send(Server.browsing.list(Filter { shelf: :endorsed })).total == 0
+  })
+}
+
+test "the second page starts where the first one ends" {
+  play(() => {
+    authors = ["ann", "bo", "cy", "di", "ed"].map(name => joined(name))
+    for number in 1..=22 { _ = posted(authors[number % 5], "Idea {number}") }
+
+    tab = open_tab("/suggestions")
+    expect titles(tab).size == 20 and titles(tab)[19] == "Idea 3"
+    tab.click("Next page")
+    expect titles(tab) == ["Idea 2", "Idea 1"]
+    tab.type("Search", "idea")
+    expect titles(tab)[0] == "Idea 22"
+    expect titles(open_tab("/suggestions?page=99")) == ["Idea 2", "Idea 1"]
+    expect titles(open_tab("/suggestions?page=-1"))[0] == "Idea 22"
+  })
+}
