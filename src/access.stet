@@ -16,13 +16,13 @@ pub fn standing(user: User?) -> Standing {
 
 fn is_planner(user: User) -> Bool { user.role >= Role.planner.rank() }
 
-pub fn check_may_post(db: State, user: User, now: Moment) {
-  if is_planner(user) { fail calls.forbidden("Only residents can post suggestions.") }
+// Returns why `user` may not post a suggestion now, or none if they may.
+pub fn posting_refusal(db: State, user: User, now: Moment) -> Text? {
+  if is_planner(user) { return "Only residents can post suggestions." }
 
   recent = db.suggestions.all_by(it => it.author).under(user.id).after((user.id, now - 24h))
-  if recent.count() >= max_posts_a_day {
-    fail calls.forbidden("You've posted five suggestions in the last 24 hours. Try again tomorrow.")
-  }
+  if recent.count() < max_posts_a_day { return none }
+  "You've posted five suggestions in the last 24 hours. Try again tomorrow."
 }
 
 pub fn may_read(user: User?, saved: Suggestion) -> Bool {

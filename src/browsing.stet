@@ -45,6 +45,22 @@ export query list(user: User?, db: State, filter: Filter) -> Listing by anyone {
   page_of(found, filter.page)
 }
 
+// Returns the three open suggestions whose titles have the most words in common with this one.
+// Short words, such as "the", don't count.
+export query similar(db: State, title: Text) -> List<Card> by anyone {
+  words = search_words(title).filter(word => word.size > 3)
+  var found = List<(Size, Card)>()
+  for (id, saved) in shelved(db, none, :open) {
+    other_title = text_search.fold(saved.wording.title)
+    in_common = words.count(word => other_title.contains(word))
+    if in_common > 0 { found.push((in_common, Card(db, id, saved))) }
+  }
+
+  found.sort_by(((in_common, card)) => (-in_common, -card.supporters))
+  found.truncate(3)
+  found.map(((_, card)) => card)
+}
+
 // Oldest first.
 fn shelved(db: State, user: User?, shelf: Shelf) -> List<(Text, Suggestion)> {
   match shelf {

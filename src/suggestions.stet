@@ -1,24 +1,30 @@
 // Posting a suggestion, revising it, and reading it.
 import calls { Edit, Seen }
-import server/backend { Tx, User }
+import server/backend { Now, Tx, User }
 import ../share/status { Status }
 import ./access
 import ./account
 import ./cards { Card }
+import ./districts
 import ./state { State, Suggestion }
 import ./wording { Wording }
 
+// Lets the form say so before anything has been typed.
+export query why_not_post(user: User, now: Now, db: State) -> Text? {
+  access.posting_refusal(db, user, now)
+}
+
 // Returns the new suggestion's id.
-export mutation post(user: User, edit db: State, edit tx: Tx, wording: Wording) -> Text {
-  access.check_may_post(db, user, tx.now)
-  id = tx.new_id()
+export mutation post(user: User, edit db: State, edit tx: Tx, typed: Wording) -> Text {
+  if access.posting_refusal(db, user, tx.now) is some(reason) { fail calls.forbidden(reason) }
+  (id, wording) = (tx.new_id(), districts.respelled(db, typed))
   db.suggestions.insert(id, Suggestion { wording, author_id: user.id, posted_at: tx.now })
   id
 }
 
 export mutation reword(user: User, edit db: State, id: Text, change: Edit<Wording>) -> Wording {
   saved = access.suggestion(db, user, id, :revise)
-  wording = change.over(saved.wording)
+  wording = districts.respelled(db, change.over(saved.wording), except: id)
   db.suggestions.put(id, Suggestion { ..saved, wording })
   wording
 }

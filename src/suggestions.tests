@@ -34,13 +34,17 @@ test "visitors and planners can't post" with scenarios {
   })
 }
 
-test "a resident's sixth suggestion has to wait until their first is a day old" with scenarios {
+test "a resident's sixth suggestion has to wait until their first is a day old"
+    with scenarios, test_tabs {
   play(() => {
     ann = joined("ann")
     _ = posted(ann, "The first")
     wait(23h)
     for _ in 0..4 { _ = posted(ann, "Another") }
     expect posted(ann, "The sixth") fails e and e.message.contains("five suggestions")
+    tab = ann.open_tab("/new")
+    expect tab.has_text(css(".alert"), "five suggestions") and tab.is_disabled("Post suggestion")
+    tab.close()
     _ = posted(joined("bo"), "Someone else's")
 
     wait(61m)
@@ -91,6 +95,17 @@ test "if an endorsement races a rewording, nobody ends up endorsing the new word
   })
 }
 
+test "a district keeps one spelling, which its first author can correct" with scenarios {
+  play(() => {
+    ann = joined("ann")
+    first = card(posted(ann, "Benches", "old mill "))
+    corrected = Wording { ..first.wording, district: "Old Mill" }
+    _ = ann.send(Server.suggestions.reword(first.id, Edit.of(first.wording, corrected)))
+    _ = (posted(ann, "Trees", " OLD MILL"), posted(ann, "Buses", "  "))
+    expect ann.send(Server.districts.all()) == ["Old Mill"]
+  })
+}
+
 // ## Through the page
 
 test "a resident posts a suggestion, but not without a title" with scenarios, test_tabs {
@@ -104,6 +119,26 @@ test "a resident posts a suggestion, but not without a title" with scenarios, te
     tab.type("Title", "More benches")
     tab.click("Post suggestion")
     expect tab.texts(css("h1")) == ["More benches"] and tab.is_visible("There's nowhere to sit.")
+  })
+}
+
+test "the form offers known districts, and similar suggestions to endorse"
+    with scenarios, test_tabs {
+  play(() => {
+    bo = joined("bo")
+    _ = (posted(bo, "Clean the canal"), posted(bo, "Light the park"))
+    towpath = posted(bo, "Light the towpath", "Riverside")
+
+    tab = joined("ann").open_tab("/new")
+    tab.type("Title", "Light up the Towpath")
+    expect tab.texts(css(".similar h2")) == ["Light the towpath", "Light the park"]
+    tab.click("Endorse Light the towpath")
+    expect card(towpath).supporters == 1
+
+    tab.type("District", "riv")
+    tab.click(css("[role=option]"))
+    tab.click("Post suggestion")
+    expect tab.texts(css(".district")) == ["Riverside"] and tab.is_visible("0 supporters")
   })
 }
 
