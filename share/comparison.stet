@@ -1,13 +1,15 @@
 // What it takes to compare the count with an ordinary board, which ranks by totals.
 import ./count { Ballot }
 
-// Ties go to the older suggestion here too.
 pub fn fill_by_totals(suggestion_count: Size, ballots: [Ballot]) -> List<Int> {
-  totals = count.remaining_weights(suggestion_count, ballots, [])
-  var ranked = List.filled_by(suggestion_count, i => Int(i))
-  ranked.sort_by(suggestion => (-totals[suggestion], suggestion))
+  var ranked = heaviest_first(count.remaining_weights(suggestion_count, ballots, []))
   ranked.truncate(count.front_page_size)
   ranked
+}
+
+// Returns the suggestions' numbers. Ties go to the older one here too.
+pub fn heaviest_first(weights: [Int]) -> List<Int> {
+  List.filled_by(weights.size, i => Int(i)).sorted_by(i => (-weights[i], i))
 }
 
 // How many residents have at least one of their choices placed.

@@ -38,6 +38,19 @@ fn by_totals(db: State, tally: Tally) -> ByTotals {
   }
 }
 
+// The contest for one place. The winner comes first.
+pub data Round { leaders: List<Contender> }
+
+// `supporters_by_places[n]` is how many of its supporters already held n places.
+pub data Contender { card: Card, weight: Int, supporters_by_places: List<Int> }
+
+const runners_up_shown = 4
+
+export query rounds(db: State) -> List<Round> by anyone {
+  tally = Tally(db)
+  List.filled_by(tally.placed.size, place => tally.round(db, place))
+}
+
 // A finished count. A suggestion's number is its position in `ids`.
 type Tally { ids: List<Text>, ballots: List<Ballot>, placed: List<Int> }
 
@@ -50,6 +63,31 @@ fn Tally.new(db: State) -> Tally {
 
 fn Tally.weights_for(self, place: Int) -> List<Int> {
   count.remaining_weights(@ids.size, @ballots, @placed[..place])
+}
+
+fn Tally.round(self, db: State, place: Int) -> Round {
+  weights = @weights_for(place)
+  var runners_up = comparison.heaviest_first(weights).filter(it => not @placed[..=place].has(it))
+  runners_up.truncate(runners_up_shown)
+
+  leaders = ([@placed[place]] + runners_up).map(suggestion => Contender {
+    card: @card(db, suggestion),
+    weight: weights[suggestion],
+    supporters_by_places: @supporters_by_places(suggestion, place),
+  })
+
+  Round { leaders }
+}
+
+fn Tally.supporters_by_places(self, suggestion: Int, place: Int) -> List<Int> {
+  var supporters = List.filled(place + 1, 0)
+  for ballot in @ballots {
+    if ballot.has(suggestion) {
+      supporters[count.choices_placed(ballot, @placed[..place])] += 1
+    }
+  }
+
+  supporters
 }
 
 fn Tally.card(self, db: State, suggestion: Int) -> Card {

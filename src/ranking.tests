@@ -124,6 +124,40 @@ test "a resident who has no place is told so" with scenarios, test_tabs {
   })
 }
 
+// ## Following the count
+
+test "each round shows its leaders, their arithmetic and why the winner won"
+    with scenarios, test_tabs {
+  play(() => {
+    _ = settled_town()
+    tab = open_tab("/count")
+    expect tab.has_text(css(".verdict"), "exact tie")
+
+    tab.click("Place 6")
+    expect titles(tab)[..3]
+      == ["Light the towpath", "A footbridge at the weir", "Longer hours at the pool"]
+    expect tab.texts(css(".result")) == ["1 1/2", "1 1/2", "1 1/4", "1 1/4", "1 1/4"]
+    expect tab.texts(css(".arithmetic"))[1..3] == ["3 supporters × 1/2", "5 supporters × 1/4"]
+    expect tab.attribute(css(".winner .total"), "style")?.contains("60%") == true
+    expect tab.attribute(css(".winner .left"), "style")?.contains("30%") == true
+  })
+}
+
+test "supporters who hold different numbers of places are added up apart"
+    with scenarios, test_tabs {
+  play(() => {
+    tab = open_tab("/count?place=2")
+    expect tab.has_text(css("main"), "There's nothing to count")
+
+    town = settled_town()
+    endorse_all(town.northgate.residents[0], [town.riverside.ids[2]])
+    tab.reload()
+    expect tab.texts(css(".winner .arithmetic")) == ["3 supporters × 1 + 1 supporter × 1/2"]
+    expect tab.texts(css(".winner .result")) == ["3 1/2"]
+    expect tab.has_text(css(".verdict"), "“A footbridge at the weir” wins with fewer supporters")
+  })
+}
+
 // ## Against a slow model
 // The count itself is proved. This also covers the step from saved rows to ballots and back.
 

@@ -5,6 +5,7 @@ import site
 import ./layout { Shell }
 import ./account_screen
 import ./browse_screen
+import ./count_screen
 import ./front_screen
 import ./people_screen
 import ./post_screen

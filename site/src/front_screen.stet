@@ -42,7 +42,9 @@ view PlaceRow(number: Int, place: Place) {
   <li>
     <span class="place-number">"{number}"</span>
     <Summary card={place.card}>
-      <span>"Placed with weight " <Weight weight={place.weight}/></span>
+      <a class="muted" href="/count?place={number}">
+        "Placed with weight " <Weight weight={place.weight}/>
+      </a>
     </Summary>
     <EndorseButton card={place.card}/>
   </li>

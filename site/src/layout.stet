@@ -35,6 +35,7 @@ pub view Shell(children: view()) in Layout {
         <a href="/suggestions" aria-current={current("suggestions")}>
           <Icon name={icons.lightbulb}/>"Suggestions"
         </a>
+        <a href="/count" aria-current={current("count")}><Icon name={icons.scale}/>"The count"</a>
       </nav>
       <div class="row">
         if @me.standing is :visitor {

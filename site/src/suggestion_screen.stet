@@ -66,6 +66,7 @@ view Standing(card: Card) {
   if places.find_where(place => place.card.id == card.id) is some(position) {
     <h2>"Place {position + 1} on the front page"</h2>
     <p>"It won that place with a weight of " <Weight weight={places[position].weight}/> "."</p>
+    <a href="/count?place={position + 1}">"See how it was counted"</a>
   } else {
     <h2>"Not on the front page yet"</h2>
     <p>"Its supporters who have no place so far count the most toward getting it there."</p>
