@@ -158,6 +158,19 @@ test "supporters who hold different numbers of places are added up apart"
   })
 }
 
+test "the made-up city's places follow its sliders" with scenarios, test_tabs {
+  play(() => {
+    tab = open_tab("/how")
+    expect tab.texts(css("label b")) == ["5 places", "3 places", "2 places"]
+    expect tab.texts(css(".lineup strong")) == ["100 of 100 residents", "50 of 100 residents"]
+
+    // Harbor's 30/2 ties with this group's 90/6 for the last place, and Harbor's is older.
+    tab.type("The Hills", "90")
+    expect tab.texts(css("label b")) == ["3 places", "2 places", "5 places"]
+    expect tab.count(css(".lineup:last-of-type .tint-3")) == 10
+  })
+}
+
 // ## Against a slow model
 // The count itself is proved. This also covers the step from saved rows to ballots and back.
 

@@ -7,6 +7,7 @@ import ./account_screen
 import ./browse_screen
 import ./count_screen
 import ./front_screen
+import ./how_screen
 import ./people_screen
 import ./post_screen
 import ./reset_screens

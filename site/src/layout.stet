@@ -36,6 +36,7 @@ pub view Shell(children: view()) in Layout {
           <Icon name={icons.lightbulb}/>"Suggestions"
         </a>
         <a href="/count" aria-current={current("count")}><Icon name={icons.scale}/>"The count"</a>
+        <a href="/how" aria-current={current("how")}><Icon name={icons.info}/>"How it works"</a>
       </nav>
       <div class="row">
         if @me.standing is :visitor {

@@ -16,6 +16,7 @@ pub view ReachCard(front: FrontPage) {
         "Each square is a place, in its district's color. The figures cover everyone who endorses an open suggestion."
       </small>
     </p>
+    <a href="/how">"How the places are shared"</a>
   </section>
 }
 

@@ -1,0 +1,60 @@
+// The rules in plain words, and a made-up city to try them on.
+import ./layout { Shell }
+import ./made_up_city { MadeUpCity }
+
+view HowScreen() at "/how" in Shell {
+  <title>"How it works"</title>
+  <main class="flow">
+    <hgroup>
+      <h1>"How it works"</h1>
+      <p>
+        "On most boards, the largest group takes every top spot. On this one, a group that sticks together wins places in proportion to its size."
+      </p>
+    </hgroup>
+    <ol class="steps">
+      <li>
+        <h2>"Endorse what you like"</h2>
+        <p>
+          "Back as many suggestions as you want, once each. You can change your mind at any time."
+        </p>
+      </li>
+      <li>
+        <h2>"Places fill one at a time"</h2>
+        <p>
+          "Each goes to the suggestion with the most weight. Nothing is rounded, and the older one wins a tie."
+        </p>
+      </li>
+      <li>
+        <h2>"Winners make room"</h2>
+        <p>
+          "Once one of your choices is placed, you count as a half. After two you count as a third, and so on."
+        </p>
+      </li>
+    </ol>
+    <MadeUpCity/>
+    <Questions/>
+  </main>
+}
+
+view Questions() {
+  <div>
+    <details name="questions">
+      <summary>"Who can see what I endorse?"</summary>
+      <p>
+        "The board shows that only to you. Everyone else, planners included, sees totals and weights with no names. It's stored with your account, so whoever runs the server could read it from the disk."
+      </p>
+    </details>
+    <details name="questions">
+      <summary>"Are places reserved for districts?"</summary>
+      <p>
+        "No. The count never looks at districts, and nobody is asked where they live. A group is just people who endorse the same things, whether they're neighbors, cyclists or night workers."
+      </p>
+    </details>
+    <details name="questions">
+      <summary>"What happens when a suggestion is retired?"</summary>
+      <p>
+        "A planner says why, and it leaves the count. Its supporters get their weight back for their other choices, and the front page is filled again."
+      </p>
+    </details>
+  </div>
+}

@@ -1,0 +1,14 @@
+h2 { font: 700 1.4rem var(--font-heading) }
+label { --primary: var(--tint) }
+input { width: 100%; accent-color: var(--tint) }
+
+.square {
+  display: grid;
+  place-items: center;
+  aspect-ratio: 1;
+  border-radius: 4px;
+  background: var(--tint);
+  color: white;
+  font-weight: 600;
+  transition: background 0.2s;
+}
