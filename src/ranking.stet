@@ -51,6 +51,11 @@ export query rounds(db: State) -> List<Round> by anyone {
   List.filled_by(tally.placed.size, place => tally.round(db, place))
 }
 
+pub fn placed_ids(db: State) -> List<Text> {
+  tally = Tally(db)
+  tally.placed.map(suggestion => tally.ids[suggestion])
+}
+
 // A finished count. A suggestion's number is its position in `ids`.
 type Tally { ids: List<Text>, ballots: List<Ballot>, placed: List<Int> }
 

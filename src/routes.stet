@@ -4,6 +4,7 @@ import server/http
 import ./account
 import ./account_mail
 import ./browsing
+import ./desk
 import ./districts
 import ./endorsing
 import ./people
@@ -24,6 +25,7 @@ pub fn config() -> http.Config {
 pub fn add(edit router: backend.Router) {
   account.add_routes(edit router)
   browsing.add_routes(edit router)
+  desk.add_routes(edit router)
   districts.add_routes(edit router)
   endorsing.add_routes(edit router)
   people.add_routes(edit router)

@@ -6,6 +6,7 @@ import ./layout { Shell }
 import ./account_screen
 import ./browse_screen
 import ./count_screen
+import ./desk_screen
 import ./front_screen
 import ./how_screen
 import ./people_screen

@@ -37,6 +37,9 @@ pub view Shell(children: view()) in Layout {
         </a>
         <a href="/count" aria-current={current("count")}><Icon name={icons.scale}/>"The count"</a>
         <a href="/how" aria-current={current("how")}><Icon name={icons.info}/>"How it works"</a>
+        if @me.standing is :planner {
+          <a href="/desk" aria-current={current("desk")}><Icon name={icons.inbox}/>"Desk"</a>
+        }
       </nav>
       <div class="row">
         if @me.standing is :visitor {
