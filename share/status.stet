@@ -8,10 +8,3 @@ pub table Reason | label: Str        | meaning: Str {
 }
 
 pub type Status = open | retired(Reason)
-
-pub fn Status.label(self) -> Text {
-  match self {
-    :open => "Open"
-    :retired(reason) => reason.label
-  }
-}

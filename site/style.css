@@ -10,6 +10,8 @@
 
 h1 { font-size: clamp(1.6rem, 1.2rem + 1.6vw, 2.4rem); line-height: 1.15; overflow-wrap: anywhere }
 hgroup > p { max-width: 44rem }
+main > hgroup, main > .stats { margin-bottom: 1.75rem }
+dialog > h2 { font: 700 1.25rem / 1.25 var(--font-heading); overflow-wrap: anywhere }
 .brand { font-family: var(--font-heading); font-size: 1.25rem }
 .account-name { max-width: 10rem; overflow: hidden; text-overflow: ellipsis }
 
@@ -28,8 +30,8 @@ hgroup > p { max-width: 44rem }
 .with-aside { display: grid; grid-template-columns: minmax(0, 1fr); align-items: start; gap: 1.5rem }
 .with-aside > aside { display: contents }
 .with-aside > aside > section { --gap: 0.75rem; margin: 0 }
-.with-aside > aside :is(h2, p) { margin: 0 }
-.with-aside > aside h2 { font: 700 1.25rem / 1.25 var(--font-heading) }
+.with-aside > aside > section > :is(h2, p) { margin: 0 }
+.with-aside > aside > section > h2 { font: 700 1.25rem / 1.25 var(--font-heading) }
 .with-aside .private-note { order: -1 }
 
 @media (min-width: 60rem) {
@@ -56,7 +58,7 @@ hgroup > p { max-width: 44rem }
 /* Signing in */
 .sign-in-dialog { width: 26rem }
 .sign-in-dialog .sign-in { padding: 0; border: 0; background: none; box-shadow: none }
-.sign-in-dialog > .ghost { width: 100% }
+.sign-in button, .sign-in-dialog > .ghost { width: 100% }
 .sign-in { width: 100%; max-width: 24rem; margin-inline: auto }
 .signed-out { visibility: hidden }
 .sign-in-again { width: 26rem; border: 0; background: none; box-shadow: none }

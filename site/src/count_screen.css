@@ -19,3 +19,7 @@ h2 a:hover { text-decoration: underline }
 @media (min-width: 60rem) {
   .result { min-width: 10rem }
 }
+
+/* All ten tabs have to fit on a phone. */
+main :global([role=tablist]) { justify-content: space-between; gap: 0 }
+.tab-label { min-width: 1.9rem; text-align: center }

@@ -26,7 +26,9 @@ view CountScreen(edit place: Int = 1) at "/count" in Shell {
         selected={@shown}
         on.select={@place = value}
       >
-        view label(number) { "Place {number}" }
+        view label(number) {
+          <span class="tab-label"><span class="wide-only">"Place "</span>"{number}"</span>
+        }
       </tabs.Tabs>
       <tabs.Panel id="places" class="stack"><RoundResult round={round}/></tabs.Panel>
     } else {

@@ -19,7 +19,7 @@ view DeskScreen() at "/desk" in Shell {
       <div><dt>"Open suggestions"</dt><dd>{@rows.size.with_commas()}</dd></div>
       <div><dt>"Waiting for a reply"</dt><dd>{@unanswered.size.with_commas()}</dd></div>
       <div>
-        <dt>"Waiting on the front page"</dt>
+        <dt>"Waiting in the top ten"</dt>
         <dd>"{@unanswered.count(row => row.place is not none)}"</dd>
       </div>
     </dl>

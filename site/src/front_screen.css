@@ -9,3 +9,5 @@
   font: 700 2rem / 1 var(--font-heading);
   text-align: center;
 }
+
+.empty { padding-block: 4rem }

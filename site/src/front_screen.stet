@@ -1,4 +1,5 @@
 // The ten places.
+import icons { Icon }
 import ../../src/ranking { Place }
 import ./card_parts { EndorseButton, Summary }
 import ./layout { Shell }
@@ -30,7 +31,12 @@ view FrontScreen() at "/" in Shell {
 
 view Places(places: [Place]) {
   if places.is_empty() {
-    <p class="empty">"There are no open suggestions. The next one goes straight to the top."</p>
+    <div class="card empty">
+      <Icon name={icons.newspaper}/>
+      <h2>"All ten places are free"</h2>
+      <p>"There are no open suggestions. The next one goes straight to the top."</p>
+      <a href="/how">"See how the places are shared"</a>
+    </div>
   } else {
     <ol class="sheet" aria-label="The front page">
       for i, place in places key place.card.id { <PlaceRow number={i + 1} place={place}/> }

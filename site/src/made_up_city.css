@@ -1,6 +1,7 @@
 h2 { font: 700 1.4rem var(--font-heading) }
-label { --primary: var(--tint) }
-input { width: 100%; accent-color: var(--tint) }
+.columns { column-gap: 3rem }
+input { width: 100% }
+.key { width: 0.9rem }
 
 .square {
   display: grid;

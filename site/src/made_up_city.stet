@@ -27,6 +27,7 @@ pub view MadeUpCity() {
         for i, group in @groups {
           <label class="tint-{i + 1}">
             <span class="row">
+              <i class="square key"></i>
               "{group.name}: {group.residents.with_noun("resident", "residents")}"
               <b class="end">
                 {@placed.count(it => owner_of(it) == i).with_noun("place", "places")}

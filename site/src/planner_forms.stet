@@ -57,7 +57,9 @@ view ReasonField() {
     for reason in Reason.all {
       <label>
         <input type="radio" name="reason" value={reason.name} aria-label={reason.label} required/>
-        <span><strong>{reason.label}</strong> " " <span class="muted">{reason.meaning}</span></span>
+        <span>
+          <strong>"{reason.label}."</strong> " " <span class="muted">{reason.meaning}</span>
+        </span>
       </label>
     }
   </fieldset>

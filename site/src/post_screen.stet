@@ -37,7 +37,7 @@ view PostForm(may_post: Bool) {
       on.submit={
         id = await Server.suggestions.post(form)
         form.reset()
-        toasts.show("Posted. Endorse it to give it your own weight.", kind: :success)
+        toasts.show("Posted. You can endorse it too.", kind: :success)
         router.push("/suggestions/{id}")
       }
     >
@@ -58,8 +58,7 @@ view Similar(title: Text) {
       "Two versions of one idea can split its supporters. Similar titles show up here as you type."
     </p>
     for card in @found.value else [] {
-      <Summary card={card}/>
-      <EndorseButton card={card}/>
+      <div class="match"><Summary card={card}/><EndorseButton card={card}/></div>
     }
   </section>
 }

@@ -4,3 +4,4 @@ article > * { margin: 0 }
 .details, .reply p { overflow-wrap: anywhere; white-space: pre-line }
 .replies-heading { margin-top: 1rem; padding-top: 1.5rem; border-top: 1px solid var(--border) }
 .reply { --gap: 0.6rem }
+article :global(.endorse) { justify-self: start }

@@ -28,6 +28,7 @@ view SuggestionScreen(id: Text) at "/suggestions/{id}" in Shell {
           </span>
         </Facts>
         if not @card.wording.details.is_blank() { <p class="details">{@card.wording.details}</p> }
+        <EndorseButton card={@card}/>
 
         <h2 class="replies-heading">"From the planning office"</h2>
         if @detail.replies.is_empty() { <p class="muted">"No planner has replied yet."</p> }
@@ -38,7 +39,6 @@ view SuggestionScreen(id: Text) at "/suggestions/{id}" in Shell {
         <section class="card stack standing">
           <p class="eyebrow">"Where it stands"</p>
           <Standing card={@card}/>
-          <EndorseButton card={@card}/>
           if @detail.allowed.has(:retire) {
             <DecisionButton subject={@subject} decision={:retire}/>
           }
@@ -69,7 +69,7 @@ view Standing(card: Card) {
     <a href="/count?place={position + 1}">"See how it was counted"</a>
   } else {
     <h2>"Not on the front page yet"</h2>
-    <p>"Its supporters who have no place so far count the most toward getting it there."</p>
+    <p>"Endorsements from people who have no place so far will help it the most."</p>
   }
 }
 
