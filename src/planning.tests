@@ -171,3 +171,22 @@ test "a suggestion's screen gives its place, and names its author only to planne
     expect open_tab("/suggestions/{town.northgate.ids[5]}").is_visible("Not on the front page yet")
   })
 }
+
+test "a planner who is still typing is told that a colleague decided first" with test_tabs {
+  play(() => {
+    benches = posted(joined("ann"), "Benches")
+    office = invited("pat", :planner).0.open_tab("/suggestions/{benches}")
+    office.click("Retire…")
+    office.click("Not going ahead")
+    office.type("Explanation", "There's no money.")
+    retire_as(signed_in("admin"), benches, :done)
+    expect becomes_true(2s, () => office.count(css(".reply")) == 1)
+
+    office.click("Retire it")
+    expect office.has_text(css("dialog"), "changed since")
+    office.click("Retire it")
+    expect office.has_text(css("dialog"), "already been retired")
+    expect office.value("Explanation") == "There's no money."
+    expect card(benches).status == :retired(:done)
+  })
+}

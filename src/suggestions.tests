@@ -176,3 +176,19 @@ test "an endorsement that's overtaken by a rewording is refused once" with scena
     expect card(id).supporters == 1
   })
 }
+
+test "an author who is still typing is told that an endorsement came first"
+    with scenarios, test_tabs {
+  play(() => {
+    ann = joined("ann")
+    id = posted(ann, "Benches")
+    tab = ann.open_tab("/suggestions/{id}")
+    tab.click("Edit")
+    tab.type("Title", "A casino")
+    endorse_all(joined("bo"), [id])
+    wait(2s)
+    tab.click("Save")
+    expect tab.is_visible("This suggestion has been endorsed, so it can't be changed.")
+    expect card(id).wording.title == "Benches"
+  })
+}

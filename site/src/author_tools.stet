@@ -8,7 +8,7 @@ import ../../src/cards { Card }
 import ../../src/suggestions
 import ./wording_fields { WordingFields }
 
-pub view AuthorTools(card: Card) {
+pub view AuthorTools(card: Card, may_revise: Bool) {
   var is_editing = false
   live decision = calls.deciding_on(card.wording)
 
@@ -20,14 +20,18 @@ pub view AuthorTools(card: Card) {
     }
   }
 
-  <section class="card stack">
-    <p class="eyebrow">"Your suggestion"</p>
-    <p>"You can change it until it's endorsed, even by you, or a planner replies."</p>
-    <div class="row">
-      <button on.click={@is_editing = true}>"Edit"</button>
-      <button class="ghost danger" on.click={await delete()}>"Delete"</button>
-    </div>
-  </section>
+  if may_revise {
+    <section class="card stack">
+      <p class="eyebrow">"Your suggestion"</p>
+      <p>"You can change it until it's endorsed, even by you, or a planner replies."</p>
+      <div class="row">
+        <button on.click={@is_editing = true}>"Edit"</button>
+        <button class="ghost danger" on.click={await delete()}>"Delete"</button>
+      </div>
+    </section>
+  }
+
+  // This stays open if the suggestion is endorsed meanwhile, so that Save can say what happened.
   if @is_editing { <Editor card={card} on.close={@is_editing = false}/> }
 }
 

@@ -2,6 +2,7 @@
 import calls
 import widgets/dialog
 import ../../share/status { Reason }
+import ../../src/access { Action }
 import ../../src/planning { Subject }
 
 pub view ReplyForm(subject: Subject) {
@@ -18,37 +19,54 @@ pub view ReplyForm(subject: Subject) {
   </form>
 }
 
-pub table Decision | verb: Str {
-  retire           | "Retire"
-  reopen           | "Reopen"
+// A dialog stays open if another planner decides first, so that sending it can say what happened.
+pub view DecisionButton(subject: Subject, allowed: [Action]) {
+  var asking: Action? = none
+
+  if allowed.has(:retire) { <button on.click={@asking = :retire}>"Retire…"</button> }
+  if allowed.has(:reopen) { <button on.click={@asking = :reopen}>"Reopen…"</button> }
+  if @asking == :retire {
+    <RetireDialog subject={subject} on.close={@asking = none}/>
+  }
+  if @asking == :reopen {
+    <ReopenDialog subject={subject} on.close={@asking = none}/>
+  }
 }
 
-pub view DecisionButton(subject: Subject, decision: Decision) {
-  var is_asking = false
+view RetireDialog(subject: Subject, on.close) {
   live shown = calls.deciding_on(subject)
 
-  <button on.click={@is_asking = true}>"{decision.verb}…"</button>
-  if @is_asking {
-    <dialog.Dialog aria-label="{decision.verb} this suggestion" on.close={@is_asking = false}>
-      <h2>"{decision.verb} “{subject.wording.title}”"</h2>
-      match decision {
-        :retire => {
-          <form on.submit={await Server.planning.retire(@shown.seen, form)}>
-            <ReasonField/>
-            <MessageField label="Explanation"/>
-            <Buttons verb={decision.verb} on.cancel={@is_asking = false}/>
-          </form>
-        }
-        :reopen => {
-          <form on.submit={await Server.planning.reopen(@shown.seen, form)}>
-            <p>"It goes back into the count, with the endorsements that it still has."</p>
-            <MessageField label="Explanation"/>
-            <Buttons verb={decision.verb} on.cancel={@is_asking = false}/>
-          </form>
-        }
+  <dialog.Dialog aria-label="Retire this suggestion" on.close={on.close()}>
+    <h2>"Retire “{subject.wording.title}”"</h2>
+    <form
+      on.submit={
+        await Server.planning.retire(@shown.seen, form)
+        on.close()
       }
-    </dialog.Dialog>
-  }
+    >
+      <ReasonField/>
+      <MessageField label="Explanation"/>
+      <Buttons verb="Retire" on.cancel={on.close()}/>
+    </form>
+  </dialog.Dialog>
+}
+
+view ReopenDialog(subject: Subject, on.close) {
+  live shown = calls.deciding_on(subject)
+
+  <dialog.Dialog aria-label="Reopen this suggestion" on.close={on.close()}>
+    <h2>"Reopen “{subject.wording.title}”"</h2>
+    <form
+      on.submit={
+        await Server.planning.reopen(@shown.seen, form)
+        on.close()
+      }
+    >
+      <p>"It goes back into the count, with the endorsements that it still has."</p>
+      <MessageField label="Explanation"/>
+      <Buttons verb="Reopen" on.cancel={on.close()}/>
+    </form>
+  </dialog.Dialog>
 }
 
 view ReasonField() {

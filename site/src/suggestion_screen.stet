@@ -39,14 +39,9 @@ view SuggestionScreen(id: Text) at "/suggestions/{id}" in Shell {
         <section class="card stack standing">
           <p class="eyebrow">"Where it stands"</p>
           <Standing card={@card}/>
-          if @detail.allowed.has(:retire) {
-            <DecisionButton subject={@subject} decision={:retire}/>
-          }
-          if @detail.allowed.has(:reopen) {
-            <DecisionButton subject={@subject} decision={:reopen}/>
-          }
+          <DecisionButton subject={@subject} allowed={@detail.allowed}/>
         </section>
-        if @detail.allowed.has(:revise) { <AuthorTools card={@card}/> }
+        <AuthorTools card={@card} may_revise={@detail.allowed.has(:revise)}/>
       </aside>
     </div>
   </main>
