@@ -1,6 +1,7 @@
 // The planners' overview of what's open.
 import fields
 import server/backend { Staff }
+import ../share/city { district_name }
 import ./account
 import ./ranking
 import ./state { State }
@@ -24,7 +25,7 @@ export query open_suggestions(_: Staff, db: State) -> List<DeskRow> {
     id,
     place: placed.find(id).map(position => Int(position + 1)),
     title: saved.wording.title,
-    district: if saved.wording.district.is_empty() { "Citywide" } else { saved.wording.district },
+    district: district_name(saved.wording.district),
     author: account.name_of(db, saved.author_id),
     supporters: db.endorsements.total(id),
     replies: db.replies.count_under(id),

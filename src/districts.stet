@@ -1,5 +1,7 @@
 // A district is just a label that residents put on their suggestions.
 import unicode
+import ../share/city { citywide }
+import ../share/visible { shows_something }
 import ./access
 import ./state { State }
 import ./wording { District, Wording }
@@ -11,7 +13,12 @@ export query all(db: State) -> List<Text> by anyone { named(db, except: "") }
 // `except` is a suggestion to ignore, so that its author can correct their own spelling.
 pub fn respelled(db: State, typed: Wording, except: Str = "") -> Wording {
   name = unicode.trim(typed.district)
-  known = named(db, except).first_where(it => unicode.name_key(it) == unicode.name_key(name))
+  key = unicode.name_key(name)
+  if not shows_something(name) or key == unicode.name_key(citywide) {
+    return Wording { ..typed, district: "" }
+  }
+
+  known = named(db, except).first_where(it => unicode.name_key(it) == key)
   Wording {
     ..typed,
     district: District.of(known else name) else panic("both came from a District"),

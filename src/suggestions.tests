@@ -106,6 +106,13 @@ test "a district keeps one spelling, which its first author can correct" with sc
   })
 }
 
+test "an invisible district, or one called Citywide, means the whole city" with scenarios {
+  play(() => {
+    id = posted(joined("ann"), "Benches", each("citywide", "\u{200B}"))
+    expect card(id).wording.district == ""
+  })
+}
+
 // ## Through the page
 
 test "a resident posts a suggestion, but not without a title" with scenarios, test_tabs {

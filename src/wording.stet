@@ -1,9 +1,8 @@
 // The text that people write. A form shows the message that follows each `where`.
-import unicode
+import ../share/visible { shows_something }
 
 pub type Title = Text
-  where not unicode.trim(it).is_empty() and it.char_count() <= 100,
-    "Enter a title of up to 100 characters."
+  where shows_something(it) and it.char_count() <= 100, "Enter a title of up to 100 characters."
 
 pub type Details = Text where it.char_count() <= 2_000, "Keep the details to 2,000 characters."
 
@@ -14,5 +13,5 @@ pub data Wording { title: Title, details: Details = "", district: District = "" 
 
 // What a planner says.
 pub type Message = Text
-  where not unicode.trim(it).is_empty() and it.char_count() <= 2_000,
+  where shows_something(it) and it.char_count() <= 2_000,
     "Write a message of up to 2,000 characters."

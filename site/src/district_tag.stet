@@ -1,11 +1,8 @@
+import ../../share/city { district_name }
 import ../../src/districts
 
 pub view DistrictTag(district: Str) {
   <span class="district"><Swatch district={district}/>{district_name(district)}</span>
-}
-
-pub fn district_name(district: Str) -> Text {
-  if district.is_empty() { "Citywide" } else { district }
 }
 
 // Districts take the eight colors in turn, and the whole city is gray.

@@ -1,6 +1,7 @@
 // How many residents the front page speaks for, beside how many a ranking by totals would.
+import ../../share/city { district_name }
 import ../../src/ranking { FrontPage }
-import ./district_tag { Swatch, district_name }
+import ./district_tag { Swatch }
 
 pub view ReachCard(front: FrontPage) {
   <section class="card stack" aria-label="Who has a place">
