@@ -1,11 +1,13 @@
 import server/access_test { Customer }
+import server/request_search
 import server/scenarios { anonymous }
 import server/two_worlds
 import ./account { joined, signed_in }
-import ./endorsing { endorsement_of }
+import ./endorsing { endorse_all, endorsement_of }
 import ./main { play }
 import ./people { invited }
 import ./suggestions { posted }
+import ./wording { Wording }
 
 // This fails if a user can see or change what's another's, or use what's only for staff. It finds
 // each export by itself. What the board is meant to share is listed here.
@@ -53,6 +55,25 @@ test "nobody else can tell who endorsed a suggestion, not even its author or an 
   })
 }
 
+test "other residents can't tell who posted a suggestion" with scenarios {
+  set_time_limit(5m)
+  two_worlds.run(play, worlds => {
+    (ann, bo, cy) = (joined("ann"), joined("bo"), joined("cy"))
+    posting = Server.suggestions.post(Wording { title: "Benches" })
+    _ = worlds.secretly_either(
+      owner: ann,
+      outsiders: [cy, anonymous()],
+      () => ann.post_call(posting),
+      () => bo.post_call(posting),
+    )
+  })
+}
+
+test "no generated request breaks a rule or panics" (seed: request_search.Seed) with scenarios {
+  set_time_limit(10m)
+  request_search.run(play, seed, set_up_users)
+}
+
 // List what a lower role may use after `except`, so that a route that's added later is refused too.
 const only_for_admins = """
   /_calls/people/* except /_calls/people/list /_calls/people/invite /_calls/people/withdraw
@@ -66,6 +87,7 @@ fn set_up_users(name: Str) -> Customer {
   expect signed_out.post("/_calls/sign_out", "").status() == 204
   ((clerk, _), (leaver, leaver_id)) =
     (invited("clerk-{name}", :planner), invited("left-{name}", :planner))
+  endorse_all(user, [posted(user, "Benches")])
   Customer {
     people: [user],
     staff: [copy admin, copy clerk],  // They may see every user's data.

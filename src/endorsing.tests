@@ -1,7 +1,9 @@
 import tasks
-import server/scenarios { TestClient, anonymous, kill, start }
+import test_tabs
+import server/scenarios { TestClient, anonymous, kill, start, wait }
 import ./account { joined, signed_in }
 import ./main { play }
+import ./people { invited }
 import ./suggestions { card, posted }
 
 with scenarios
@@ -64,5 +66,29 @@ test "visitors and planners can't endorse, and nobody can endorse what doesn't e
       and e.message == "Only residents can endorse suggestions."
     expect ann.send(Server.endorsing.endorse("made-up", Seen.of(card(benches).wording))) fails e
       and e.kind is :not_found
+  })
+}
+
+test "the office learns nothing from the totals by promoting or disabling someone" {
+  play(() => {
+    ((ann, ann_id), admin) = (invited("ann"), signed_in("admin"))
+    benches = posted(ann, "Benches")
+    endorse_all(ann, [benches])
+    admin.send(Server.people.set_role(ann_id, :planner))
+    expect card(benches).supporters == 1
+    admin.send(Server.people.set_disabled(ann_id, true))
+    expect card(benches).supporters == 1
+  })
+}
+
+test "a session that has ended stops showing the private note" with test_tabs {
+  play(() => {
+    (ann, ann_id) = invited("ann")
+    endorse_all(ann, [posted(ann, "Benches")])
+    tab = ann.open_tab("/")
+    expect tab.is_visible("You're represented in 1 place")
+    signed_in("admin").send(Server.people.set_disabled(ann_id, true))
+    wait(1m)
+    expect not tab.is_visible("You're represented in 1 place")
   })
 }

@@ -13,8 +13,10 @@ pub fn titles(tab: BrowserTab) -> List<Text> { tab.texts(css(".sheet h2")) }
 
 test "five, three and two residents get five, three and two places" with scenarios, test_tabs {
   play(() => {
-    _ = settled_town()
+    // The screen is open while the endorsements come in, so it has to follow them all.
     tab = open_tab("/")
+    _ = settled_town()
+    wait(2s)
     expect titles(tab) == [
       "Protected bike lanes on High Street",
       "Repair the flood wall",
