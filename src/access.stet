@@ -73,7 +73,7 @@ fn refusal(db: State, user: User, id: Str, saved: Suggestion, action: Action) ->
     :endorse => endorsing_refusal(is_planner(user), is_open)
     :revise => revising_refusal(
       is_author: saved.author_id == user.id,
-      is_answered: db.replies.count_under(id) > 0,
+      is_answered: not is_open or db.replies.count_under(id) > 0,
       is_endorsed: db.endorsements.total(id) > 0,
     )
     :reply | :retire | :reopen => planning_refusal(action, is_planner(user), is_open)
