@@ -6,6 +6,7 @@ import ./account { joined, signed_in }
 import ./endorsing { endorse_all, endorsement_of }
 import ./main { play }
 import ./people { invited }
+import ./planning { reopen_as, reply_as, retire_as }
 import ./suggestions { posted }
 import ./wording { Wording }
 
@@ -87,7 +88,11 @@ fn set_up_users(name: Str) -> Customer {
   expect signed_out.post("/_calls/sign_out", "").status() == 204
   ((clerk, _), (leaver, leaver_id)) =
     (invited("clerk-{name}", :planner), invited("left-{name}", :planner))
-  endorse_all(user, [posted(user, "Benches")])
+  benches = posted(user, "Benches")
+  endorse_all(user, [benches])
+  reply_as(clerk, benches)
+  retire_as(clerk, benches, :done)
+  reopen_as(clerk, benches)
   Customer {
     people: [user],
     staff: [copy admin, copy clerk],  // They may see every user's data.

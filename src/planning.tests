@@ -24,7 +24,7 @@ pub fn reply_as(planner: TestClient, id: Str, message: Message = "Thank you.") {
   planner.send(Server.planning.reply(seen_by(planner, id), message))
 }
 
-fn reopen_as(planner: TestClient, id: Str) {
+pub fn reopen_as(planner: TestClient, id: Str) {
   planner.send(Server.planning.reopen(seen_by(planner, id), "That was a mistake."))
 }
 
