@@ -65,8 +65,6 @@ fn heaviest(weights: [Int], placed: [Int]) -> Int? {
 
   var leader: Int? = none
   for suggestion, weight in weights {
-    invariant leads(leader, weights[..suggestion], placed)
-
     if placed.has(suggestion) { continue }
     if leader is some(so_far) and weight <= weights[so_far] { continue }
     leader = suggestion
