@@ -1,0 +1,101 @@
+#!/usr/bin/env python3
+"""Runs the built server with the longest suggestions that it accepts, kills it, and then compares
+its front page with one that's worked out in Python's exact fractions."""
+import http.client
+import json
+import os
+import random
+import re
+import subprocess
+import time
+import uuid
+from fractions import Fraction
+
+LONGEST = {"title": "🌳" * 100, "details": "🌳" * 2000, "district": "🌳" * 40}
+
+
+def call(route, cookie="", **arguments):
+    connection = http.client.HTTPConnection("127.0.0.1", int(os.environ["PORT"]), timeout=30)
+    headers = {"content-type": "application/json", "idempotency-key": str(uuid.uuid4())}
+    headers["cookie"] = cookie
+    connection.request("POST", f"/_calls/{route}", json.dumps(arguments), headers)
+    return connection.getresponse()
+
+
+def result(route, cookie="", **arguments):
+    response = call(route, cookie, **arguments)
+    assert response.status == 200, (route, response.status, response.read())
+    return json.load(response)
+
+
+def wait_for(find):
+    for _ in range(600):
+        if found := find():
+            return found
+        time.sleep(0.05)
+    raise TimeoutError(open("server.log").read())
+
+
+def is_serving():
+    try:
+        return call("districts/all").status == 200
+    except ConnectionError:
+        return False
+
+
+def with_server(steps):
+    with open("server.log", "w") as log:
+        settings = os.environ | {"SMTP": "log"}
+        server = subprocess.Popen([os.environ["PROGRAM"]], env=settings, stdout=log, stderr=log)
+    try:
+        wait_for(is_serving)
+        return steps()
+    finally:
+        server.kill()
+        server.wait()
+
+
+def mailed_codes():
+    return re.findall(r"mail: +(\w{4}-\w{4}-\w{4})\n", open("server.log").read())
+
+
+def join(name):
+    account = {"name": name, "email": f"{name}@example.com", "password": "a-long-password"}
+    earlier = len(mailed_codes())
+    result("account/join", **account)
+    code = wait_for(lambda: mailed_codes()[earlier:])[0]
+    return call("account/join", code=code, **account).getheader("set-cookie").split(";")[0]
+
+
+def fill_board():
+    residents = [join(f"resident{number}") for number in range(5)]
+    too_long = LONGEST | {"details": "x" * 2001}
+    assert call("suggestions/post", residents[0], typed=too_long).status == 400
+
+    ids = [result("suggestions/post", resident, typed=LONGEST) for resident in residents * 3]
+    ballots = [random.Random(seed).sample(ids, 8) for seed in range(len(residents))]
+    for resident, ballot in zip(residents, ballots):
+        for id in ballot:
+            result("endorsing/endorse", resident, id=id, seen=LONGEST)
+    return ids, ballots
+
+
+def expected_places(ids, ballots):
+    placed = {}
+
+    def weight(id):
+        supporters = [ballot for ballot in ballots if id in ballot]
+        return sum(Fraction(1, 1 + len(placed.keys() & ballot)) for ballot in supporters)
+
+    for _ in range(10):
+        # Of several that tie, max gives the first, which is the oldest.
+        winner = max((id for id in ids if id not in placed), key=weight)
+        placed[winner] = weight(winner)
+    return list(placed.items())
+
+
+ids, ballots = with_server(fill_board)
+places = with_server(lambda: result("ranking/front_page"))["places"]
+shown = [(place["card"]["id"], Fraction(place["weight"], 2520)) for place in places]
+assert shown == expected_places(ids, ballots), shown
+assert places[0]["card"]["wording"] == LONGEST
