@@ -21,7 +21,7 @@ test "each route keeps users apart" with scenarios {
     :shared("/_calls/ranking/*"),
     :shared("/_calls/reset/*"),
     :shared("/_calls/suggestions/detail"),
-    :shared_input("POST /_calls/endorsing/endorse", "id"),
+    :shared_input("POST /_calls/endorsing/endorse", "choice"),
     :shared_input("POST /_calls/endorsing/endorse", "seen"),
   ])
 }

@@ -17,7 +17,8 @@ import ./suggestions
 // To keep one user from filling the server, add `calls_per_tenant` (`stet doc OVERLOAD`).
 pub fn config() -> http.Config {
   http.Config {
-    logged_params: ["id"],  // The log shows each mutation's id, so it mustn't be a secret.
+    // The log shows who made each mutation, and its `id`, so that mustn't be a secret.
+    logged_params: ["id"],
   }
 }
 

@@ -76,8 +76,16 @@ def fill_board():
     ballots = [random.Random(seed).sample(ids, 8) for seed in range(len(residents))]
     for resident, ballot in zip(residents, ballots):
         for id in ballot:
-            result("endorsing/endorse", resident, id=id, seen=LONGEST)
+            result("endorsing/endorse", resident, choice=id, seen=LONGEST)
+    check_log_keeps_secret(ids)
     return ids, ballots
+
+
+def check_log_keeps_secret(ids):
+    """The log says who made each call, so it mustn't also say which suggestion that was about."""
+    wait_for(lambda: "endorsing/endorse" in open("server.log").read())
+    leaks = [line for line in open("server.log") if any(id in line for id in ids)]
+    assert not leaks, leaks[0]
 
 
 def expected_places(ids, ballots):
