@@ -8,6 +8,8 @@ import ./people { invited }
 import ./ranking
 import ./suggestions { card, posted }
 import ./town { settled_town }
+import ./districts
+import ./browsing
 
 with scenarios
 
@@ -77,8 +79,11 @@ test "a resident can't reply, retire or reopen, even on their own suggestion" {
 test "a removed suggestion is shown only to planners and its author" {
   play(() => {
     (ann, bo, planner) = (joined("ann"), joined("bo"), signed_in("admin"))
-    spam = posted(ann, "Buy my socks")
+    spam = posted(ann, "Buy my socks", "Sock Shop")
     retire_as(planner, spam, :removed)
+    expect bo.send(Server.districts.all()).is_empty()
+    expect bo.send(Server.browsing.similar("socks")).is_empty()
+
     reading = Server.suggestions.detail(spam)
     for person in [ann, planner] { expect person.send(reading).replies.size == 1 }
 

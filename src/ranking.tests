@@ -160,6 +160,21 @@ test "supporters who hold different numbers of places are added up apart"
   })
 }
 
+test "a place's weight links to the round that it won" with scenarios, test_tabs {
+  play(() => {
+    (ann, bo) = (joined("ann"), joined("bo"))
+    endorse_all(ann, [posted(ann, "Benches"), posted(ann, "Trees")])
+    endorse_all(bo, [posted(bo, "Buses")])
+    tab = open_tab("/")
+    tab.click(css(".sheet li:nth-child(2) .facts a"))
+    expect tab.texts(css(".verdict")) == ["“Buses” has the most weight."]
+
+    tab.click("Trees")
+    tab.click("See how it was counted")
+    expect titles(tab) == ["Trees"] and tab.is_visible("Only one suggestion was left.")
+  })
+}
+
 test "the made-up city's places follow its sliders" with scenarios, test_tabs {
   play(() => {
     tab = open_tab("/how")
