@@ -49,13 +49,16 @@
 
 ## Other rules that a user would notice
 - Posting a suggestion doesn't endorse it. Its author may, like any other resident.
-- A resident can have posted at most five suggestions in the last 24 hours.
+- A resident can have posted at most five suggestions in the last 24 hours, not counting any that
+  they've deleted.
 - A title has up to 100 characters, a district 40, and details or a reply 2,000.
 - A district is only a label on a suggestion. The count never looks at it, and nobody is asked where
-  they live.
+  they live. It takes the spelling that's already on the board, and a blank one means "Citywide".
 - Rewording a suggestion or reopening it doesn't change its age.
 - If a suggestion changed after your screen showed it, your endorsement, reply or decision is
   refused once, so that you can read it again.
 - A retired suggestion keeps its endorsements, which count again if it's reopened. Meanwhile they
   don't reduce their owners' weight, and can still be taken back.
-- A suggestion that's retired as "Removed" is hidden from everyone but planners and its author.
+- A suggestion that's retired as "Removed" is hidden from everyone but planners and its author. That
+  includes its supporters, who don't see it among their endorsements unless it's reopened.
+- Only planners and the author see who posted a suggestion. A planner's reply shows their name to all.
