@@ -29,7 +29,8 @@ Of the count, for any ballots:
 - Each place goes to the most remaining weight, with no rounding, and a tie goes to the suggestion
   that's listed first.
 - A large group can't crowd out a smaller one. If a winner's supporters all hold *n* places already,
-  they're at least *n* + 1 times as many as any group that holds none and agrees on another suggestion.
+  they're at least *n* + 1 times as many as any group that holds none yet and agrees on another
+  suggestion.
 
 Listing just the open suggestions, oldest first, turning the saved endorsements into ballots, and
 showing the result are only tested.
@@ -39,7 +40,7 @@ Of every change that the server saves, taking Stet's store on trust:
   suggestion.
 - Only a resident can post, and only in their own name.
 - Only its author can reword or delete a suggestion, and not while anyone else endorses it or it has
-  a reply.
+  a reply. That its total of endorsements is right, which this goes by, is only tested.
 - Only a planner can reply, retire or reopen. Retiring and reopening each add a reply, and no reply
   is ever changed.
 
