@@ -15,6 +15,9 @@ dialog > h2 { font: 700 1.25rem / 1.25 var(--font-heading); overflow-wrap: anywh
 .brand { font-family: var(--font-heading); font-size: 1.25rem }
 .account-name { max-width: 10rem; overflow: hidden; text-overflow: ellipsis }
 
+/* This keeps toasts clear of the nav, which is along the bottom on a phone. */
+.toasts { --toasts-inset: auto 1rem 4.5rem auto }
+
 .eyebrow {
   display: flex;
   align-items: center;

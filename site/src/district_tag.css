@@ -1,4 +1,10 @@
-.district { display: inline-flex; align-items: center; gap: 0.4rem; color: var(--foreground) }
+.district {
+  display: inline-flex;
+  align-items: center;
+  gap: 0.4rem;
+  color: var(--foreground);
+  overflow-wrap: anywhere;
+}
 
 .swatch {
   display: block;

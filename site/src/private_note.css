@@ -3,7 +3,7 @@
   background: color-mix(in srgb, var(--primary) 7%, var(--card));
 }
 
-button { border-color: var(--primary); background: var(--card) }
+button { background: var(--card) }
 ol { display: grid; gap: 0.75rem; margin: 0; padding: 0; list-style: none }
 li { display: flex; align-items: center; gap: 0.75rem; overflow-wrap: anywhere }
 li a { color: var(--foreground); font-weight: 500; text-decoration: none }
