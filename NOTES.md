@@ -38,6 +38,7 @@
 12. Only its author can reword or delete a suggestion, and not once a planner has answered it.
 13. Only a planner can reply to a suggestion, retire it or reopen it.
 14. Nothing is retired or reopened without a reason on the record, and the record never changes.
+15. That reason's reply gives the new status, and no reply gives a change or a time that isn't true.
 
 ### Who may do what
 | Person | Sees | Does |

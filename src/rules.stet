@@ -52,7 +52,24 @@ fn only_adds_replies(before: State, after: State, tx: Tx) -> Bool {
 
 fn explains_new_status(before: State, after: State, tx: Tx) -> Bool {
   after.suggestions.all_changes(before.suggestions, (id, old_row, new_row) => {
-    (old_row?.status else :open) == (new_row?.status else :open)
-      or (is_by_planner(tx) and after.replies.count_under(id) > before.replies.count_under(id))
+    status = new_row?.status else :open
+    status == (old_row?.status else :open)
+      or (is_by_planner(tx) and adds_reply_recording(before, after, id, status))
+  })
+}
+
+fn adds_reply_recording(before: State, after: State, id: Str, status: Status) -> Bool {
+  not after.replies.all_changes(before.replies, (key, _, reply) => {
+    key.0 != id or reply?.new_status != status
+  })
+}
+
+fn replies_are_truthful(before: State, after: State, tx: Tx) -> Bool {
+  after.replies.all_changes(before.replies, (key, _, new_reply) => {
+    reply = new_reply else return true
+    status = after.suggestions.get(key.0)?.status else return false
+    is_new_status = before.suggestions.get(key.0)?.status != status
+    reply.sent_at == tx.now
+      and (reply.new_status is none or (is_new_status and reply.new_status == status))
   })
 }

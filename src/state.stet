@@ -103,9 +103,15 @@ pub State is saved_state.Stored {
     proved require kept_record
 
     kept_reasons = tx.keeps_rule(
-      "only a planner can retire or reopen, with a reply",
+      "only a planner can retire or reopen, with a reply that records it",
       explains_new_status(before, after, tx),
     )
     proved require kept_reasons
+
+    kept_truth = tx.keeps_rule(
+      "a reply records only what happened, and when",
+      replies_are_truthful(before, after, tx),
+    )
+    proved require kept_truth
   }
 }

@@ -6,8 +6,8 @@ fn benches() -> Suggestion {
   Suggestion { wording: Wording { title: "Benches" }, author_id: "ann", posted_at: Moment.epoch() }
 }
 
-fn pats_reply(message: Message = "Thank you.") -> Reply {
-  Reply { planner_id: "pat", message, sent_at: Moment.epoch(), new_status: none }
+fn pats_reply(message: Message = "Thank you.", new_status: Status? = none) -> Reply {
+  Reply { planner_id: "pat", message, sent_at: Moment.epoch(), new_status }
 }
 
 // Returns whether the rules let `user_id` make this edit, starting from a State in which Ann has
@@ -79,17 +79,40 @@ test "only a planner can reply, and a reply never changes" {
   expect not is_allowed("pat", planner, db => db.replies.remove(("answered", "1")))
 }
 
-fn flip_status(edit db: State, id: Str, with_reply: Bool) {
-  _ = db.suggestions.update(
-    id,
-    row => row.status = if row.status is :open { :retired(:done) } else { :open },
-  )
-  if with_reply { db.replies.put((id, "2"), pats_reply()) }
+fn set_status(edit db: State, id: Str, status: Status) {
+  _ = db.suggestions.update(id, row => row.status = status)
 }
 
-test "only a planner can retire or reopen, with a reply" {
-  (id, planner) = (each("1", "retired"), Role.planner.rank())
-  expect is_allowed("pat", planner, db => flip_status(edit db, id, with_reply: true))
-  expect not is_allowed("pat", planner, db => flip_status(edit db, id, with_reply: false))
-  expect not is_allowed("ann", db => flip_status(edit db, id, with_reply: false))
+// Returns whether Pat may give a suggestion `status`, with a reply that records `recorded`.
+fn may_decide(id: Str, status: Status, recorded: Status?, reply_to: Str? = none) -> Bool {
+  is_allowed("pat", Role.planner.rank(), db => {
+    set_status(edit db, id, status)
+    db.replies.put((reply_to else id, "2"), pats_reply(new_status: recorded))
+  })
+}
+
+test "only a planner can retire or reopen, with a reply that records it" {
+  (id, status) = each(
+    ("1", Status.retired(:done)),
+    ("retired", Status.open),
+    ("retired", Status.retired(:removed)),
+  )
+
+  expect may_decide(id, status, recorded: status)
+  expect not may_decide(id, status, recorded: none)
+  expect not may_decide(id, status, recorded: :retired(:declined))
+  expect not may_decide(id, status, recorded: status, reply_to: "answered")
+  expect not is_allowed("pat", Role.planner.rank(), db => set_status(edit db, id, status))
+  expect not is_allowed("ann", db => set_status(edit db, id, status))
+}
+
+test "a reply records only what happened, and when" {
+  expect may_decide("1", :open, recorded: none)
+  expect not may_decide("1", :open, recorded: :retired(:done))
+  expect not may_decide("1", :open, recorded: :open)
+  expect not may_decide("retired", :retired(:done), recorded: :open)
+  expect not may_decide("made-up", :open, recorded: none)
+
+  misdated = Reply { ..pats_reply(), sent_at: Moment.epoch() + 1ms }
+  expect not is_allowed("pat", Role.planner.rank(), db => db.replies.put(("1", "1"), misdated))
 }
