@@ -10,6 +10,8 @@
 - **How many places does the front page have?** The brief doesn't say. It has ten.
 - **Can a suggestion that nobody endorses take a place?** Today it can, once nothing else is left,
   since it then has the most remaining weight.
+- **Which suggestion is older if the server's clock was set back between them?** Today it's the one
+  that was really posted first, though it then shows the later time.
 - **How much of the count should be public?** Today each round's five leaders are shown with their
   weights, so that anyone can check it. Those name nobody. But on a very small board, someone who
   knows who a suggestion's only supporter is could work out which places that person endorses.
@@ -22,7 +24,8 @@
    weight.
 2. My endorsement counts in full until one of my choices is placed, then as a half, as a third after
    two, and so on.
-3. Weights are compared exactly, and a tie goes to the older suggestion.
+3. Weights are compared exactly, and a tie goes to the older suggestion. That's the one that was
+   posted first, and so has the earlier id. Its time of posting never changes.
 4. No suggestion has two places, and a retired one has none.
 5. Everyone sees the same ranking, whether or not they're signed in.
 

@@ -1,11 +1,12 @@
 import test_tabs { BrowserTab, css, open_tab }
-import server/scenarios { anonymous, becomes_true, kill, start, wait }
+import server/scenarios { anonymous, becomes_true, kill, move_clock, start, wait }
 import ./account { joined, signed_in }
 import ./endorsements { forge }
 import ./endorsing { endorse_all }
 import ./main { play }
+import ./planning { reopen_as, retire_as }
 import ./state { Suggestion }
-import ./suggestions { card, posted }
+import ./suggestions { card, posted, rewording }
 import ./town { settled_town }
 import ./wording { Wording }
 
@@ -54,6 +55,28 @@ test "an endorsement reorders other people's screens, until it's taken back"
     wait(1s)
     tab.click("Endorse Trees")
     expect becomes_true(2s, () => titles(visitor) == ["Benches", "Trees"])
+  })
+}
+
+test "a tie goes to what was posted first, whatever happens to it or to the clock" with scenarios {
+  play(() => {
+    (ann, planner) = (joined("ann"), signed_in("admin"))
+    (first, second) = (card(posted(ann, "Trees")), card(posted(ann, "Buses")))
+    wait(1m)
+    _ = ann.send(rewording(first.id, "Shade trees"))
+    retire_as(planner, first.id, :duplicate)
+    reopen_as(planner, first.id)
+
+    move_clock(-2h)
+    if each(false, true) {
+      kill()
+      start([])
+    }
+
+    third = card(posted(ann, "Benches"))
+    expect third.posted_at < first.posted_at and card(first.id).posted_at == first.posted_at
+    places = anonymous().send(Server.ranking.front_page()).places
+    expect places.map(place => place.card.id) == [first.id, second.id, third.id]
   })
 }
 

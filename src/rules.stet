@@ -18,6 +18,26 @@ fn posts_as_self(before: State, after: State, tx: Tx) -> Bool {
   )
 }
 
+fn keeps_posting_time(before: State, after: State, tx: Tx) -> Bool {
+  after.suggestions.all_changes(before.suggestions, (_, old_row, new_row) => {
+    saved = new_row else return true
+    if old_row is some(earlier) {
+      saved.posted_at == earlier.posted_at
+    } else {
+      saved.posted_at == tx.now
+    }
+  })
+}
+
+// The count takes an earlier id to be older, so a new suggestion's id has to come after all the
+// others. It doesn't go by `posted_at`, which would let one jump the queue if the clock were set
+// back.
+fn posts_in_order(before: State, after: State) -> Bool {
+  after.suggestions.all_changes(before.suggestions, (id, old_row, _) => {
+    old_row is not none or before.suggestions.all().after(id).count() == 0
+  })
+}
+
 // Apart from its status, a suggestion changes only by its author's hand, and only while nobody has
 // endorsed or answered it.
 fn revises_only_untouched(before: State, after: State, tx: Tx) -> Bool {

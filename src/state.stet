@@ -78,6 +78,15 @@ pub State is saved_state.Stored {
     )
     proved require kept_authors
 
+    kept_times = tx.keeps_rule(
+      "a suggestion has the time that it was posted, which never changes",
+      keeps_posting_time(before, after, tx),
+    )
+    proved require kept_times
+
+    // This one is only guarded, since a proof knows nothing of the order of `tx.new_id()`.
+    tx.guard_rule("a new suggestion comes after all the others", posts_in_order(before, after))
+
     kept_wording = tx.keeps_rule(
       "only its author can revise a suggestion, until it's endorsed or answered",
       revises_only_untouched(before, after, tx),

@@ -2,25 +2,31 @@
 // would notice if a rule were weakened or removed.
 import ./endorsements { erase, forge }
 
-fn benches() -> Suggestion {
-  Suggestion { wording: Wording { title: "Benches" }, author_id: "ann", posted_at: Moment.epoch() }
+const yesterday = Moment.epoch()
+const today = yesterday + 24h
+
+// This sorts after the ids that `is_allowed` starts with.
+const new_id = "the newest"
+
+fn benches(posted_at: Moment = today) -> Suggestion {
+  Suggestion { wording: Wording { title: "Benches" }, author_id: "ann", posted_at }
 }
 
 fn pats_reply(message: Message = "Thank you.", new_status: Status? = none) -> Reply {
-  Reply { planner_id: "pat", message, sent_at: Moment.epoch(), new_status }
+  Reply { planner_id: "pat", message, sent_at: today, new_status }
 }
 
 // Returns whether the rules let `user_id` make this edit, starting from a State in which Ann has
 // posted four suggestions: "1", "endorsed" (by Bo), "answered" (by Pat) and "retired".
 fn is_allowed(user_id: Str, role: Int = 0, make_edit: fn(edit State)) -> Bool {
   var before = State {}
-  before.suggestions.insert("1", benches())
-  before.suggestions.insert("endorsed", benches())
+  before.suggestions.insert("1", benches(yesterday))
+  before.suggestions.insert("endorsed", benches(yesterday))
   forge(edit before.endorsements, "bo", "endorsed")
-  before.suggestions.insert("answered", benches())
+  before.suggestions.insert("answered", benches(yesterday))
   before.replies.insert(("answered", "1"), pats_reply())
-  before.suggestions.insert("retired", Suggestion { ..benches(), status: :retired(:done) })
-  var after = copy before, tx = saved_state.fake_tx(user_id, Moment.epoch(), role)
+  before.suggestions.insert("retired", Suggestion { ..benches(yesterday), status: :retired(:done) })
+  var after = copy before, tx = saved_state.fake_tx(user_id, today, role)
   make_edit(edit after)
   saved_state.run_rules(before, after, edit tx)
   tx.broken_rule is none  // It's an Error, whose text() is the rule's message, or else its name.
@@ -33,9 +39,28 @@ test "only a planner can set someone else's name" {
 }
 
 test "only a resident can post, and only in their own name" {
-  expect is_allowed("ann", db => db.suggestions.put("2", benches()))
-  expect not is_allowed("bo", db => db.suggestions.put("2", benches()))
-  expect not is_allowed("ann", Role.planner.rank(), db => db.suggestions.put("2", benches()))
+  expect is_allowed("ann", db => db.suggestions.put(new_id, benches()))
+  expect not is_allowed("bo", db => db.suggestions.put(new_id, benches()))
+  expect not is_allowed("ann", Role.planner.rank(), db => db.suggestions.put(new_id, benches()))
+}
+
+test "a suggestion has the time that it was posted, which never changes" {
+  wrong_time = today + each(-1ms, 1ms)
+  misdated = Suggestion { ..benches(), posted_at: wrong_time }
+  expect not is_allowed("ann", db => db.suggestions.put(new_id, misdated))
+
+  (user_id, role) = each(("ann", Role.resident), ("pat", Role.admin))
+  for time in [wrong_time, today] {
+    expect not is_allowed(user_id, role.rank(), db => {
+      _ = db.suggestions.update("1", row => row.posted_at = time)
+    })
+  }
+}
+
+test "a new suggestion comes after all the others" {
+  // The second of these comes after every open suggestion, but before one that may be reopened.
+  id = each("0", "new")
+  expect not is_allowed("ann", db => db.suggestions.put(id, benches()))
 }
 
 fn revise(edit db: State, id: Str, is_deleting: Bool) {
@@ -113,6 +138,6 @@ test "a reply records only what happened, and when" {
   expect not may_decide("retired", :retired(:done), recorded: :open)
   expect not may_decide("made-up", :open, recorded: none)
 
-  misdated = Reply { ..pats_reply(), sent_at: Moment.epoch() + 1ms }
+  misdated = Reply { ..pats_reply(), sent_at: today + 1ms }
   expect not is_allowed("pat", Role.planner.rank(), db => db.replies.put(("1", "1"), misdated))
 }

@@ -53,7 +53,7 @@ test "a resident's sixth suggestion has to wait until their first is a day old"
   })
 }
 
-fn rewording(id: Str, title: Title) -> calls.ExportCall<Wording> {
+pub fn rewording(id: Str, title: Title) -> calls.ExportCall<Wording> {
   Server.suggestions.reword(id, Edit.of(card(id).wording, Wording { title }))
 }
 
