@@ -68,6 +68,19 @@ fn refusal(db: State, user: User, id: Str, saved: Suggestion, action: Action) ->
     (result is none) == (user.role >= Role.planner.rank() and saved.status is :open)
   }
 
+  claim if action is :reopen {
+    (result is none) == (user.role >= Role.planner.rank() and saved.status is not :open)
+  }
+
+  claim if action is :reply { (result is none) == (user.role >= Role.planner.rank()) }
+  claim if action is :revise {
+    (result is none)
+      == (user.id == saved.author_id
+        and saved.status is :open
+        and db.replies.count_in(:under(id)) == 0
+        and db.endorsements.pairs().count(pair => pair.1 == id) == 0)
+  }
+
   is_open = saved.status is :open
   match action {
     :endorse => endorsing_refusal(is_planner(user), is_open)

@@ -1,5 +1,7 @@
 // Who endorses what, which is the board's one real secret. The table is private to this module,
 // which gives out only totals, ballots with no names, and a user's own endorsements.
+part proofs/endorsements
+
 import server/backend { User }
 import server/store
 import ../share/count { Ballot }
@@ -25,7 +27,15 @@ pub fn Endorsements.new() -> Endorsements { Endorsements {} }
 // ## What anyone may know
 
 pub fn Endorsements.total(self, suggestion_id: Str) -> Int {
-  @rows.count_by(it => it.suggestion, suggestion_id)
+  // The store stops counting at 2^50.
+  claim result == min(@pairs().count(pair => pair.1 == suggestion_id), 1 << 50)
+  claim if result == 0 {
+    every resident_id: Text { not @has(resident_id, suggestion_id) }
+  }
+
+  total = @rows.count_by(it => it.suggestion, suggestion_id)
+  proof index_counts_pairs(self, suggestion_id)
+  total
 }
 
 // Returns a ballot for each resident who endorses any of these suggestions, which are numbered by
@@ -68,4 +78,19 @@ pub fn Endorsements.changed_only_for(self, before: Endorsements, resident_id: St
 // Returns whether `rule` is true of the id of each suggestion that has gained an endorsement.
 pub fn Endorsements.all_newly_endorsed(self, before: Endorsements, rule: fn(Str) -> Bool) -> Bool {
   @rows.all_changes(before.rows, (key, _, new_row) => new_row is none or rule(key.1))
+}
+
+// ## For claims
+// These never run, so they can't give the secret away.
+
+pub spec fn Endorsements.has(self, resident_id: Text, suggestion_id: Text) -> Bool {
+  @rows.row((resident_id, suggestion_id)) is not none
+}
+
+// Each endorsement, as the resident's id and the suggestion's.
+pub spec fn Endorsements.pairs(self) -> [(Text, Text)] {
+  claim every pair: (Text, Text) { result.has(pair) == @has(pair.0, pair.1) }
+  claim result.all_distinct(pair => pair)
+
+  @rows.contents().keys()
 }

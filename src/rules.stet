@@ -50,6 +50,19 @@ fn revises_only_untouched(before: State, after: State, tx: Tx) -> Bool {
   })
 }
 
+// The harm that the rule above is there to prevent. It goes by the rows, and not by a total.
+spec fn keeps_endorsed_words(before: State, after: State) -> Bool {
+  every resident_id: Text {
+    every id: Text {
+      if before.suggestions.row(id) is some(earlier)
+          and (before.endorsements.has(resident_id, id)
+            or after.endorsements.has(resident_id, id)) {
+        after.suggestions.row(id)?.wording == earlier.wording
+      }
+    }
+  }
+}
+
 // ## Endorsements
 
 fn endorses_as_self(before: State, after: State, tx: Tx) -> Bool {

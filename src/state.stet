@@ -92,6 +92,9 @@ pub State is saved_state.Stored {
       revises_only_untouched(before, after, tx),
     )
     proved require kept_wording
+    if not tx.skips_proof {
+      proved require keeps_endorsed_words(before, after)
+    }
 
     kept_own = tx.keeps_rule(
       "only its owner can give or take back an endorsement",

@@ -77,6 +77,23 @@ test "only its author can revise a suggestion, until it's endorsed or answered" 
   })
 }
 
+test "a suggestion can't be revised until its last supporter has left" with scenarios {
+  play(() => {
+    (ann, bo, cy) = (joined("ann"), joined("bo"), joined("cy"))
+    (benches, trees) = (posted(ann, "Benches"), posted(ann, "Trees"))
+    for supporter in [bo, cy] { endorse_all(supporter, [benches, trees]) }
+
+    // A total comes from an index, which a restart has to build again.
+    bo.send(Server.endorsing.take_back(benches))
+    kill()
+    start([])
+    expect_no_revising(ann, benches, "has been endorsed")
+
+    cy.send(Server.endorsing.take_back(benches))
+    expect ann.send(rewording(benches, "A casino")).title == "A casino"
+  })
+}
+
 test "if an endorsement races a rewording, nobody ends up endorsing the new words" with scenarios {
   play(() => {
     simulate(only: [], () => {
