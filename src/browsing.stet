@@ -64,7 +64,7 @@ export query similar(db: State, title: Text) -> List<Card> by anyone {
 // Oldest first.
 fn shelved(db: State, user: User?, shelf: Shelf) -> List<(Text, Suggestion)> {
   match shelf {
-    :open => db.suggestions.all_by(it => it.open).to_list()
+    :open => db.suggestions.all_with_key(it => it.is_open, true).to_list()
     :retired => db.suggestions.all().to_list().filter(((_, saved)) => saved.status is not :open)
     :endorsed => db.suggestions.get_all(db.endorsements.choices_of(user else return []))
     :posted => db.suggestions.all_by(it => it.author).under(user?.id else return []).to_list()

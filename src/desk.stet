@@ -21,7 +21,7 @@ pub DeskRow is fields.Fields
 
 export query open_suggestions(_: Staff, db: State) -> List<DeskRow> {
   placed = ranking.placed_ids(db)
-  db.suggestions.all_by(it => it.open).to_list().map(((id, saved)) => DeskRow {
+  db.suggestions.all_with_key(it => it.is_open, true).to_list().map(((id, saved)) => DeskRow {
     id,
     place: placed.find(id).map(position => Int(position + 1)),
     title: saved.wording.title,

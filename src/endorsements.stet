@@ -41,15 +41,40 @@ pub fn Endorsements.total(self, suggestion_id: Str) -> Int {
 // Returns a ballot for each resident who endorses any of these suggestions, which are numbered by
 // their positions in the list.
 pub fn Endorsements.nameless_ballots(self, suggestion_ids: [Text]) -> List<Ballot> {
+  proved require suggestion_ids.all_distinct(id => id)
+  claim any owners: List<Text> { @are_ballots(result, owners, suggestion_ids) }
+
   var numbers = Map<Text, Int>(), ballots = Map<Text, Ballot>()
-  for number, id in suggestion_ids { numbers[id] = number }
+  for number, id in suggestion_ids {
+    invariant every i in 0..number { numbers.get(suggestion_ids[i]) == i }
+    invariant every key, i in numbers { 0 <= i < number and suggestion_ids[i] == key }
+
+    numbers[id] = number
+  }
 
   for row in @rows.all() {
+    invariant every owner, ballot in ballots {
+      not ballot.is_empty() and every n: Int {
+        if ballot.has(n) {
+          0 <= n < suggestion_ids.size and @has(owner, suggestion_ids[n])
+        }
+      }
+    }
+
+    invariant every owner: Text {
+      every n, id in suggestion_ids {
+        if @has(owner, id) and not _rest.rows_left().has((owner, id)) {
+          ballots.get(owner) is some(ballot) and ballot.has(n)
+        }
+      }
+    }
+
     (resident_id, suggestion_id) = row.key()
     number = numbers.get(suggestion_id) else continue
     ballots.get_or_insert(resident_id, Set()).add(number)
   }
 
+  prove @are_ballots(ballots.values(), ballots.keys(), suggestion_ids)
   ballots.values()
 }
 
@@ -93,4 +118,18 @@ pub spec fn Endorsements.pairs(self) -> [(Text, Text)] {
   claim result.all_distinct(pair => pair)
 
   @rows.contents().keys()
+}
+
+// Each resident who endorses any of `ids` owns just one ballot, which has just their choices.
+pub spec fn Endorsements.are_ballots(self, ballots: [Ballot], owners: [Text], ids: [Text]) -> Bool {
+  owners.size == ballots.size
+    and owners.all_distinct(owner => owner)
+    and (every resident_id: Text {
+      every id in ids { not @has(resident_id, id) or owners.has(resident_id) }
+    })
+    and (every i, ballot in ballots {
+      not ballot.is_empty() and every n: Int {
+        ballot.has(n) == (0 <= n < ids.size and @has(owners[i], ids[n]))
+      }
+    })
 }

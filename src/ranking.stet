@@ -59,8 +59,17 @@ pub fn placed_ids(db: State) -> List<Text> {
 // A finished count. A suggestion's number is its position in `ids`.
 type Tally { ids: List<Text>, ballots: List<Ballot>, placed: List<Int> }
 
+fn open_ids(db: State) -> List<Text> {
+  claim every id: Text { result.has(id) == (db.suggestions.row(id)?.status == :open) }
+  claim every j in 0..result.size {
+    every i in 0..j { result[i] < result[j] }
+  }
+
+  db.suggestions.all_with_key(it => it.is_open, true).keys()
+}
+
 fn Tally.new(db: State) -> Tally {
-  ids = db.suggestions.all_by(it => it.open).keys()
+  ids = open_ids(db)
   ballots = db.endorsements.nameless_ballots(ids)
   placed = count.fill_places(ids.size, ballots)
   Tally { ids, ballots, placed }

@@ -16,12 +16,12 @@ pub type UserName = Text
 
 pub data Suggestion { wording: Wording, author_id: Text, posted_at: Moment, status: Status = :open }
 
-pub data SuggestionIndexes { author: store.Index<(Text, Moment)>, open: store.Index<Text> }
+pub data SuggestionIndexes { author: store.Index<(Text, Moment)>, is_open: store.Index<Bool> }
 
 pub SuggestionIndexes is store.Indexes<Text, Suggestion> {
-  fn add_keys(edit self, id: Text, suggestion: Suggestion) {
+  fn add_keys(edit self, _id: Text, suggestion: Suggestion) {
     @author.add((suggestion.author_id, suggestion.posted_at))
-    if suggestion.status is :open { @open.add(id) }
+    @is_open.add(suggestion.status is :open)
   }
 }
 
