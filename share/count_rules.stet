@@ -2,13 +2,13 @@
 // code that it judges.
 part of count
 
-spec fn times_represented(ballot: Ballot, placed: [Int]) -> Int {
+pub spec fn times_represented(ballot: Ballot, placed: [Int]) -> Int {
   placed.count(suggestion => ballot.has(suggestion))
 }
 
 // An endorsement counts as a half once one of its owner's choices is placed, a third after two, and
 // so on.
-spec fn weight_of(suggestion: Int, ballots: [Ballot], placed: [Int]) -> Int {
+pub spec fn weight_of(suggestion: Int, ballots: [Ballot], placed: [Int]) -> Int {
   ballots.sum(ballot => if ballot.has(suggestion) {
     whole / (times_represented(ballot, placed) + 1)
   } else {
@@ -24,7 +24,7 @@ pub proof fn shares_are_exact(ballot: Ballot, placed: [Int]) {
 
 // The winner has no place yet, and each other suggestion without one is lighter, or else just as
 // heavy and newer.
-spec fn deserves_next_place(
+pub spec fn deserves_next_place(
   suggestion_count: Int,
   ballots: [Ballot],
   placed: [Int],

@@ -1,5 +1,9 @@
 // The front page. It's counted afresh from the saved rows, so there's no copy to go out of date.
 // No query here is told who is asking, so everyone gets the same answer.
+// ranking_rules.stet has the terms that its claims use.
+part ranking_rules
+part proofs/ranking
+
 import ../share/comparison
 import ../share/count { Ballot }
 import ./cards { Card }
@@ -16,14 +20,14 @@ pub data FrontPage { places: List<Place>, voters: Int, reached: Int, by_totals: 
 pub data ByTotals { districts: List<Text>, reached: Int }
 
 export query front_page(db: State) -> FrontPage by anyone {
-  tally = Tally(db)
-  places = List.filled_by(tally.placed.size, place => {
-    winner = tally.placed[place]
-    Place { card: tally.card(db, winner), weight: tally.weights_for(place)[winner] }
-  })
+  claim succeeds and is_front_page(db, result.places.map(place => place.card.id))
+  claim succeeds and every i, place in result.places {
+    place.weight == remaining_weight(db, place.card.id, result.places.map(it => it.card.id)[..i])
+  }
 
+  tally = Tally(db)
   FrontPage {
-    places,
+    places: tally.places(db),
     voters: tally.ballots.size,
     reached: comparison.residents_reached(tally.ballots, tally.placed),
     by_totals: by_totals(db, tally),
@@ -47,32 +51,54 @@ pub data Contender { card: Card, weight: Int, supporters_by_places: List<Int> }
 const runners_up_shown = 4
 
 export query rounds(db: State) -> List<Round> by anyone {
+  claim succeeds and are_rounds(db, result)
+
   tally = Tally(db)
-  List.filled_by(tally.placed.size, place => tally.round(db, place))
+  all = List.filled_by(tally.placed.size, place => tally.round(db, place))
+  prove winners_of(all) == tally.winners()
+  all
 }
 
 pub fn placed_ids(db: State) -> List<Text> {
+  claim is_front_page(db, result)
+
   tally = Tally(db)
   tally.placed.map(suggestion => tally.ids[suggestion])
 }
 
 // A finished count. A suggestion's number is its position in `ids`.
 type Tally { ids: List<Text>, ballots: List<Ballot>, placed: List<Int> }
+  claim every winner in @placed { 0 <= winner < @ids.size }
 
 fn open_ids(db: State) -> List<Text> {
-  claim every id: Text { result.has(id) == (db.suggestions.row(id)?.status == :open) }
-  claim every j in 0..result.size {
-    every i in 0..j { result[i] < result[j] }
-  }
+  claim lists_open_in_order(db, result)
 
   db.suggestions.all_with_key(it => it.is_open, true).keys()
 }
 
 fn Tally.new(db: State) -> Tally {
+  claim result.is_count_of(db)
+
   ids = open_ids(db)
   ballots = db.endorsements.nameless_ballots(ids)
   placed = count.fill_places(ids.size, ballots)
-  Tally { ids, ballots, placed }
+  tally = Tally { ids, ballots, placed }
+  proof weights_agree(db, tally)
+  proof count_gives_front_page(db, tally)
+  tally
+}
+
+fn Tally.places(self, db: State) -> List<Place> {
+  proved require @is_count_of(db)
+  claim result.map(place => place.card.id) == @winners()
+  claim every i, place in result {
+    place.weight == remaining_weight(db, place.card.id, @winners()[..i])
+  }
+
+  List.filled_by(@placed.size, place => {
+    winner = @placed[place]
+    Place { card: @card(db, winner), weight: @weights_for(place)[winner] }
+  })
 }
 
 fn Tally.weights_for(self, place: Int) -> List<Int> {
@@ -80,6 +106,12 @@ fn Tally.weights_for(self, place: Int) -> List<Int> {
 }
 
 fn Tally.round(self, db: State, place: Int) -> Round {
+  proved require @is_count_of(db) and 0 <= place < @placed.size
+  claim result.leaders.first()?.card.id == @winners()[place]
+  claim every leader in result.leaders {
+    leader.weight == remaining_weight(db, leader.card.id, @winners()[..place])
+  }
+
   weights = @weights_for(place)
   var runners_up = comparison.heaviest_first(weights).filter(it => not @placed[..=place].has(it))
   runners_up.truncate(runners_up_shown)

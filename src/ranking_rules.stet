@@ -1,0 +1,46 @@
+// The brief's rule in terms of the saved rows, with no ballots and no numbering. None of this runs.
+part of ranking
+
+// There are ten places, unless every open suggestion has one, and each went to the right one.
+spec fn is_front_page(db: State, placed: [Text]) -> Bool {
+  placed.size <= 10
+    and (placed.size == 10 or every id: Text { not is_waiting(db, id, placed) })
+    and every i, winner in placed { wins_next_place(db, winner, placed[..i]) }
+}
+
+// Each round's first leader is the right winner, and all of its leaders have the right weights.
+spec fn are_rounds(db: State, shown: [Round]) -> Bool {
+  placed = winners_of(shown)
+  is_front_page(db, placed) and every i, round in shown {
+    round.leaders.size > 0 and every leader in round.leaders {
+      leader.weight == remaining_weight(db, leader.card.id, placed[..i])
+    }
+  }
+}
+
+spec fn winners_of(shown: [Round]) -> [Text] {
+  shown.map(round => round.leaders.first()?.card.id else "")
+}
+
+// An earlier id is an older suggestion's, which `State.rules` sees to.
+spec fn wins_next_place(db: State, winner: Text, placed: [Text]) -> Bool {
+  winning_weight = remaining_weight(db, winner, placed)
+  is_waiting(db, winner, placed) and every rival: Text {
+    not is_waiting(db, rival, placed)
+      or remaining_weight(db, rival, placed) < winning_weight
+      or (remaining_weight(db, rival, placed) == winning_weight and winner <= rival)
+  }
+}
+
+spec fn is_waiting(db: State, id: Text, placed: [Text]) -> Bool {
+  db.suggestions.row(id)?.status == :open and not placed.has(id)
+}
+
+spec fn remaining_weight(db: State, id: Text, placed: [Text]) -> Int {
+  db.endorsements.pairs().sum(pair => if pair.1 == id { share_of(db, pair.0, placed) } else { 0 })
+}
+
+// What each of a resident's endorsements counts for.
+spec fn share_of(db: State, resident_id: Text, placed: [Text]) -> Int {
+  count.whole / (placed.count(id => db.endorsements.has(resident_id, id)) + 1)
+}
