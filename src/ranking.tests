@@ -1,14 +1,11 @@
 import test_tabs { BrowserTab, css, open_tab }
 import server/scenarios { anonymous, becomes_true, kill, move_clock, start, wait }
 import ./account { joined, signed_in }
-import ./endorsements { forge }
 import ./endorsing { endorse_all }
 import ./main { play }
 import ./planning { reopen_as, retire_as }
-import ./state { Suggestion }
 import ./suggestions { card, posted, rewording }
 import ./town { settled_town }
-import ./wording { Wording }
 
 pub fn titles(tab: BrowserTab) -> List<Text> { tab.texts(css(".sheet h2")) }
 
@@ -209,49 +206,4 @@ test "the made-up city's places follow its sliders" with scenarios, test_tabs {
     expect tab.texts(css("label b")) == ["3 places", "2 places", "5 places"]
     expect tab.count(css(".lineup:last-of-type .tint-3")) == 10
   })
-}
-
-// ## Against a slow model
-// The count itself is proved. This also covers the step from saved rows to ballots and back.
-
-type Resident = Int where 0 <= it < 6
-type Idea = Int where 10 <= it < 23
-
-test "any endorsements give the ranking that the brief describes" (pairs: List<(Resident, Idea)>) {
-  var db = State {}
-  for idea in 10..23 {
-    wording = Wording { title: "An idea" }
-    db.suggestions.insert("{idea}", Suggestion {
-      wording,
-      author_id: "",
-      posted_at: Moment.epoch(),
-    })
-  }
-
-  for (resident, idea) in pairs { forge(edit db.endorsements, "{resident}", "{idea}") }
-
-  expect front_page(db).places.map(place => place.card.id) == model(pairs).map(idea => "{idea}")
-}
-
-fn model(pairs: [(Resident, Idea)]) -> List<Int> {
-  var waiting = List.filled_by(13, i => 10 + i), placed = List<Int>()
-  while placed.size < 10 {
-    waiting.sort_by(idea => (-model_weight(pairs, placed, idea), idea))
-    placed.push(waiting.remove(0))
-  }
-
-  placed
-}
-
-// This has a common denominator of its own, which is 10 factorial.
-fn model_weight(pairs: [(Resident, Idea)], placed: [Int], idea: Int) -> Int {
-  var weight = 0
-  for resident in 0..6 {
-    choices = pairs.filter(pair => pair.0 == resident).map(pair => Int(pair.1))
-    if choices.has(idea) {
-      weight += 3_628_800 / (1 + placed.count(it => choices.has(it)))
-    }
-  }
-
-  weight
 }

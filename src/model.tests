@@ -1,0 +1,201 @@
+// Compares all that the ranking's queries send with a slow model, which is written from the brief
+// and shares no code with them.
+import calls { Seen }
+import server/scenarios { TestClient, anonymous, kill, start, wait }
+import ../share/status { Reason, Status }
+import ./account { joined, signed_in }
+import ./cards { Card }
+import ./endorsements { forge }
+import ./endorsing { endorse_all }
+import ./main { play }
+import ./planning { reopen_as, retire_as }
+import ./ranking { FrontPage, Round }
+import ./state { State, Suggestion }
+import ./suggestions { posted }
+import ./wording { District, Wording }
+
+// ## The model
+// A board is a list of these, oldest first.
+pub data Idea { id: Text, district: District, status: Status = :open, supporters: List<Int> = [] }
+
+const resident_count = 6
+
+// The model has a common denominator of its own, which is 10 factorial, or 1,440 times the
+// server's.
+const one = 3_628_800
+
+fn places_held(resident: Int, placed: [Idea]) -> Int {
+  placed.count(idea => idea.supporters.has(resident))
+}
+
+fn weight(idea: Idea, placed: [Idea]) -> Int {
+  idea.supporters.sum(resident => one / (1 + places_held(resident, placed)))
+}
+
+fn residents_behind(ideas: [Idea]) -> Int { Set.of(ideas.flat_map(idea => idea.supporters)).size }
+
+fn top(ideas: [Idea], size: Size) -> List<Idea> { ideas[..min(size, ideas.size)] }
+
+fn expect_card(card: Card, idea: Idea) {
+  expect (card.id, card.wording.district, card.status) == (idea.id, idea.district, idea.status)
+  expect card.supporters == idea.supporters.size
+}
+
+fn expect_round(round: Round, leaders: [Idea], placed: [Idea]) {
+  expect round.leaders.size == leaders.size
+  for i, idea in leaders {
+    shown = round.leaders[i]
+    expect_card(shown.card, idea)
+    expect shown.weight * 1_440 == weight(idea, placed)
+    expect shown.supporters_by_places == List.filled_by(placed.size + 1, held => {
+      Int(idea.supporters.count(resident => places_held(resident, placed) == held))
+    })
+  }
+}
+
+fn expect_count(board: [Idea], front: FrontPage, rounds: [Round]) {
+  open = board.filter(idea => idea.status is :open)
+  expect front.places.size == min(open.size, 10) and rounds.size == front.places.size
+
+  var placed = List<Idea>()
+  for i, place in front.places {
+    // The sort is stable, so a tie stays with the older one.
+    waiting = open.filter(idea => not placed.has(idea)).sorted_by(idea => -weight(idea, placed))
+    expect_card(place.card, waiting[0])
+    expect place.weight * 1_440 == weight(waiting[0], placed)
+    expect_round(rounds[i], top(waiting, 5), placed)
+    placed.push(waiting[0])
+  }
+
+  expect front.voters == residents_behind(open) and front.reached == residents_behind(placed)
+
+  by_totals = top(open.sorted_by(idea => -Int(idea.supporters.size)), 10)
+  expect front.by_totals.districts == by_totals.map(idea => Text(idea.district))
+  expect front.by_totals.reached == residents_behind(by_totals)
+}
+
+// ## Any saved rows
+
+// There are more suggestions than places, unless several are retired.
+pub type Number = Int where 0 <= it < 14
+pub data Sketch { endorsed_by: [[Bool; resident_count]; 14], retired: List<(Number, Reason)> }
+
+fn district(number: Int) -> District { District.of("Ward {number}") else panic("it's short") }
+
+pub fn Sketch.board(self) -> List<Idea> {
+  var board =
+    List.filled_by(14, number => Idea { id: number.zero_pad(2), district: district(number) })
+
+  for number, ticks in @endorsed_by {
+    for resident, is_ticked in ticks {
+      if is_ticked { board[number].supporters.push(resident) }
+    }
+  }
+
+  for (number, reason) in @retired { board[number].status = :retired(reason) }
+
+  board
+}
+
+pub fn saved(board: [Idea]) -> State {
+  var db = State {}
+  for idea in board {
+    db.suggestions.insert(idea.id, Suggestion {
+      wording: Wording { title: "An idea", district: idea.district },
+      author_id: "0",
+      posted_at: Moment.epoch(),
+      status: idea.status,
+    })
+
+    for resident in idea.supporters { forge(edit db.endorsements, "{resident}", idea.id) }
+  }
+
+  db
+}
+
+test "any saved rows give the count that the brief describes" (sketch: Sketch) {
+  db = saved(sketch.board())
+  expect_count(sketch.board(), ranking.front_page(db), ranking.rounds(db))
+}
+
+// ## Any history, on the whole server
+
+type Resident = Int where 0 <= it < 3
+type Action = endorse | take_back | post | delete | retire(Reason) | reopen | crash
+type Steps = [(Resident, Action, Number); 12]
+
+test "any history gives the count that the brief describes" (steps: Steps) with scenarios {
+  set_time_limit(5m)
+  play(() => {
+    (residents, planner) = (["ann", "bo", "cy"].map(name => joined(name)), signed_in("admin"))
+
+    // Each resident begins with a suggestion of their own, and they all endorse the last of those.
+    var board = List<Idea>()
+    for resident in 0..3 { act(edit board, residents, planner, resident, :post, 0) }
+    for resident in 0..3 { act(edit board, residents, planner, resident, :endorse, 2) }
+
+    for (resident, action, number) in steps {
+      act(edit board, residents, planner, resident, action, number)
+      reader = residents[resident]
+      expect_count(
+        board,
+        reader.send(Server.ranking.front_page()),
+        anonymous().send(Server.ranking.rounds()),
+      )
+      expect reader.send(Server.endorsing.mine())
+        == board.filter(idea => idea.supporters.has(resident)).map(idea => idea.id)
+    }
+  })
+}
+
+// Takes a step on both the server and the model.
+fn act(
+  edit board: List<Idea>,
+  residents: [TestClient],
+  planner: TestClient,
+  resident: Int,
+  action: Action,
+  number: Int,
+) {
+  client = residents[resident]
+  if action is :post or board.is_empty() {
+    wait(5h)  // to stay within the daily limit
+    label = district(board.size)
+    return board.push(Idea { id: posted(client, "An idea", label), district: label })
+  }
+
+  at = number % board.size
+  idea = copy board[at]
+  seen = Seen.of(Wording { title: "An idea", district: idea.district })
+  match action {
+    :endorse => {
+      is_accepted = client.post_call(Server.endorsing.endorse(idea.id, seen)).status() == 200
+      expect is_accepted == (idea.status is :open)
+      if is_accepted and not idea.supporters.has(resident) { board[at].supporters.push(resident) }
+    }
+    :take_back => {
+      client.send(Server.endorsing.take_back(idea.id))
+      board[at].supporters.retain(other => other != resident)
+    }
+    :delete => {
+      replies = residents.map(it => it.post_call(Server.suggestions.delete(idea.id, seen)))
+      if replies.any(reply => reply.status() == 200) {
+        expect idea.supporters.is_empty() and idea.status is :open
+        _ = board.remove(at)
+      }
+    }
+    :retire(reason) => if idea.status is :open {
+      retire_as(planner, idea.id, reason)
+      board[at].status = :retired(reason)
+    }
+    :reopen => if idea.status is not :open {
+      reopen_as(planner, idea.id)
+      board[at].status = :open
+    }
+    :crash => {
+      kill()
+      start([])
+    }
+    :post => {}
+  }
+}
