@@ -1,0 +1,145 @@
+// Nobody can tell who else endorses what. Each scene is played in two worlds that differ only in
+// that, and fails if any route then sends an onlooker something different.
+import calls
+import server/backend { fake_user }
+import server/scenarios { Reply, TestClient, anonymous }
+import server/two_worlds
+import ./account { joined, signed_in }
+import ./browsing { Filter, Order, Shelf }
+import ./endorsing { endorse_all, endorsement_of }
+import ./main { play }
+import ./model { Sketch }
+import ./people { invited }
+import ./planning { reopen_as, retire_as }
+import ./ranking
+import ./suggestions { posted }
+
+// A suggestion for each thing that can happen to an endorsement.
+data Fates { open: Text, reopened: Text, retired: Text, removed: Text, taken_back: Text }
+
+fn Fates.new(author: TestClient) -> Fates {
+  Fates {
+    open: posted(author, "Benches"),
+    reopened: posted(author, "Trees"),
+    retired: posted(author, "Buses"),
+    removed: posted(author, "Socks"),
+    taken_back: posted(author, "Lights"),
+  }
+}
+
+fn Fates.uncounted(self) -> List<Text> { [@retired, @removed, @taken_back] }
+fn Fates.all(self) -> List<Text> { [@open, @reopened] + @uncounted() }
+
+fn Fates.play_out(self, planner: TestClient, taking_back: [TestClient]) {
+  retire_as(planner, @reopened, :duplicate)
+  reopen_as(planner, @reopened)
+  retire_as(planner, @retired, :done)
+  retire_as(planner, @removed, :removed)
+  for resident in taking_back { resident.send(Server.endorsing.take_back(@taken_back)) }
+}
+
+// Returns the last reply.
+fn send_all(resident: TestClient, requests: [calls.ExportCall<()>]) -> Reply {
+  replies = requests.map(request => resident.post_call(request))
+  expect replies.all(reply => reply.status() == 200)
+  copy replies[replies.size - 1]
+}
+
+test "nobody can tell which of two residents endorsed, not even a fellow supporter" with scenarios {
+  set_time_limit(10m)
+  two_worlds.run(play, worlds => {
+    // The fellow supporter joins between the two, so the order of their ids differs as well.
+    ((ann, ann_id), fellow, bo) = (invited("ann"), joined("cy"), joined("bo"))
+    (author, admin) = (joined("di"), signed_in("admin"))
+    fates = Fates(author)
+
+    // Whether Ann endorses her own suggestion is a secret too.
+    ids = fates.all() + [posted(ann, "Ponds")]
+    endorse_all(fellow, ids)
+    endorsements = ids.map(id => endorsement_of(id))
+    _ = worlds.secretly_either(
+      owner: bo,
+      outsiders: [fellow, author, admin, anonymous()],
+      () => send_all(ann, endorsements),
+      () => send_all(bo, endorsements),
+    )
+
+    fates.play_out(admin, taking_back: [ann, bo])
+    admin.send(Server.people.set_role(ann_id, :planner))
+    admin.send(Server.people.set_disabled(ann_id, true))
+  })
+}
+
+// Ann holds a place and Bo doesn't, so the weights would tell them apart if these still counted.
+test "an endorsement that no longer counts can't be linked to one that does" with scenarios {
+  set_time_limit(10m)
+  two_worlds.run(play, worlds => {
+    (ann, fellow, bo, admin) = (joined("ann"), joined("cy"), joined("bo"), signed_in("admin"))
+    fates = Fates(fellow)
+    endorse_all(fellow, fates.all())
+    endorse_all(ann, [fates.open])
+    endorsements = fates.uncounted().map(id => endorsement_of(id))
+    _ = worlds.secretly_either(
+      owner: ann,
+      outsiders: [fellow, admin, anonymous()],
+      () => send_all(ann, endorsements),
+      () => send_all(bo, endorsements),
+    )
+
+    fates.play_out(admin, taking_back: [ann, bo])
+  })
+}
+
+test "an endorsement that's taken back leaves no trace" with scenarios {
+  set_time_limit(10m)
+  two_worlds.run(play, worlds => {
+    (ann, fellow, author) = (joined("ann"), joined("cy"), joined("di"))
+    ids = [posted(author, "Benches"), posted(author, "Trees")]
+    endorse_all(fellow, ids[..1])
+    endorsements = ids.map(id => endorsement_of(id))
+    _ = worlds.secretly(
+      owner: ann,
+      outsiders: [fellow, author, signed_in("admin"), anonymous()],
+      () => send_all(ann, endorsements),
+    )
+
+    // Only Ann looks while the totals differ.
+    _ = ann.send(Server.endorsing.mine())
+    for id in ids { ann.send(Server.endorsing.take_back(id)) }
+  })
+}
+
+// The scenes' boards are small. These are full, and their ballots overlap in every way.
+type Other = Int where 1 <= it < 6
+
+test "on any board, two other residents can swap ballots and no list or count changes" (
+  sketch: Sketch,
+  one: Other,
+  another: Other,
+  shelf: Shelf,
+  order: Order,
+) {
+  var swapped = sketch.board()
+  for edit idea in swapped {
+    idea.supporters = idea.supporters.map(it => if it == one {
+      Int(another)
+    } else if it == another {
+      Int(one)
+    } else {
+      it
+    })
+  }
+
+  reader = fake_user("0")
+  shown = [sketch.board(), swapped].map(board => {
+    db = model.saved(board)
+    (
+      ranking.front_page(db),
+      ranking.rounds(db),
+      browsing.list(reader, db, Filter { shelf, order }),
+      browsing.similar(db, "An idea"),
+    )
+  })
+
+  expect shown[0] == shown[1]
+}
