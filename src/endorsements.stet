@@ -83,7 +83,11 @@ pub fn Endorsements.nameless_ballots(self, suggestion_ids: [Text]) -> List<Ballo
 
 // Returns the ids of the suggestions that they endorse, oldest first.
 pub fn Endorsements.choices_of(self, user: User) -> List<Text> {
-  @rows.all().under(user.id).map(row => row.key().1)
+  claim every id: Text { result.has(id) == @has(user.id, id) }
+
+  own = @rows.keys_in(:under(user.id))
+  prove every id: Text { own.has((user.id, id)) == @has(user.id, id) }
+  own.map(key => key.1)
 }
 
 pub fn Endorsements.give(edit self, user: User, suggestion_id: Str) {

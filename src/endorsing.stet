@@ -9,16 +9,42 @@ import ./wording { Wording }
 
 // Returns the ids of the suggestions that the user endorses. A visitor has none.
 export query mine(user: User?, db: State) -> List<Text> by anyone {
+  claim succeeds and every id: Text {
+    result.has(id) == (user is some(caller) and db.endorsements.has(caller.id, id))
+  }
+
   db.endorsements.choices_of(user else return [])
 }
 
 // `seen` is the wording that was on their screen, so nobody endorses words that they haven't seen.
 export mutation endorse(user: User, edit db: State, choice: Text, seen: Seen<Wording>) {
+  claim if succeeds { sets_only(old db, db, user, choice, is_endorsed: true) }
+
   saved = access.suggestion(db, user, choice, :endorse)
   seen.check_unchanged(saved.wording)
   db.endorsements.give(user, choice)
 }
 
 export mutation take_back(user: User, edit db: State, choice: Text) {
+  claim succeeds and sets_only(old db, db, user, choice, is_endorsed: false)
+
   db.endorsements.take_back(user, choice)
+}
+
+// The user's endorsement of `choice` ends up as they asked, and every other is left as it was.
+spec fn sets_only(
+  before: State,
+  after: State,
+  user: User,
+  choice: Text,
+  is_endorsed: Bool,
+) -> Bool {
+  every pair: (Text, Text) {
+    after.endorsements.has(pair.0, pair.1)
+      == if pair == (user.id, choice) {
+        is_endorsed
+      } else {
+        before.endorsements.has(pair.0, pair.1)
+      }
+  }
 }
