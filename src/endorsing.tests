@@ -1,7 +1,7 @@
 import tasks
 import test_tabs
 import server/scenarios { TestClient, anonymous, kill, start, wait }
-import ./account { joined, signed_in }
+import ./account { joined, sign_in_by_form, signed_in }
 import ./main { play }
 import ./people { invited }
 import ./suggestions { card, posted }
@@ -90,5 +90,24 @@ test "a session that has ended stops showing the private note" with test_tabs {
     signed_in("admin").send(Server.people.set_disabled(ann_id, true))
     wait(1m)
     expect not tab.is_visible("You're represented in 1 place")
+  })
+}
+
+test "whoever signs in next on the same browser doesn't see the last one's note" with test_tabs {
+  play(() => {
+    (ann, _) = (joined("ann"), joined("bo"))
+    endorse_all(ann, [posted(ann, "Benches")])
+    tab = ann.open_tab("/")
+    expect tab.is_visible("You're represented in 1 place")
+
+    tab.click("Your account")
+    tab.click("Sign out")
+    expect tab.is_visible("Where are you represented?")
+    expect tab.attribute("Endorse Benches", "aria-pressed") == "false"
+
+    tab.click("Add your voice")
+    sign_in_by_form(tab, "bo", "a-password")
+    expect tab.is_visible("You haven't endorsed anything yet")
+    expect tab.attribute("Endorse Benches", "aria-pressed") == "false"
   })
 }

@@ -6,6 +6,7 @@ part proofs/ranking
 
 import ../share/comparison
 import ../share/count { Ballot }
+import ../share/representation
 import ./cards { Card }
 import ./state { State }
 

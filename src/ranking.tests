@@ -134,6 +134,68 @@ test "each resident's note has their own places, and what they counted for"
   })
 }
 
+test "a resident who holds all ten places is told each share, down to a tenth"
+    with scenarios, test_tabs {
+  play(() => {
+    authors = ["ann", "bo", "cy"].map(name => joined(name))
+    ann = authors[0]
+    endorse_all(ann, List.filled_by(11, i => posted(authors[i % 3], "An idea")))
+    tab = ann.open_tab("/")
+    expect tab.is_visible("You're represented in 10 places")
+    expect tab.texts(css(".private-note b")) == List.filled_by(10, i => "{i + 1}")
+    expect tab.texts(css(".private-note small")) == [
+      "You counted in full",
+      "You counted as a half",
+      "You counted as a third",
+      "You counted as a quarter",
+      "You counted as a fifth",
+      "You counted as a sixth",
+      "You counted as a seventh",
+      "You counted as an eighth",
+      "You counted as a ninth",
+      "You counted as a tenth",
+    ]
+
+    // She's their only supporter, so the public weights have to say the same.
+    expect tab.texts(css(".sheet .weight"))
+      == ["1", "1/2", "1/3", "1/4", "1/5", "1/6", "1/7", "1/8", "1/9", "1/10"]
+  })
+}
+
+// Each line is a place, its title, and what the reader counted for.
+fn note_lines(tab: BrowserTab) -> List<Text> {
+  [places, names, shares] = ["b", "a", "small"].map(tag => tab.texts(css(".private-note {tag}")))
+    else panic("there are three")
+  List.filled_by(places.size, i => "{places[i]}. {names[i]}: {shares[i]}")
+}
+
+test "an open note follows the count as choices move, are retired and are taken back"
+    with scenarios, test_tabs {
+  play(() => {
+    (ann, bo, planner) = (joined("ann"), joined("bo"), signed_in("admin"))
+    (benches, trees) = (posted(bo, "Benches"), posted(bo, "Trees"))
+    endorse_all(ann, [benches, trees])
+    tab = ann.open_tab("/")
+    expect note_lines(tab) == ["1. Benches: You counted in full", "2. Trees: You counted as a half"]
+
+    endorse_all(bo, [trees])
+    wait(2s)
+    expect note_lines(tab) == ["1. Trees: You counted in full", "2. Benches: You counted as a half"]
+
+    retire_as(planner, trees, each(:done, :removed))
+    wait(2s)
+    expect note_lines(tab) == ["1. Benches: You counted in full"]
+
+    ann.send(Server.endorsing.take_back(benches))
+    wait(2s)
+    expect note_lines(tab).is_empty() and tab.is_visible("None of your choices has a place yet")
+
+    reopen_as(planner, trees)
+    wait(2s)
+    expect note_lines(tab) == ["1. Trees: You counted in full"]
+  })
+}
+
 test "a resident who has no place is told so" with scenarios, test_tabs {
   play(() => {
     (_, kim) = (settled_town(), joined("kim"))

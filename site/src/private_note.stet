@@ -1,6 +1,7 @@
 // Where the reader is represented. It's worked out here, from the public ranking and their own
 // endorsements, so the ranking itself never needs to know who is reading.
 import icons { Icon }
+import ../../share/representation { places_held }
 import ../../src/account
 import ../../src/endorsing
 import ../../src/ranking { Place }
@@ -41,13 +42,13 @@ view OwnPlaces(places: [Place], choices: [Text]) {
   } else {
     <h2>"You're represented in {@held.size.with_noun("place", "places")}"</h2>
     <ol>
-      for earlier, position in @held key position {
-        card = places[position].card
+      for place in @held {
+        card = places[place.position].card
         <li>
-          <b>"{position + 1}"</b>
+          <b>"{place.position + 1}"</b>
           <div>
             <a href="/suggestions/{card.id}">{card.wording.title}</a>
-            <small>"You counted {share_in_words(earlier)}"</small>
+            <small>"You counted {share_in_words(place.denominator)}"</small>
           </div>
         </li>
       }
@@ -55,20 +56,15 @@ view OwnPlaces(places: [Place], choices: [Text]) {
   }
 }
 
-// Returns the positions on the front page that went to one of `choices`.
-fn places_held(placed: [Text], choices: [Text]) -> List<Int> {
-  List.filled_by(placed.size, i => Int(i)).filter(i => choices.has(placed[i]))
-}
-
-table share_in_words(earlier_places: Int) -> Str {
-  0    => "in full"
-  1    => "as a half"
-  2    => "as a third"
-  3    => "as a quarter"
-  4    => "as a fifth"
-  5    => "as a sixth"
-  6    => "as a seventh"
-  7    => "as an eighth"
-  8    => "as a ninth"
+table share_in_words(denominator: Int) -> Str {
+  1    => "in full"
+  2    => "as a half"
+  3    => "as a third"
+  4    => "as a quarter"
+  5    => "as a fifth"
+  6    => "as a sixth"
+  7    => "as a seventh"
+  8    => "as an eighth"
+  9    => "as a ninth"
   else => "as a tenth"
 }
