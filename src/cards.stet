@@ -13,6 +13,11 @@ pub data Card {
 }
 
 pub fn Card.new(db: State, id: Str, saved: Suggestion) -> Card {
+  claim result.id == id and result.wording == saved.wording
+  claim result.posted_at == saved.posted_at and result.status == saved.status
+  claim result.reply_count == db.replies.count_in(:under(id))
+  claim result.supporters == min(db.endorsements.pairs().count(pair => pair.1 == id), 1 << 50)
+
   Card {
     id,
     wording: saved.wording,

@@ -103,6 +103,11 @@ fn Tally.places(self, db: State) -> List<Place> {
 }
 
 fn Tally.weights_for(self, place: Int) -> List<Int> {
+  require 0 <= place < @placed.size
+  claim every suggestion, weight in result {
+    weight == count.weight_of(suggestion, @ballots, @placed[..place])
+  }
+
   count.remaining_weights(@ids.size, @ballots, @placed[..place])
 }
 
@@ -138,6 +143,8 @@ fn Tally.supporters_by_places(self, suggestion: Int, place: Int) -> List<Int> {
 }
 
 fn Tally.card(self, db: State, suggestion: Int) -> Card {
+  claim @ids.get(suggestion) == result.id
+
   id = @ids[suggestion]
   Card(db, id, db.suggestions.get(id) else panic("the ids came from this table"))
 }

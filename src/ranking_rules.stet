@@ -3,6 +3,8 @@ part of ranking
 
 // There are ten places, unless every open suggestion has one, and each went to the right one.
 spec fn is_front_page(db: State, placed: [Text]) -> Bool {
+  opaque
+
   placed.size <= 10
     and (placed.size == 10 or every id: Text { not is_waiting(db, id, placed) })
     and every i, winner in placed { wins_next_place(db, winner, placed[..i]) }
@@ -37,6 +39,8 @@ spec fn is_waiting(db: State, id: Text, placed: [Text]) -> Bool {
 }
 
 spec fn remaining_weight(db: State, id: Text, placed: [Text]) -> Int {
+  opaque
+
   db.endorsements.pairs().sum(pair => if pair.1 == id { share_of(db, pair.0, placed) } else { 0 })
 }
 
