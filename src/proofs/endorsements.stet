@@ -12,16 +12,6 @@ proof fn index_counts_pairs(all: Endorsements, id: Text) {
   claim indexed.size() == all.pairs().count(pair => pair.1 == id)
 
   saved = all.pairs().filter(pair => pair.1 == id)
-  filter_is_distinct(all.pairs(), pair => pair.1 == id)
-  prove every pair in saved { indexed.has(pair) }
   pigeonhole(saved, pair => pair, indexed.keys())
-  prove every pair in indexed.keys() { all.pairs().has(pair) and pair.1 == id }
   pigeonhole(indexed.keys(), pair => pair, saved)
-}
-
-proof fn filter_is_distinct(pairs: [(Text, Text)], keep: fn((Text, Text)) -> Bool) {
-  require pairs.all_distinct(pair => pair)
-  claim pairs.filter(keep).all_distinct(pair => pair)
-
-  if pairs.size > 0 { filter_is_distinct(pairs[..pairs.size - 1], keep) }
 }

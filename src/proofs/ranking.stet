@@ -39,10 +39,6 @@ proof fn count_gives_front_page(db: State, tally: Tally) {
     place_is_won(db, tally, place)
   }
 
-  prove every j in 0..winners.size {
-    every i in 0..j { winners[..j][i] != winners[j] }
-  }
-
   pigeonhole(winners, id => id, tally.ids)
 }
 
@@ -149,8 +145,6 @@ proof fn owners_add_up_as_pairs(
   if pairs.size > 0 {
     (rest, last) = (pairs[..pairs.size - 1], pairs[pairs.size - 1])
     owners_add_up_as_pairs(db, owners, rest, id, placed)
-    prove not rest.has(last)
-    prove every pair: (Text, Text) { pairs.has(pair) == (rest.has(pair) or pair == last) }
     if last.1 == id and owners.find(last.0) is some(at) {
       sum_differs_at(
         owners,
