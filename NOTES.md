@@ -13,9 +13,10 @@
 - **Which suggestion is older if the server's clock was set back between them?** Today it's the one
   that was really posted first, though it then shows the later time.
 - **How much of the count should be public?** Today each round's five leaders are shown with their
-  weights, so that anyone can check it. Those name nobody. But on a very small board, someone who
-  knows who a suggestion's only supporter is could work out which places that person endorses.
-  That's often its author, which is why only planners see authors' names.
+  weights, and with how many of their supporters hold no place, one, and so on, so that anyone can
+  check it. Those name nobody. But on a very small board, someone who knows who a suggestion's only
+  supporter is, apart from themselves, could work out which places that person endorses. That's often
+  its author, which is why only planners see authors' names.
 
 ## Rules that must always hold
 

@@ -24,34 +24,60 @@ saved data and its rules, and src/access.stet says who may see and do what. The 
 
 ## What's proved
 
-Of the count, for any ballots:
-- It fills ten places, or as many as there are suggestions, and gives no suggestion two.
-- Each place goes to the most remaining weight, with no rounding, and a tie goes to the suggestion
-  that's listed first.
+These proofs take Stet's store and its sign-in on trust, and say nothing of a call that panics.
+
+**The count,** from any saved rows to what the queries return (src/ranking_rules.stet):
+- The front page has ten places, or one for each open suggestion if there are fewer. No suggestion has
+  two, and a retired one has none.
+- Each place goes to the most remaining weight, with no rounding, and a tie goes to the earlier id.
+- The weight that's sent with each place is right. The rounds have the same winners, and the right
+  weight for each runner-up. Choosing the runners-up is only tested.
+- A suggestion's total is the number of residents who endorse it. Each of them counts once, there and
+  in the weights.
 - A large group can't crowd out a smaller one. If a winner's supporters all hold *n* places already,
   they're at least *n* + 1 times as many as any group that holds none yet and agrees on another
-  suggestion.
+  suggestion (share/count_rules.stet).
 
-Listing just the open suggestions, oldest first, turning the saved endorsements into ballots, and
-showing the result are only tested.
-
-Of every change that the server saves, taking Stet's store on trust:
+**Every change that this build saves** (src/rules.stet). These are also checked as it's saved, but
+rows that were there already aren't checked again:
 - Only you can give or take back your endorsement. Only a resident can give one, and only to an open
   suggestion.
-- Only a resident can post, and only in their own name.
+- Only a resident can post, and only in their own name. A suggestion gets the server's time when it's
+  posted, and that never changes.
 - Only its author can reword or delete a suggestion, and not while anyone else endorses it or it has
-  a reply. That its total of endorsements is right, which this goes by, is only tested.
-- Only a planner can reply, retire or reopen. Retiring and reopening each add a reply, and no reply
-  is ever changed.
+  a reply.
+- Only a planner can reply, retire or reopen. Retiring and reopening each add a reply that records
+  the new status. No reply records a change that didn't happen or the wrong time, and none is ever
+  changed.
+
+**Your own endorsements:**
+- If endorsing or taking back succeeds, that endorsement is as you asked, and no other has changed.
+- The list that your private note is made from has all of your endorsements, and nobody else's.
+- Given that list and the front page, the note finds just the places that you hold, each with the
+  share that the count gave you. Passing those in, and putting the result in words, are only tested.
+
+**The secret,** in part (src/privacy.stet):
+- A suggestion's details, and the check of whether you may act on it, depend on no more of the
+  endorsements than its total. The answer to endorsing doesn't depend on them at all. That includes
+  each refusal.
+
+## What's checked at run time
+A change that breaks either of these is refused, but it isn't proved that none tries:
+- A new suggestion's id comes after all the others. That's what makes an earlier id the older
+  suggestion, even if the clock has been set back.
+- Only a planner can set someone else's name.
 
 ## What's only tested
-- An endorsement counts once, however often it's sent. Its table's key is the resident and the
-  suggestion.
-- Nobody is shown who else endorsed a suggestion. A test swaps the endorser, and checks that the
-  author, an admin and a visitor are sent the same bytes. Whoever can read the data folder can still
-  find out, and NOTES.md says what the public weights can give away on a very small board.
+- No other call shows who endorsed a suggestion. src/privacy.tests swaps the endorser, and checks that
+  every route sends the same bytes to a fellow supporter, the author, an admin and a visitor. Its
+  suggestions are open, retired, removed and reopened, endorsements are taken back, and the endorser is
+  promoted and disabled. It doesn't compare how long a reply takes. Whoever can read the data folder
+  can still find out, and NOTES.md says what the public count can give away on a very small board.
+- The rest of what the count sends: which runners-up are shown, how many places their supporters hold,
+  how many residents are reached, and the ranking by totals. src/model.tests compares these, and the
+  proved parts too, with a slow model, on generated boards and histories.
 - Authors' names and removed suggestions are hidden from other residents.
-- Everyone gets the same ranking, and each private note is right.
+- Everyone is sent the same ranking, and a valid request is accepted.
 - Groups that endorse only their own suggestions each get their share of places, rounded down.
 - Everything on the page, the daily limit, races, stale screens, lost replies and restarts.
 
