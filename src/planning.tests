@@ -1,12 +1,12 @@
 import tasks
 import test_tabs { css, open_tab }
-import server/scenarios { TestClient, anonymous, becomes_true }
+import server/scenarios { TestClient, anonymous, becomes_true, wait }
 import ./account { joined, signed_in }
 import ./endorsing { endorse_all, endorsement_of }
 import ./main { play }
 import ./people { invited }
 import ./ranking
-import ./suggestions { card, posted }
+import ./suggestions { card, posted, rewording }
 import ./town { settled_town }
 import ./districts
 import ./browsing
@@ -117,6 +117,17 @@ test "a planner can't undo a decision that they haven't seen" {
   })
 }
 
+test "a late decision to retire doesn't undo a colleague's reopening" {
+  play(() => {
+    (benches, colleague) = (posted(joined("ann"), "Benches"), signed_in("admin"))
+    (pat, _) = invited("pat", :planner)
+    late = Server.planning.retire(seen_by(pat, benches), :duplicate, "It's a duplicate.")
+    retire_as(colleague, benches, :duplicate)
+    reopen_as(colleague, benches)
+    expect pat.send(late) fails e and e.message.contains("changed since you saw it")
+  })
+}
+
 // ## Through the page
 
 test "a planner replies, retires and reopens, and a resident sees each step" with test_tabs {
@@ -193,5 +204,21 @@ test "a planner who is still typing is told that a colleague decided first" with
     expect office.has_text(css("dialog"), "already been retired")
     expect office.value("Explanation") == "There's no money."
     expect card(benches).status == :retired(:done)
+  })
+}
+
+test "a planner doesn't adopt words that changed just before they pressed Retire" with test_tabs {
+  play(() => {
+    ann = joined("ann")
+    benches = posted(ann, "Benches")
+    office = signed_in("admin").open_tab("/suggestions/{benches}")
+    _ = ann.send(rewording(benches, "Benches and a casino"))
+    wait(2s)
+
+    office.click("Retire…")
+    office.click("Going ahead")
+    office.type("Explanation", "We'll do just that.")
+    office.click("Retire it")
+    expect card(benches).status == :open and office.has_text(css("dialog"), "changed since")
   })
 }
