@@ -1,5 +1,5 @@
 import tasks
-import test_tabs { css, open_tab }
+import test_tabs { BrowserTab, css, open_tab }
 import server/scenarios { TestClient, anonymous, becomes_true, wait }
 import ./account { joined, signed_in }
 import ./endorsing { endorse_all, endorsement_of }
@@ -221,4 +221,78 @@ test "a planner doesn't adopt words that changed just before they pressed Retire
     office.click("Retire it")
     expect card(benches).status == :open and office.has_text(css("dialog"), "changed since")
   })
+}
+
+// ## Any news, at any moment, for any of a planner's forms
+
+table Form | button: Str {
+  reply    | "Publish reply"
+  retire   | "Retire it"
+  reopen   | "Reopen it"
+}
+
+fn Form.fill_in(self, office: BrowserTab) {
+  match self {
+    :reply => return office.type("Your reply", "From Pat.")
+    :retire => {
+      office.click("Retire…")
+      office.click("Going ahead")
+    }
+    :reopen => office.click("Reopen…")
+  }
+
+  office.type("Explanation", "From Pat.")
+}
+
+type News = reworded | answered | decided_and_undone | endorsed
+type Arrival = while_reading | while_typing | while_sending
+
+fn News.happen(self, author: TestClient, colleague: TestClient, id: Str) {
+  match self {
+    :reworded => _ = author.send(rewording(id, "A casino"))
+    :answered => reply_as(colleague, id)
+    :decided_and_undone => for _ in 0..2 {
+      if card(id).status is :open {
+        retire_as(colleague, id, :done)
+      } else {
+        reopen_as(colleague, id)
+      }
+    }
+    :endorsed => endorse_all(author, [id])
+  }
+
+  wait(2s)
+}
+
+test "any news but an endorsement stops a planner just once" with test_tabs {
+  set_time_limit(2m)
+  (form, news, arrival) = (each(Form.all), each(News.all), each(Arrival.all))
+  if form is :reopen and news is :reworded { return }  // What's retired can't be reworded.
+
+  play(() => {
+    (ann, colleague) = (joined("ann"), signed_in("admin"))
+    id = posted(ann, "Benches")
+    if form is :reopen { retire_as(colleague, id, :done) }
+    office = invited("pat", :planner).0.open_tab("/suggestions/{id}")
+
+    if arrival is :while_reading { news.happen(ann, colleague, id) }
+    form.fill_in(office)
+    if arrival is :while_typing { news.happen(ann, colleague, id) }
+    office.set_network(:late_request(1s))
+    office.click(form.button)
+    if arrival is :while_sending { news.happen(ann, colleague, id) }
+    wait(10s)
+
+    if news is not :endorsed {
+      expect replies_from_pat(id) == 0 and office.has_text(css("body"), "changed since")
+      office.click(form.button)
+      wait(10s)
+    }
+
+    expect replies_from_pat(id) == 1
+  })
+}
+
+fn replies_from_pat(id: Str) -> Int {
+  anonymous().send(Server.suggestions.detail(id)).replies.count(reply => reply.planner == "pat")
 }
