@@ -61,7 +61,7 @@
   they live. It takes the spelling that's already on the board, and a blank one means "Citywide".
 - Rewording a suggestion or reopening it doesn't change its age.
 - If a suggestion changed after your screen showed it, your endorsement, reply or decision is
-  refused once, so that you can read it again.
+  refused once, so that you can read it again. For a planner, a colleague's reply counts as a change.
 - A retired suggestion keeps its endorsements, which count again if it's reopened. Meanwhile they
   don't reduce their owners' weight, and can still be taken back.
 - A suggestion that's retired as "Removed" is hidden from everyone but planners and its author. That

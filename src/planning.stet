@@ -7,7 +7,8 @@ import ./access
 import ./state { Reply, State, Suggestion }
 import ./wording { Message, Wording }
 
-pub data Subject { key id: Text, wording: Wording, status: Status }
+// Each decision adds a reply, so `reply_count` also shows one that has since been undone.
+pub data Subject { key id: Text, wording: Wording, status: Status, reply_count: Int }
 
 export mutation reply(
   user: User,
@@ -48,7 +49,8 @@ export mutation reopen(
 fn as_seen(db: State, user: User, seen: Seen<Subject>, action: access.Action) -> Suggestion {
   id = seen.value.id
   saved = access.suggestion(db, user, id, action)
-  seen.check_unchanged(Subject { id, wording: saved.wording, status: saved.status })
+  reply_count = db.replies.count_under(id)
+  seen.check_unchanged(Subject { id, wording: saved.wording, status: saved.status, reply_count })
   saved
 }
 

@@ -15,7 +15,12 @@ with scenarios
 
 pub fn seen_by(person: TestClient, id: Str) -> Seen<Subject> {
   shown = person.send(Server.suggestions.detail(id)).card
-  Seen.of(Subject { id, wording: shown.wording, status: shown.status })
+  Seen.of(Subject {
+    id,
+    wording: shown.wording,
+    status: shown.status,
+    reply_count: shown.reply_count,
+  })
 }
 
 pub fn retire_as(planner: TestClient, id: Str, reason: Reason) {
@@ -267,7 +272,9 @@ fn News.happen(self, author: TestClient, colleague: TestClient, id: Str) {
 test "any news but an endorsement stops a planner just once" with test_tabs {
   set_time_limit(2m)
   (form, news, arrival) = (each(Form.all), each(News.all), each(Arrival.all))
-  if form is :reopen and news is :reworded { return }  // What's retired can't be reworded.
+
+  // What's retired can't be reworded or endorsed.
+  if form is :reopen and news is :reworded | :endorsed { return }
 
   play(() => {
     (ann, colleague) = (joined("ann"), signed_in("admin"))

@@ -1,5 +1,5 @@
 // A planner's forms for replying to a suggestion, retiring it and reopening it.
-import calls
+import calls { Seen }
 import widgets/dialog
 import ../../share/status { Reason }
 import ../../src/access { Action }
@@ -23,24 +23,25 @@ pub view ReplyForm(subject: Subject) {
 pub view DecisionButton(subject: Subject, allowed: [Action]) {
   var asking: Action? = none
 
+  // If a dialog declared this, it would miss a change from just before it opened.
+  live shown = calls.deciding_on(subject)
+
   if allowed.has(:retire) { <button on.click={@asking = :retire}>"Retire…"</button> }
   if allowed.has(:reopen) { <button on.click={@asking = :reopen}>"Reopen…"</button> }
   if @asking == :retire {
-    <RetireDialog subject={subject} on.close={@asking = none}/>
+    <RetireDialog seen={@shown.seen} on.close={@asking = none}/>
   }
   if @asking == :reopen {
-    <ReopenDialog subject={subject} on.close={@asking = none}/>
+    <ReopenDialog seen={@shown.seen} on.close={@asking = none}/>
   }
 }
 
-view RetireDialog(subject: Subject, on.close) {
-  live shown = calls.deciding_on(subject)
-
+view RetireDialog(seen: Seen<Subject>, on.close) {
   <dialog.Dialog aria-label="Retire this suggestion" on.close={on.close()}>
-    <h2>"Retire “{subject.wording.title}”"</h2>
+    <h2>"Retire “{seen.value.wording.title}”"</h2>
     <form
       on.submit={
-        await Server.planning.retire(@shown.seen, form)
+        await Server.planning.retire(seen, form)
         on.close()
       }
     >
@@ -51,14 +52,12 @@ view RetireDialog(subject: Subject, on.close) {
   </dialog.Dialog>
 }
 
-view ReopenDialog(subject: Subject, on.close) {
-  live shown = calls.deciding_on(subject)
-
+view ReopenDialog(seen: Seen<Subject>, on.close) {
   <dialog.Dialog aria-label="Reopen this suggestion" on.close={on.close()}>
-    <h2>"Reopen “{subject.wording.title}”"</h2>
+    <h2>"Reopen “{seen.value.wording.title}”"</h2>
     <form
       on.submit={
-        await Server.planning.reopen(@shown.seen, form)
+        await Server.planning.reopen(seen, form)
         on.close()
       }
     >
