@@ -133,6 +133,21 @@ test "a late decision to retire doesn't undo a colleague's reopening" {
   })
 }
 
+test "an author can't keep abuse on the board by rewording it over and over" {
+  play(() => {
+    (ann, planner) = (joined("ann"), signed_in("admin"))
+    abuse = posted(ann, "Abuse")
+    for second in 0..60 {
+      removing = Server.planning.retire(seen_by(planner, abuse), :removed, "That's abuse.")
+      _ = ann.post_call(rewording(abuse, if second % 2 == 0 { "More abuse" } else { "Abuse" }))
+      wait(1s)
+      if planner.post_call(removing).status() == 200 { break }
+    }
+
+    expect placed_ids().is_empty()
+  })
+}
+
 // ## Through the page
 
 test "a planner replies, retires and reopens, and a resident sees each step" with test_tabs {
