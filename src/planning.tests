@@ -148,6 +148,34 @@ test "an author can't keep abuse on the board by rewording it over and over" {
   })
 }
 
+type Dodge = reword | delete_and_repost
+type Seconds = Int where 0 <= it <= 30
+
+// The author always moves between the planner's looking and their pressing.
+test "however an author dodges, a planner removes their suggestion within 30 tries" (
+  tries: [(Dodge, Seconds); 30],
+) {
+  set_time_limit(2m)
+  play(() => {
+    (ann, planner) = (joined("ann"), signed_in("admin"))
+    var id = posted(ann, "Abuse")
+    for (dodge, seconds) in tries {
+      seen = seen_by(planner, id)
+      wording = seen.value.wording
+      if dodge is :reword {
+        _ = ann.post_call(rewording(id, if wording.title == "Abuse" { "More" } else { "Abuse" }))
+      } else if ann.post_call(Server.suggestions.delete(id, Seen.of(wording))).status() == 200 {
+        id = posted(ann, "Abuse")
+      }
+
+      wait(1s * seconds)
+      if planner.post_call(Server.planning.retire(seen, :removed, "No.")).status() == 200 { break }
+    }
+
+    expect placed_ids().is_empty()
+  })
+}
+
 // ## Through the page
 
 test "a planner replies, retires and reopens, and a resident sees each step" with test_tabs {
