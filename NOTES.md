@@ -56,6 +56,8 @@
 - Posting a suggestion doesn't endorse it. Its author may, like any other resident.
 - A resident can have posted at most five suggestions in the last 24 hours, not counting any that
   they've deleted.
+- A resident can try to reword or delete 20 times at once, and then once every two minutes. A restart
+  of the server resets that.
 - A title has up to 100 characters, a district 40, and details or a reply 2,000.
 - A district is only a label on a suggestion. The count never looks at it, and nobody is asked where
   they live. It takes the spelling that's already on the board, and a blank one means "Citywide".

@@ -2,10 +2,14 @@
 // themselves.
 import calls
 import server/backend { User }
+import server/rate
 import ./roles { Role }
 import ./state { State, Suggestion }
 
 const max_posts_a_day = 5
+
+// Each revision makes a planner look again, so without a limit an author could never be moderated.
+const revisions = rate.Rate { name: "revisions", n: 1, per: 2m, burst: 20 }
 
 // On the board, an admin is a planner like any other.
 pub type Standing = visitor | resident | planner
@@ -23,6 +27,12 @@ pub fn posting_refusal(db: State, user: User, now: Moment) -> Text? {
   recent = db.suggestions.all_by(it => it.author).under(user.id).after((user.id, now - 24h))
   if recent.count() < max_posts_a_day { return none }
   "You've posted five suggestions in the last 24 hours. Try again tomorrow."
+}
+
+pub fn spend_revision(user: User) {
+  if not rate.spend(revisions, user.id, 1) {
+    fail calls.forbidden("You've made a lot of changes. Try again in two minutes.")
+  }
 }
 
 pub fn may_read(user: User?, saved: Suggestion) -> Bool {

@@ -1,6 +1,6 @@
 // Posting a suggestion, revising it, and reading it.
 import calls { Edit, Seen }
-import server/backend { Now, Tx, User }
+import server/backend { After, Now, Tx, User }
 import ../share/status { Status }
 import ./access
 import ./account
@@ -22,17 +22,37 @@ export mutation post(user: User, edit db: State, edit tx: Tx, typed: Wording) ->
   id
 }
 
-export mutation reword(user: User, edit db: State, id: Text, change: Edit<Wording>) -> Wording {
-  saved = access.suggestion(db, user, id, :revise)
-  wording = districts.respelled(db, change.over(saved.wording), except: id)
-  db.suggestions.put(id, Suggestion { ..saved, wording })
-  wording
+// The limit on revisions needs a port, which a transaction can't use. So `reword` and `delete`
+// return `After`, and `save` is the transaction.
+export mutation reword(user: User, id: Text, change: Edit<Wording>) -> After<Rewording, Wording> {
+  access.spend_revision(user)
+  After(Rewording { id, change })
 }
 
-export mutation delete(user: User, edit db: State, id: Text, seen: Seen<Wording>) {
-  saved = access.suggestion(db, user, id, :revise)
-  seen.check_unchanged(saved.wording)
-  db.suggestions.remove(id)
+data Rewording { id: Text, change: Edit<Wording> }
+
+Rewording is backend.Change {
+  fn save(self, user: User, edit db: State, edit _tx: Tx) -> Wording {
+    saved = access.suggestion(db, user, @id, :revise)
+    wording = districts.respelled(db, @change.over(saved.wording), except: @id)
+    db.suggestions.put(@id, Suggestion { ..saved, wording })
+    wording
+  }
+}
+
+export mutation delete(user: User, id: Text, seen: Seen<Wording>) -> After<Deletion, ()> {
+  access.spend_revision(user)
+  After(Deletion { id, seen })
+}
+
+data Deletion { id: Text, seen: Seen<Wording> }
+
+Deletion is backend.Change {
+  fn save(self, user: User, edit db: State, edit _tx: Tx) {
+    saved = access.suggestion(db, user, @id, :revise)
+    @seen.check_unchanged(saved.wording)
+    db.suggestions.remove(@id)
+  }
 }
 
 pub data Detail {

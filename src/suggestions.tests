@@ -94,6 +94,19 @@ test "a suggestion can't be revised until its last supporter has left" with scen
   })
 }
 
+test "an author can revise 20 times at once, and then every two minutes" with scenarios {
+  play(() => {
+    (ann, bo) = (joined("ann"), joined("bo"))
+    id = posted(ann, "Benches")
+    for _ in 0..20 { _ = ann.send(rewording(id, "More benches")) }
+    expect ann.send(rewording(id, "Trees")) fails e and e.message.contains("in two minutes")
+    _ = bo.send(rewording(posted(bo, "Buses"), "Night buses"))
+
+    wait(2m)
+    expect ann.send(rewording(id, "Trees")).title == "Trees"
+  })
+}
+
 test "if an endorsement races a rewording, nobody ends up endorsing the new words" with scenarios {
   play(() => {
     simulate(only: [], () => {
