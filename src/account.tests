@@ -83,6 +83,22 @@ test "nobody joins without the code that was mailed to their address" with scena
   })
 }
 
+fn join_with(address: Str) {
+  since = checkpoint()
+  anonymous().send(Server.account.join("Someone", address, "a-password", none))
+  expect becomes_true(20s, () => not since.outgoing_calls("MAIL").is_empty())
+  code = copy last_as_reply(since.outgoing_calls("MAIL")).body.lines()[0]
+  anonymous().send(Server.account.join("Someone", address, "a-password", code))
+}
+
+test "a resident can't get a second voice by adding a tag to their address" with scenarios {
+  if not anyone_may_join { return }
+  play(() => {
+    join_with("ann@example.com")
+    expect join_with("ann+2@example.com") fails e and e.message.contains("already has an account")
+  })
+}
+
 test "a visitor joins without losing their place, and a sign-out clears every tab"
     with scenarios, test_tabs {
   play(() => {
