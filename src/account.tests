@@ -1,4 +1,5 @@
 // Scenes get their users from `joined`, `signed_in` and `join_by_form`, and from people.tests.
+import tasks
 import test_tabs { BrowserTab, open_tab }
 import server/scenarios {
   Checkpoint, Reply, TestClient, anonymous, as_user, becomes_true, checkpoint, last_as_reply,
@@ -83,19 +84,41 @@ test "nobody joins without the code that was mailed to their address" with scena
   })
 }
 
-fn join_with(address: Str) {
+// Returns the call that brings the mailed code.
+fn joining_with(address: Str) -> calls.ExportCall<()> {
   since = checkpoint()
   anonymous().send(Server.account.join("Someone", address, "a-password", none))
   expect becomes_true(20s, () => not since.outgoing_calls("MAIL").is_empty())
   code = copy last_as_reply(since.outgoing_calls("MAIL")).body.lines()[0]
-  anonymous().send(Server.account.join("Someone", address, "a-password", code))
+  Server.account.join("Someone", address, "a-password", code)
 }
 
 test "a resident can't get a second voice by adding a tag to their address" with scenarios {
   if not anyone_may_join { return }
   play(() => {
-    join_with("ann@example.com")
-    expect join_with("ann+2@example.com") fails e and e.message.contains("already has an account")
+    _ = joined("ann")
+    expect anonymous().send(joining_with("ann+2@example.com")) fails e
+      and e.message.contains("already has an account")
+  })
+}
+
+// Each row is one inbox. Gmail ignores dots, but elsewhere they tell people apart.
+const inboxes: List<List<Text>> = [
+  ["ann@example.com", "Ann@EXAMPLE.com", "ann+city@example.com", "ANN+a+b@example.com"],
+  ["a.nn@example.com", "a.nn+@example.com"],
+  ["anna+ann@example.com"],
+  ["ann@gmail.com", "A.n.n@Gmail.com", "an.n+city@googlemail.com"],
+]
+
+test "two addresses that join at once get one account for each inbox" with scenarios {
+  set_time_limit(2m)
+  if not anyone_may_join { return }
+  (one, other) = (each(inboxes), each(inboxes))
+  addresses = [each(one), each(other)]
+  play(() => {
+    requests = addresses.map(address => joining_with(address))
+    replies = tasks.map_index(2, i => anonymous().post_call(requests[i]))
+    expect replies.count(reply => reply.status() == 200) == if one == other { 1 } else { 2 }
   })
 }
 
