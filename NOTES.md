@@ -2,8 +2,9 @@
 
 ## Open questions
 - **Who counts as a resident?** Today it's anyone who confirms an email address, so one person with
-  several addresses gets several voices. To admit only people whom the office has checked, set
-  `anyone_may_join` to false in share/joining.stet, and planners invite each of them.
+  several inboxes, or a domain of their own, gets as many voices as they like. To admit only people
+  whom the office has checked, set `anyone_may_join` to false in share/joining.stet, and planners
+  invite each of them.
 - **Should endorsements still count once their account is disabled, or made a planner's?** Today
   they do. If they didn't, the office could find out what someone endorses by disabling them and
   watching the totals. The price is that disabling a fake account doesn't undo its endorsements.
@@ -53,6 +54,8 @@
 | Admin | What a planner does | What a planner does, and gives roles |
 
 ## Other rules that a user would notice
+- You can't join if your inbox already has an account or an invitation, even a disabled one. Capitals,
+  a `+tag` and the dots in a Gmail address make no difference. A planner can still invite you.
 - Posting a suggestion doesn't endorse it. Its author may, like any other resident.
 - A resident can have posted at most five suggestions in the last 24 hours, not counting any that
   they've deleted.

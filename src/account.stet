@@ -1,9 +1,11 @@
 // Joining, signing in, and a user's own account.
 import calls
+import error
 import server/backend { Password, Session, User }
 import ../share/joining { anyone_may_join }
 import ./access { Standing }
 import ./account_mail
+import ./inbox
 import ./roles { Role }
 import ./state { database, State }
 
@@ -38,6 +40,12 @@ export mutation join(
   if not anyone_may_join { fail calls.forbidden("You need an invitation to join.") }
   account_mail.check_can_send()
   backend.sign_up_with_code(edit session, email, password, code, database, (draft, user) => {
+    // They've brought the code, so this only tells them about their own inbox.
+    own = inbox.key(user.name)
+    if draft.tx.members.list().items.any(it => it.id != user.id and inbox.key(it.name) == own) {
+      fail error.bad_request("That inbox already has an account, under a similar address.")
+    }
+
     draft.state.names.insert(user.id, name)
   })
 }

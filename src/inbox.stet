@@ -1,0 +1,17 @@
+// One inbox has many addresses, and they mustn't each get a voice.
+import unicode
+
+// Addresses that are known to reach the same inbox have the same key. It isn't for sending mail to.
+pub fn key(address: Str) -> Text {
+  folded = unicode.fold_simple(unicode.nfkc(address))
+  (local_part, after_at) = folded.cut_last('@')
+  domain = after_at else panic("an account's name is an email address")
+  (untagged, _) = local_part.cut('+')
+  match domain {
+    "gmail.com" | "googlemail.com" => "{untagged.replace(".", "")}@gmail.com"
+    else => "{untagged}@{domain}"
+  }
+}
+
+// A mail server reads a full-width letter in a domain as the ordinary one.
+expect key("ann@\u{FF45}xample.com") == key("ann@example.com")
