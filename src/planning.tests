@@ -271,6 +271,16 @@ test "a planner doesn't adopt words that changed just before they pressed Retire
   })
 }
 
+test "Escape doesn't throw away a planner's explanation" with test_tabs {
+  play(() => {
+    office = signed_in("admin").open_tab("/suggestions/{posted(joined("ann"), "Benches")}")
+    office.click("Retire…")
+    office.type("Explanation", "The whole story.")
+    office.press("escape")
+    expect office.is_visible("Retire it") and office.value("Explanation") == "The whole story."
+  })
+}
+
 // ## Any news, at any moment, for any of a planner's forms
 
 table Form | button: Str {
