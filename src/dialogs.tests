@@ -1,0 +1,69 @@
+// Each dialog that people write in, and each way of closing it.
+import test_tabs { BrowserTab, css }
+import server/scenarios
+import ./account { joined, signed_in }
+import ./main { play }
+import ./planning { retire_as }
+import ./suggestions { posted }
+
+with scenarios, test_tabs
+
+table Form | opener: Str      | field: Str {
+  reword   | "Edit"           | "Details"
+  retire   | "Retire…"        | "Explanation"
+  reopen   | "Reopen…"        | "Explanation"
+  invite   | "Invite someone" | "Their name"
+}
+
+fn Form.opened(self) -> BrowserTab {
+  (ann, admin) = (joined("ann"), signed_in("admin"))
+  id = posted(ann, "Benches")
+  if self is :reopen { retire_as(admin, id, :done) }
+  person = if self is :reword { ann } else { admin }
+  tab = if self is :invite {
+    person.open_tab("/people")
+  } else {
+    person.open_tab("/suggestions/{id}")
+  }
+
+  tab.click(@opener)
+  tab
+}
+
+type Slip = escape | click_outside
+
+fn Slip.make(self, tab: BrowserTab) {
+  match self {
+    :escape => tab.press("escape")
+    :click_outside => {
+      tab.point_at(css("dialog"), -20.0, -20.0)
+      tab.pointer_down()
+      tab.pointer_up()
+    }
+  }
+}
+
+test "a dialog drops what's been written only if the writer says so" {
+  (form, slip) = (each(Form.all), each(Slip.all))
+  play(() => {
+    tab = form.opened()
+    slip.make(tab)
+    expect tab.count(css("dialog")) == 0
+
+    tab.click(form.opener)
+    tab.type(form.field, "The whole story.")
+    slip.make(tab)
+    expect tab.count(css("dialog form")) == 1
+    tab.click("Keep writing")
+    expect tab.value(form.field) == "The whole story."
+
+    if each(false, true) {
+      tab.click("Cancel")
+    } else {
+      slip.make(tab)
+      tab.click("Discard it")
+    }
+
+    expect tab.count(css("dialog")) == 0
+  })
+}
