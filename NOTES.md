@@ -67,6 +67,7 @@
 - Rewording a suggestion or reopening it doesn't change its age.
 - If a suggestion changed after your screen showed it, your endorsement, reply or decision is
   refused once, so that you can read it again. For a planner, a colleague's reply counts as a change.
+- Escape, or a click outside a dialog, asks before it discards a rewording, a decision or an invitation.
 - A retired suggestion keeps its endorsements, which count again if it's reopened. Meanwhile they
   don't reduce their owners' weight, and can still be taken back.
 - A suggestion that's retired as "Removed" is hidden from everyone but planners and its author. That

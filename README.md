@@ -17,7 +17,7 @@ Admins can demote or disable each other. To be a resident, create another accoun
 the server prints in place of mailing it. This and the tests need Node 22.15 or later.
 
     stet prove --thorough
-    stet test --thorough --scripts    # The scripts need Python 3.9 and Chromium.
+    stet test --thorough --scripts    # These need Python 3.9 and Chromium.
 
 Start reading at share/count.stet, which is the count. src/state.stet and src/rules.stet have the
 saved data and its rules, and src/access.stet says who may see and do what. The page is in site/.

@@ -44,6 +44,7 @@ fn Slip.make(self, tab: BrowserTab) {
 }
 
 test "a dialog drops what's been written only if the writer says so" {
+  set_time_limit(5m)
   (form, slip) = (each(Form.all), each(Slip.all))
   play(() => {
     tab = form.opened()

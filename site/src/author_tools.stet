@@ -6,6 +6,7 @@ import widgets/dialog
 import widgets/toasts
 import ../../src/cards { Card }
 import ../../src/suggestions
+import ./form_dialog { FormDialog }
 import ./wording_fields { WordingFields }
 
 pub view AuthorTools(card: Card, may_revise: Bool) {
@@ -38,9 +39,10 @@ pub view AuthorTools(card: Card, may_revise: Bool) {
 view Editor(card: Card, on.close) {
   var draft = Draft.of(card.wording)
 
-  <dialog.Dialog aria-label="Edit your suggestion" on.close={on.close()}>
+  <FormDialog label="Edit your suggestion" form_id="reword" on.close={on.close()}>
     <h2>"Edit your suggestion"</h2>
     <form
+      id="reword"
       edits={edit @draft}
       key={card.id}
       on.submit={
@@ -54,5 +56,5 @@ view Editor(card: Card, on.close) {
         <button class="primary">"Save"</button>
       </footer>
     </form>
-  </dialog.Dialog>
+  </FormDialog>
 }

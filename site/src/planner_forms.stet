@@ -1,9 +1,9 @@
 // A planner's forms for replying to a suggestion, retiring it and reopening it.
 import calls { Seen }
-import widgets/dialog
 import ../../share/status { Reason }
 import ../../src/access { Action }
 import ../../src/planning { Subject }
+import ./form_dialog { FormDialog }
 
 pub view ReplyForm(subject: Subject) {
   live shown = calls.deciding_on(subject)
@@ -37,9 +37,10 @@ pub view DecisionButton(subject: Subject, allowed: [Action]) {
 }
 
 view RetireDialog(seen: Seen<Subject>, on.close) {
-  <dialog.Dialog aria-label="Retire this suggestion" on.close={on.close()}>
+  <FormDialog label="Retire this suggestion" form_id="retire" on.close={on.close()}>
     <h2>"Retire “{seen.value.wording.title}”"</h2>
     <form
+      id="retire"
       on.submit={
         await Server.planning.retire(seen, form)
         on.close()
@@ -49,13 +50,14 @@ view RetireDialog(seen: Seen<Subject>, on.close) {
       <MessageField label="Explanation"/>
       <Buttons verb="Retire" on.cancel={on.close()}/>
     </form>
-  </dialog.Dialog>
+  </FormDialog>
 }
 
 view ReopenDialog(seen: Seen<Subject>, on.close) {
-  <dialog.Dialog aria-label="Reopen this suggestion" on.close={on.close()}>
+  <FormDialog label="Reopen this suggestion" form_id="reopen" on.close={on.close()}>
     <h2>"Reopen “{seen.value.wording.title}”"</h2>
     <form
+      id="reopen"
       on.submit={
         await Server.planning.reopen(seen, form)
         on.close()
@@ -65,7 +67,7 @@ view ReopenDialog(seen: Seen<Subject>, on.close) {
       <MessageField label="Explanation"/>
       <Buttons verb="Reopen" on.cancel={on.close()}/>
     </form>
-  </dialog.Dialog>
+  </FormDialog>
 }
 
 view ReasonField() {
