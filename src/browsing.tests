@@ -2,7 +2,7 @@ import test_tabs { css, open_tab }
 import server/scenarios { anonymous }
 import ./account { joined, signed_in }
 import ./main { play }
-import ./planning { retire_as }
+import ./planning { reopen_as, retire_as }
 import ./ranking { titles }
 import ./suggestions { posted }
 import ./town { settled_town }
@@ -70,5 +70,19 @@ test "the second page starts where the first one ends" {
     expect titles(tab)[0] == "Idea 22"
     expect titles(open_tab("/suggestions?page=99")) == ["Idea 2", "Idea 1"]
     expect titles(open_tab("/suggestions?page=-1"))[0] == "Idea 22"
+  })
+}
+
+test "a district's list has suggestions with a stray space, or that came back from being removed" {
+  play(() => {
+    (ann, planner) = (joined("ann"), signed_in("admin"))
+    benches = posted(ann, "Benches", "old mill")
+    retire_as(planner, benches, :removed)
+    _ = (posted(ann, "Trees", "Old Mill"), posted(ann, "Buses", "Old  Mill"))
+    reopen_as(planner, benches)
+
+    tab = open_tab("/suggestions?district=Old%20Mill")
+    expect titles(tab) == ["Buses", "Trees", "Benches"] and tab.count(css(".tint-1")) == 3
+    expect tab.value("District") == "Old Mill"
   })
 }
