@@ -64,6 +64,7 @@
 - A title has up to 100 characters, a district 40, and details or a reply 2,000.
 - A district is only a label on a suggestion. The count never looks at it, and nobody is asked where
   they live. It takes the spelling that's already on the board, and a blank one means "Citywide".
+  Capitals, extra spaces and invisible characters don't make it a different one.
 - Rewording a suggestion or reopening it doesn't change its age.
 - If a suggestion changed after your screen showed it, your endorsement, reply or decision is
   refused once, so that you can read it again. For a planner, a colleague's reply counts as a change.

@@ -1,6 +1,7 @@
 // Finding suggestions, whether or not they have a place.
 import text_search
 import server/backend { User }
+import ../share/city { district_key }
 import ./access
 import ./cards { Card }
 import ./state { State, Suggestion }
@@ -27,10 +28,10 @@ const page_size = 20
 const max_search_bytes = 200
 
 export query list(user: User?, db: State, filter: Filter) -> Listing by anyone {
-  words = search_words(filter.search)
+  (words, district) = (search_words(filter.search), district_key(filter.district))
   var found = List<Card>()
   for (id, saved) in shelved(db, user, filter.shelf).reversed() {
-    if filter.district != "" and filter.district != saved.wording.district { continue }
+    if filter.district != "" and district != district_key(saved.wording.district) { continue }
     if access.may_read(user, saved) and mentions_all(saved.wording, words) {
       found.push(Card(db, id, saved))
     }

@@ -1,6 +1,6 @@
 // A district is just a label that residents put on their suggestions.
 import unicode
-import ../share/city { citywide }
+import ../share/city { citywide, district_key }
 import ../share/visible { shows_something }
 import ./access
 import ./state { State }
@@ -13,12 +13,12 @@ export query all(db: State) -> List<Text> by anyone { named(db, except: "") }
 // `except` is a suggestion to ignore, so that its author can correct their own spelling.
 pub fn respelled(db: State, typed: Wording, except: Str = "") -> Wording {
   name = unicode.trim(typed.district)
-  key = unicode.name_key(name)
-  if not shows_something(name) or key == unicode.name_key(citywide) {
+  key = district_key(name)
+  if not shows_something(name) or key == district_key(citywide) {
     return Wording { ..typed, district: "" }
   }
 
-  known = named(db, except).first_where(it => unicode.name_key(it) == key)
+  known = named(db, except).first_where(it => district_key(it) == key)
   Wording {
     ..typed,
     district: District.of(known else name) else panic("both came from a District"),
@@ -32,5 +32,8 @@ fn named(db: State, except: Str) -> List<Text> {
     if id != except and district != "" and access.may_read(none, saved) { districts.add(district) }
   })
 
-  districts.keys()
+  var first_spellings = Map<Text, Text>()
+  for name in districts { _ = first_spellings.get_or_insert(district_key(name), name) }
+
+  first_spellings.values()
 }

@@ -51,6 +51,10 @@ view BrowseScreen(
         />
         <select aria-label="District" value={edit @district}>
           <option value="">"All districts"</option>
+          // A link may have another spelling, or a district that has since gone.
+          if @district != "" and not @known_districts.has(@district) {
+            <option value={@district}>{@district}</option>
+          }
           for name in @known_districts.sorted() { <option value={name}>{name}</option> }
         </select>
         <select aria-label="Order" value={edit @order}>
