@@ -86,3 +86,20 @@ test "a district's list has suggestions with a stray space, or that came back fr
     expect tab.value("District") == "Old Mill"
   })
 }
+
+test "searching for Citywide finds what's labeled that" {
+  play(() => {
+    ann = joined("ann")
+    _ = (posted(ann, "Benches"), posted(ann, "Trees", "Old Mill"))
+    expect titles(open_tab("/suggestions?search=citywide")) == ["Benches"]
+  })
+}
+
+test "punctuation in a new title doesn't hide a similar one" {
+  play(() => {
+    benches = posted(joined("ann"), "Benches")
+    for title in ["Benches!", "“Benches”, please", "Seats/benches", "(benches)"] {
+      expect anonymous().send(Server.browsing.similar(title)).map(card => card.id) == [benches]
+    }
+  })
+}
