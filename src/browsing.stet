@@ -1,7 +1,8 @@
 // Finding suggestions, whether or not they have a place.
 import text_search
+import unicode
 import server/backend { User }
-import ../share/city { district_key }
+import ../share/city { district_key, district_name }
 import ./access
 import ./cards { Card }
 import ./state { State, Suggestion }
@@ -28,7 +29,8 @@ const page_size = 20
 const max_search_bytes = 200
 
 export query list(user: User?, db: State, filter: Filter) -> Listing by anyone {
-  (words, district) = (search_words(filter.search), district_key(filter.district))
+  words = search_words(filter.search, char => char.is_space())
+  district = district_key(filter.district)
   var found = List<Card>()
   for (id, saved) in shelved(db, user, filter.shelf).reversed() {
     if filter.district != "" and district != district_key(saved.wording.district) { continue }
@@ -49,7 +51,7 @@ export query list(user: User?, db: State, filter: Filter) -> Listing by anyone {
 // Returns the three open suggestions whose titles have the most words in common with this one.
 // Short words, such as "the", don't count.
 export query similar(db: State, title: Text) -> List<Card> by anyone {
-  words = search_words(title).filter(word => word.size > 3)
+  words = search_words(title, char => not unicode.is_word_char(char)).filter(word => word.size > 3)
   var found = List<(Size, Card)>()
   for (id, saved) in shelved(db, none, :open) {
     other_title = text_search.fold(saved.wording.title)
@@ -72,13 +74,15 @@ fn shelved(db: State, user: User?, shelf: Shelf) -> List<(Text, Suggestion)> {
   }
 }
 
-fn search_words(search: Str) -> List<Text> {
-  text_search.fold(search.first_bytes(max_search_bytes)).words().list().map(word => Text(word))
+fn search_words(search: Str, is_gap: fn(Char) -> Bool) -> List<Text> {
+  folded = text_search.fold(search.first_bytes(max_search_bytes))
+  parts = unicode.split_where(folded, is_gap)
+  parts.filter(word => not word.is_empty()).map(word => Text(word))
 }
 
 fn mentions_all(wording: Wording, words: [Text]) -> Bool {
   if words.is_empty() { return true }
-  text = text_search.fold("{wording.title} {wording.details} {wording.district}")
+  text = text_search.fold("{wording.title} {wording.details} {district_name(wording.district)}")
   words.all(word => text.contains(word))
 }
 
