@@ -1,6 +1,6 @@
 import tasks
 import test_tabs { css }
-import server/scenarios { TestClient, anonymous, kill, start, wait }
+import server/scenarios { TestClient, anonymous, kill, move_clock, start, wait }
 import ./account { joined, signed_in }
 import ./endorsing { endorse_all, endorsement_of }
 import ./main { play }
@@ -50,6 +50,17 @@ test "a resident's sixth suggestion has to wait until their first is a day old"
     wait(61m)
     _ = posted(ann, "The sixth")
     expect posted(ann, "The seventh") fails e and e.message.contains("five suggestions")
+  })
+}
+
+test "posts from when the clock was months ahead don't use up today's limit" with scenarios {
+  play(() => {
+    move_clock(2400h)
+    ann = joined("ann")
+    for _ in 0..5 { _ = posted(ann, "An idea") }
+    move_clock(-2400h)
+    wait(25h)
+    _ = posted(signed_in("ann"), "The next day's")
   })
 }
 
