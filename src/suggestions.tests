@@ -1,5 +1,6 @@
 import tasks
 import test_tabs { css }
+import server/backend { fake_user }
 import server/scenarios { TestClient, anonymous, kill, move_clock, start, wait }
 import ./account { joined, signed_in }
 import ./endorsing { endorse_all, endorsement_of }
@@ -62,6 +63,25 @@ test "posts from when the clock was months ahead don't use up today's limit" wit
     wait(25h)
     _ = posted(signed_in("ann"), "The next day's")
   })
+}
+
+type Hours = Int where -60 <= it <= 60
+
+test "the daily limit counts just the posts that are dated within a day of now" (
+  dates: List<Hours>,
+) {
+  now = Moment.epoch() + 100h
+  var db = State {}
+  for i, hours in dates {
+    db.suggestions.insert("{i}", Suggestion {
+      wording: Wording { title: "An idea" },
+      author_id: "ann",
+      posted_at: now + 1h * hours,
+    })
+  }
+
+  may_post = access.posting_refusal(db, fake_user("ann"), now) is none
+  expect may_post == (dates.count(hours => hours.abs() < 24) < 5)
 }
 
 pub fn rewording(id: Str, title: Title) -> calls.ExportCall<Wording> {
