@@ -24,7 +24,9 @@ fn is_planner(user: User) -> Bool { user.role >= Role.planner.rank() }
 pub fn posting_refusal(db: State, user: User, now: Moment) -> Text? {
   if is_planner(user) { return "Only residents can post suggestions." }
 
-  recent = db.suggestions.all_by(it => it.author).under(user.id).after((user.id, now - 24h))
+  // A post has a later time than now if the clock has been set back since.
+  own = db.suggestions.all_by(it => it.author).under(user.id)
+  recent = own.after((user.id, now - 24h)).before((user.id, now + 24h))
   if recent.count() < max_posts_a_day { return none }
   "You've posted five suggestions in the last 24 hours. Try again tomorrow."
 }
