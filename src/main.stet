@@ -25,6 +25,11 @@ import ./state { database }
 claim never uses Endorsements.nameless_ballots except [ranking.Tally.new]
 claim never uses Endorsements.choices_of except [endorsing.mine, browsing.shelved]
 claim never uses Endorsements.changed_only_for except [state.endorses_as_self]
+claim never uses Endorsements.all_newly_endorsed except [state.endorses_only_open]
+
+// `State.rules` would let any of a resident's calls change their endorsements, even unasked.
+claim never uses Endorsements.give except [endorsing.endorse]
+claim never uses Endorsements.take_back except [endorsing.take_back]
 
 fn main() {
   system.private_file_modes()  // so that this machine's other users can't read what it saves

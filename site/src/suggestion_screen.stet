@@ -14,7 +14,12 @@ import ./weight { Weight }
 view SuggestionScreen(id: Text) at "/suggestions/{id}" in Shell {
   live detail = await Server.suggestions.detail(id)
   live card = @detail.card
-  live subject = Subject { id, wording: @card.wording, status: @card.status, reply_count: @card.reply_count }
+  live subject = Subject {
+    id,
+    wording: @card.wording,
+    status: @card.status,
+    reply_count: @card.reply_count,
+  }
 
   <title>{@card.wording.title}</title>
   <main class="flow">
