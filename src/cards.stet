@@ -17,6 +17,7 @@ pub fn Card.new(db: State, id: Str, saved: Suggestion) -> Card {
   claim result.posted_at == saved.posted_at and result.status == saved.status
   claim result.reply_count == db.replies.count_in(:under(id))
   claim result.supporters == min(db.endorsements.pairs().count(pair => pair.1 == id), 1 << 50)
+  claim if db.suggestions.row(id) is some(row) and identical(row, saved) { result.is_true_of(db) }
 
   Card {
     id,
@@ -26,4 +27,16 @@ pub fn Card.new(db: State, id: Str, saved: Suggestion) -> Card {
     supporters: db.endorsements.total(id),
     reply_count: db.replies.count_under(id),
   }
+}
+
+// The card shows what's saved under its own id.
+pub spec fn Card.is_true_of(self, db: State) -> Bool {
+  opaque
+
+  saved = db.suggestions.row(@id) else return false
+  @wording == saved.wording
+    and @posted_at == saved.posted_at
+    and @status == saved.status
+    and @reply_count == db.replies.count_in(:under(@id))
+    and @supporters == min(db.endorsements.pairs().count(pair => pair.1 == @id), 1 << 50)
 }

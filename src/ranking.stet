@@ -26,6 +26,8 @@ export query front_page(db: State) -> FrontPage by anyone {
     place.weight == remaining_weight(db, place.card.id, result.places.map(it => it.card.id)[..i])
   }
 
+  claim succeeds and every place in result.places { place.card.is_true_of(db) }
+
   tally = Tally(db)
   FrontPage {
     places: tally.places(db),
@@ -53,6 +55,7 @@ const runners_up_shown = 4
 
 export query rounds(db: State) -> List<Round> by anyone {
   claim succeeds and are_rounds(db, result)
+  claim succeeds and every round in result { round.has_true_cards(db) }
 
   tally = Tally(db)
   all = List.filled_by(tally.placed.size, place => tally.round(db, place))
@@ -96,6 +99,8 @@ fn Tally.places(self, db: State) -> List<Place> {
     place.weight == remaining_weight(db, place.card.id, @winners()[..i])
   }
 
+  claim every place in result { place.card.is_true_of(db) }
+
   List.filled_by(@placed.size, place => {
     winner = @placed[place]
     Place { card: @card(db, winner), weight: @weights_for(place)[winner] }
@@ -114,6 +119,7 @@ fn Tally.weights_for(self, place: Int) -> List<Int> {
 fn Tally.round(self, db: State, place: Int) -> Round {
   proved require @is_count_of(db) and 0 <= place < @placed.size
   claim result.leaders.first()?.card.id == @winners()[place]
+  claim result.has_true_cards(db)
   claim every leader in result.leaders {
     leader.weight == remaining_weight(db, leader.card.id, @winners()[..place])
   }
@@ -144,6 +150,7 @@ fn Tally.supporters_by_places(self, suggestion: Int, place: Int) -> List<Int> {
 
 fn Tally.card(self, db: State, suggestion: Int) -> Card {
   claim @ids.get(suggestion) == result.id
+  claim result.is_true_of(db)
 
   id = @ids[suggestion]
   Card(db, id, db.suggestions.get(id) else panic("the ids came from this table"))

@@ -20,6 +20,12 @@ spec fn are_rounds(db: State, shown: [Round]) -> Bool {
   }
 }
 
+spec fn Round.has_true_cards(self, db: State) -> Bool {
+  opaque
+
+  every leader in @leaders { leader.card.is_true_of(db) }
+}
+
 spec fn winners_of(shown: [Round]) -> [Text] {
   shown.map(round => round.leaders.first()?.card.id else "")
 }
