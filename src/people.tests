@@ -62,3 +62,19 @@ test "an admin can disable another, even the first, but not themselves" with sce
     expect ann.send(Server.people.set_disabled(ann_id, true)) fails e and e.kind is :forbidden
   })
 }
+
+test "withdrawing an invitation ends its link, and can't remove someone who has accepted"
+    with scenarios {
+  play(() => {
+    ((ann, ann_id), admin, since) = (invited("ann"), signed_in("admin"), checkpoint())
+    admin.send(Server.people.invite("bo", "bo@example.com", :planner))
+    code = mailed_code("bo", since)
+    withdrawing = Server.people.withdraw(id_of(admin, "bo"))
+    expect invited("pat", :planner).0.send(withdrawing) fails e and e.kind is :forbidden
+    admin.send(withdrawing)
+    expect anonymous().send(Server.reset.set_password(code, "a-password")) fails _
+
+    expect admin.send(Server.people.withdraw(ann_id)) fails _
+    expect ann.send(Server.account.my_name()) == "ann"
+  })
+}
