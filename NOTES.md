@@ -1,6 +1,17 @@
 # Notes
 
 ## Open questions
+- **Should weights be public? Please decide this before a release.** Today each place's exact weight
+  is, and so are each round's five leaders, so that anyone can check the count. They name nobody, but
+  on a board of any size they can give away a resident's private note. If you get Ann to endorse the
+  first place while you watch, the weight of every other place that she holds drops. And if you know
+  who a leader's only supporter is, the rounds show which earlier places they hold. That's often its
+  author, whom planners can see. The alternative is to show only the order and the totals, and drop
+  "The count" and "Who has a place?". Watching Ann would then show little but that one endorsement.
+- **Should the server's log say who endorsed something, and when?** Today it does, as for every write,
+  though not what. Someone who has the log and has watched the totals can match the two. Setting
+  `audit_before_write: false` in src/routes.stet drops those lines, but also those that say who
+  changed a role or disabled an account.
 - **Who counts as a resident?** Today it's anyone who confirms an email address, so one person with
   several inboxes, or a domain of their own, gets as many voices as they like. To admit only people
   whom the office has checked, set `anyone_may_join` to false in share/joining.stet, and planners
@@ -13,11 +24,9 @@
   since it then has the most remaining weight.
 - **Which suggestion is older if the server's clock was set back between them?** Today it's the one
   that was really posted first, though it then shows the later time.
-- **How much of the count should be public?** Today each round's five leaders are shown with their
-  weights, and with how many of their supporters hold no place, one, and so on, so that anyone can
-  check it. Those name nobody. But on a very small board, someone who knows who a suggestion's only
-  supporter is, apart from themselves, could work out which places that person endorses. That's often
-  its author, which is why only planners see authors' names.
+- **Should a reworded suggestion keep its age?** Today it does, so someone can post a placeholder,
+  later reword it into a copy of a newer idea, and win a tie with the original. If it didn't, mending
+  a typo would cost its author their place in a tie.
 
 ## Rules that must always hold
 
@@ -35,6 +44,7 @@
 6. I endorse a suggestion at most once.
 7. Only I can give or take back my endorsement.
 8. Nobody else is shown what I endorse or where I'm represented, not even a planner or an admin.
+   The first two open questions say what can still be worked out.
 9. Only a resident can endorse, and only an open suggestion.
 10. What I've endorsed can't be reworded or deleted under me.
 

@@ -32,8 +32,8 @@ These proofs take Stet's store and its sign-in on trust, and say nothing of a ca
 - Each place goes to the most remaining weight, with no rounding, and a tie goes to the earlier id.
 - The weight that's sent with each place is right. The rounds have the same winners, and the right
   weight for each runner-up. Choosing the runners-up is only tested.
-- A suggestion's total is the number of residents who endorse it. Each of them counts once, there and
-  in the weights.
+- Each suggestion is sent with its own words, and its total is the number of accounts that endorse it.
+  Each of them counts once, there and in the weights.
 - A large group can't crowd out a smaller one. If a winner's supporters all hold *n* places already,
   they're at least *n* + 1 times as many as any group that holds none yet and agrees on another
   suggestion (share/count_rules.stet).
@@ -72,14 +72,18 @@ A change that breaks either of these is refused, but it isn't proved that none t
   every route sends the same bytes to a fellow supporter, the author, an admin and a visitor. Its
   suggestions are open, retired, removed and reopened, endorsements are taken back, and the endorser is
   promoted and disabled. It doesn't compare how long a reply takes. Whoever can read the data folder
-  can still find out, and NOTES.md says what the public count can give away on a very small board.
+  can still find out. **So can someone who knows when you endorse, and watches the public weights,**
+  as the open questions in NOTES.md explain.
+- An inbox can't join twice by the usual aliases. Nothing stops a person who has several inboxes.
 - The rest of what the count sends: which runners-up are shown, how many places their supporters hold,
   how many residents are reached, and the ranking by totals. src/model.tests compares these, and the
   proved parts too, with a slow model, on generated boards and histories.
 - Authors' names and removed suggestions are hidden from other residents.
 - Everyone is sent the same ranking, and a valid request is accepted.
 - Groups that endorse only their own suggestions each get their share of places, rounded down.
-- Everything on the page, the daily limit, races, stale screens, lost replies and restarts.
+- A post, a reply or a decision is saved with the words and the reason that were sent.
+- Everything on the page, the lists and the desk, the limits on posting and revising, races, stale
+  screens, lost replies and restarts.
 
 The front page is counted afresh for each request. By hand, that took about 0.15 s with 20,000
 residents, 2,000 suggestions and 200,000 endorsements. A much larger or busier board would need a cache.

@@ -41,7 +41,7 @@ view Questions() {
     <details name="questions">
       <summary>"Who can see what I endorse?"</summary>
       <p>
-        "The board shows that only to you. Everyone else, planners included, sees totals and weights with no names. It's stored with your account, so whoever runs the server could read it from the disk."
+        "The board shows that only to you. Everyone else, planners included, sees totals and weights with no names. But someone who knows just when you endorse something could work out your choices from how those figures change. Your endorsements are also stored with your account, so whoever runs the server could read them from the disk."
       </p>
     </details>
     <details name="questions">
