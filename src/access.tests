@@ -18,6 +18,7 @@ test "each route keeps users apart" with scenarios {
     :shared("/_calls/account/join"),
     :shared("/_calls/browsing/*"),
     :shared("/_calls/districts/all"),
+    :shared("/_calls/districts/with_spellings"),
     :shared("/_calls/ranking/*"),
     :shared("/_calls/reset/*"),
     :shared("/_calls/suggestions/detail"),

@@ -2,9 +2,10 @@
 import text_search
 import unicode
 import server/backend { User }
-import ../share/city { district_key, district_name }
+import ../share/city { district_name }
 import ./access
 import ./cards { Card }
+import ./districts { district_key }
 import ./state { State, Suggestion }
 import ./wording { Wording }
 

@@ -87,6 +87,7 @@ test "a removed suggestion is shown only to planners and its author" {
     spam = posted(ann, "Buy my socks", "Sock Shop")
     retire_as(planner, spam, :removed)
     expect bo.send(Server.districts.all()).is_empty()
+    expect bo.send(Server.districts.with_spellings()).is_empty()
     expect bo.send(Server.browsing.similar("socks")).is_empty()
 
     reading = Server.suggestions.detail(spam)

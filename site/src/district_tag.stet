@@ -1,4 +1,4 @@
-import ../../share/city { district_key, district_name }
+import ../../share/city { district_name }
 import ../../src/districts
 
 pub view DistrictTag(district: Str) {
@@ -7,15 +7,8 @@ pub view DistrictTag(district: Str) {
 
 // Districts take the eight colors in turn, and the whole city is gray.
 pub view Swatch(district: Str) {
-  live known = Server.districts.all()
-  live tint = position_of(district, @known else []).map(position => 1 + position % 8) else 0
+  live known = Server.districts.with_spellings()
+  live tint = @known?.find_where(names => names.has(district)).map(at => 1 + at % 8) else 0
 
   <i class="swatch tint-{@tint}"></i>
-}
-
-fn position_of(district: Str, known: [Text]) -> Size? {
-  if district.is_empty() { return none }
-  if known.find(district) is some(position) { return position }
-  key = district_key(district)
-  known.find_where(name => district_key(name) == key)
 }
