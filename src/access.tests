@@ -39,6 +39,12 @@ test "only staff can tell what a member's email address is" with scenarios {
       () => admin.post_call(Server.people.invite("Ann", "ann@example.com", :resident)),
       () => admin.post_call(Server.people.invite("Ann", "amy@example.com", :resident)),
     )
+
+    // The test can't make up these calls by itself.
+    benches = posted(bo, "Benches")
+    reply_as(admin, benches)
+    retire_as(admin, benches, :done)
+    reopen_as(admin, benches)
   })
 }
 

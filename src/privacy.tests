@@ -10,7 +10,7 @@ import ./endorsing { endorse_all, endorsement_of }
 import ./main { play }
 import ./model { Sketch }
 import ./people { invited }
-import ./planning { reopen_as, retire_as }
+import ./planning { reopen_as, reply_as, retire_as }
 import ./ranking
 import ./suggestions { posted }
 
@@ -31,6 +31,7 @@ fn Fates.uncounted(self) -> List<Text> { [@retired, @removed, @taken_back] }
 fn Fates.all(self) -> List<Text> { [@open, @reopened] + @uncounted() }
 
 fn Fates.play_out(self, planner: TestClient, taking_back: [TestClient]) {
+  reply_as(planner, @reopened)
   retire_as(planner, @reopened, :duplicate)
   reopen_as(planner, @reopened)
   retire_as(planner, @retired, :done)
