@@ -110,6 +110,46 @@ test "an endorsement that's taken back leaves no trace" with scenarios {
   })
 }
 
+// ## How ballots overlap
+// These worlds have the same totals and the same order, but no swap of whole ballots links them.
+
+// Each place's title and total, as a visitor is sent them.
+fn standings() -> List<Text> {
+  places = anonymous().send(Server.ranking.front_page()).places
+  places.map(place => "{place.card.wording.title} {place.card.supporters}")
+}
+
+test "watching someone endorse first place shows none of their other choices" with scenarios {
+  set_time_limit(10m)
+  is_watched = each(false, true)
+  two_worlds.run(play, worlds => {
+    (ann, bo, eve, fay) = (joined("ann"), joined("bo"), joined("eve"), joined("fay"))
+    (park, bus, shelter) = (posted(bo, "Park"), posted(bo, "Bus"), posted(bo, "Shelter"))
+    for resident in [copy bo, joined("cy"), joined("di")] { endorse_all(resident, [park]) }
+    for resident in [copy fay, joined("gus")] { endorse_all(resident, [bus]) }
+
+    (for_bus, for_shelter) = (endorsement_of(bus), endorsement_of(shelter))
+    _ = worlds.secretly_either(
+      owner: ann,
+      outsiders: [anonymous(), bo, fay, signed_in("admin")],
+      () => {
+        ann.send(for_bus)
+        send_all(eve, [for_shelter])
+      },
+      () => {
+        ann.send(for_shelter)
+        send_all(eve, [for_bus])
+      },
+    )
+
+    expect standings() == ["Park 3", "Bus 3", "Shelter 1"]
+    if is_watched {
+      endorse_all(ann, [park])
+      expect standings() == ["Park 4", "Bus 3", "Shelter 1"]
+    }
+  })
+}
+
 // The scenes' boards are small. These are full, and their ballots overlap in every way.
 type Other = Int where 1 <= it < 6
 
