@@ -20,9 +20,9 @@ import ./ranking
 import ./routes
 import ./state { database }
 
-// Other code can only read totals. Ballots have no names, but their order is that of their owners'
-// ids, so they mustn't get beyond the count.
-claim never uses Endorsements.nameless_ballots except [ranking.Tally.new]
+// Other code can only read totals. Ballots have no names, but any figure that's made from them can
+// give away what someone endorses. So all that gets beyond the count is the order of the places.
+claim never uses Endorsements.nameless_ballots except [ranking.placed_ids]
 claim never uses Endorsements.choices_of except [endorsing.mine, browsing.shelved]
 claim never uses Endorsements.changed_only_for except [state.endorses_as_self]
 claim never uses Endorsements.all_newly_endorsed except [state.endorses_only_open]

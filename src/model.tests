@@ -32,6 +32,18 @@ fn weight(idea: Idea, placed: [Idea]) -> Int {
   idea.supporters.sum(resident => one / (1 + places_held(resident, placed)))
 }
 
+pub fn winners(board: [Idea]) -> List<Idea> {
+  open = board.filter(idea => idea.status is :open)
+  var placed = List<Idea>()
+  for _ in 0..min(open.size, 10) {
+    // The sort is stable, so a tie stays with the older one.
+    waiting = open.filter(idea => not placed.has(idea)).sorted_by(idea => -weight(idea, placed))
+    placed.push(waiting[0])
+  }
+
+  placed
+}
+
 fn residents_behind(ideas: [Idea]) -> Int { Set.of(ideas.flat_map(idea => idea.supporters)).size }
 
 fn top(ideas: [Idea], size: Size) -> List<Idea> { ideas[..min(size, ideas.size)] }

@@ -1,11 +1,13 @@
 // Proves that these calls can't tell anyone who else endorses a suggestion. Each is made twice,
-// with the endorsements replaced by any `others` in between. Nothing runs this code. The lists and
-// the count are left to privacy.tests.
+// with the endorsements replaced by any `others` in between. Nothing runs this code. The lists in
+// browsing.stet are left to privacy.tests.
 import calls { Seen }
-import server/backend { User }
+import server/backend { Staff, User }
 import ./access
+import ./desk
 import ./endorsements { Endorsements }
 import ./endorsing
+import ./ranking
 import ./state { State }
 import ./suggestions
 import ./wording { Wording }
@@ -15,6 +17,39 @@ type Outcome<T, E> = answered(T) | refused(E)
 // A refusal could give the secret away too.
 fn outcome<T, E>(call: fn() -> T fails E) -> Outcome<T, E> {
   :answered(call() catch refusal { return :refused(refusal) })
+}
+
+pub fn front_page_shows_only_totals_and_order(
+  edit db: State,
+  take others: Endorsements,
+) -> ProofOnly<Bool> fails nothing {
+  claim result
+
+  (public, first) = (totals_and_order(db), outcome(() => ranking.front_page(db)))
+  db.endorsements = others
+  if totals_and_order(db) != public { return proof_only(true) }
+  second = outcome(() => ranking.front_page(db))
+  proof_only(identical(first, second))
+}
+
+pub fn desk_shows_only_totals_and_order(
+  edit db: State,
+  take others: Endorsements,
+  staff: Staff,
+) -> ProofOnly<Bool> fails nothing {
+  claim result
+
+  (public, first) = (totals_and_order(db), outcome(() => desk.open_suggestions(staff, db)))
+  db.endorsements = others
+  if totals_and_order(db) != public { return proof_only(true) }
+  second = outcome(() => desk.open_suggestions(staff, db))
+  proof_only(identical(first, second))
+}
+
+// All that anyone may know of the endorsements of open suggestions.
+fn totals_and_order(db: State) -> (List<Int>, List<Text>) {
+  open = db.suggestions.all_with_key(it => it.is_open, true).keys()
+  (open.map(id => db.endorsements.total(id)), ranking.placed_ids(db))
 }
 
 pub fn reading_shows_only_the_total(

@@ -8,7 +8,7 @@ import ./account { joined, signed_in }
 import ./browsing { Filter, Order, Shelf }
 import ./endorsing { endorse_all, endorsement_of }
 import ./main { play }
-import ./model { Sketch }
+import ./model { Idea, Number, Sketch }
 import ./people { invited }
 import ./planning { reopen_as, reply_as, retire_as }
 import ./ranking
@@ -150,6 +150,29 @@ test "watching someone endorse first place shows none of their other choices" wi
   })
 }
 
+// Two residents endorse something in one world and three in the other, and Pond's weight differs.
+test "no call shows whether two suggestions share a supporter" with scenarios {
+  set_time_limit(10m)
+  two_worlds.run(play, worlds => {
+    (ann, bo, cy) = (joined("ann"), joined("bo"), joined("cy"))
+    (park, pond) = (posted(bo, "Park"), posted(bo, "Pond"))
+    endorse_all(ann, [pond])
+    endorse_all(bo, [park])
+
+    for_park = endorsement_of(park)
+    _ = worlds.secretly_either(
+      owner: ann,
+      outsiders: [anonymous(), bo, signed_in("admin")],
+      () => send_all(ann, [for_park]),
+      () => send_all(cy, [for_park]),
+    )
+
+    expect standings() == ["Park 2", "Pond 1"]
+  })
+}
+
+// ## Any board
+
 // The scenes' boards are small. These are full, and their ballots overlap in every way.
 type Other = Int where 1 <= it < 6
 
@@ -171,16 +194,42 @@ test "on any board, two other residents can swap ballots and no list or count ch
     })
   }
 
+  expect_same_answers(sketch.board(), swapped, Filter { shelf, order })
+}
+
+// Residents from 6 on endorse nothing at first.
+type Taker = Int where 1 <= it < 10
+
+test "on any board, endorsements can change hands, and no answer changes unless the order does" (
+  sketch: Sketch,
+  moves: [(Number, Other, Taker); 12],
+  shelf: Shelf,
+  order: Order,
+) {
+  var moved = sketch.board()
+  for (number, giver, taker) in moves {
+    at = moved[number].supporters.find(giver) else continue
+    if moved[number].supporters.has(taker) { continue }
+    moved[number].supporters[at] = taker
+    if model.winners(moved).map(it => it.id) != model.winners(sketch.board()).map(it => it.id) {
+      moved[number].supporters[at] = giver
+    }
+  }
+
+  expect_same_answers(sketch.board(), moved, Filter { shelf, order })
+}
+
+// The reader is resident 0, who has the same endorsements on both boards.
+fn expect_same_answers(board: [Idea], other_board: [Idea], filter: Filter) {
   reader = fake_user("0")
-  shown = [sketch.board(), swapped].map(board => {
-    db = model.saved(board)
-    (
+  shown = [model.saved(board), model.saved(other_board)].map(
+    db => (
       ranking.front_page(db),
       ranking.rounds(db),
-      browsing.list(reader, db, Filter { shelf, order }),
+      browsing.list(reader, db, filter),
       browsing.similar(db, "An idea"),
     )
-  })
+  )
 
   expect shown[0] == shown[1]
 }
