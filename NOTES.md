@@ -1,13 +1,6 @@
 # Notes
 
 ## Open questions
-- **Should weights be public? Please decide this before a release.** Today each place's exact weight
-  is, and so are each round's five leaders, so that anyone can check the count. They name nobody, but
-  on a board of any size they can give away a resident's private note. If you get Ann to endorse the
-  first place while you watch, the weight of every other place that she holds drops. And if you know
-  who a leader's only supporter is, the rounds show which earlier places they hold. That's often its
-  author, whom planners can see. The alternative is to show only the order and the totals, and drop
-  "The count" and "Who has a place?". Watching Ann would then show little but that one endorsement.
 - **Should the server's log say who endorsed something, and when?** Today it does, as for every write,
   though not what. Someone who has the log and has watched the totals can match the two. Setting
   `audit_before_write: false` in src/routes.stet drops those lines, but also those that say who
@@ -44,7 +37,9 @@
 6. I endorse a suggestion at most once.
 7. Only I can give or take back my endorsement.
 8. Nobody else is shown what I endorse or where I'm represented, not even a planner or an admin.
-   The first two open questions say what can still be worked out.
+   If two boards differ only in other people's endorsements, and have the same totals and the same
+   order of places, I'm sent exactly the same, whoever I am. So no weight or number of residents is
+   sent. README.md says what a change in a total or the order can still give away.
 9. Only a resident can endorse, and only an open suggestion.
 10. What I've endorsed can't be reworded or deleted under me.
 
@@ -58,7 +53,7 @@
 ### Who may do what
 | Person | Sees | Does |
 |-|-|-|
-| Visitor | The front page, the count, suggestions, their totals and planners' replies | Joins or signs in |
+| Visitor | The front page, suggestions, their totals and planners' replies | Joins or signs in |
 | Resident | Also their own endorsements, and where they're represented | Posts, endorses, and takes an endorsement back |
 | Planner | What a visitor does, and authors' names, removed suggestions and the accounts | Replies, retires and reopens. Invites and disables residents |
 | Admin | What a planner does | What a planner does, and gives roles |

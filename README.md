@@ -2,11 +2,18 @@
 
 A city suggestion board whose ten top places go to groups of supporters in proportion to their size.
 Residents post and endorse suggestions, and each gets a private note of where they're represented.
-Planners reply to suggestions or retire them. Anyone can follow the count a place at a time.
+Planners reply to suggestions or retire them.
 
 Once one of a resident's choices is placed, their endorsements count as a half, then a third, and so
 on. That method is known as sequential proportional approval voting. NOTES.md has the rest of the
 rules, and the open questions.
+
+Of other people's endorsements, anyone is shown only each suggestion's total and the order of the ten
+places. That goes for planners and admins too, so nobody can check the count from the page.
+**A total or the order may still change as someone endorses, and that can give something away, above
+all on a small board.** Someone who knows just when you endorse can see which total went up, and if
+other places move too, they may learn what else you endorse. Whoever can read the data folder can read
+every endorsement.
 
 ## Starting it
 
@@ -26,14 +33,12 @@ saved data and its rules, and src/access.stet says who may see and do what. The 
 
 These proofs take Stet's store and its sign-in on trust, and say nothing of a call that panics.
 
-**The count,** from any saved rows to what the queries return (src/ranking_rules.stet):
+**The count,** from any saved rows to what the query returns (src/ranking_rules.stet):
 - The front page has ten places, or one for each open suggestion if there are fewer. No suggestion has
   two, and a retired one has none.
 - Each place goes to the most remaining weight, with no rounding, and a tie goes to the earlier id.
-- The weight that's sent with each place is right. The rounds have the same winners, and the right
-  weight for each runner-up. Choosing the runners-up is only tested.
 - Each suggestion is sent with its own words, and its total is the number of accounts that endorse it.
-  Each of them counts once, there and in the weights.
+  Each of them counts once, there and in the count.
 - A large group can't crowd out a smaller one. If a winner's supporters all hold *n* places already,
   they're at least *n* + 1 times as many as any group that holds none yet and agrees on another
   suggestion (share/count_rules.stet).
@@ -57,6 +62,8 @@ rows that were there already aren't checked again:
   share that the count gave you. Passing those in, and putting the result in words, are only tested.
 
 **The secret,** in part (src/privacy.stet):
+- The front page and the desk are the same for any two sets of endorsements that give the same totals
+  and the same order of places. Ballots are used only to work out that order (src/main.stet).
 - A suggestion's details, and the check of whether you may act on it, depend on no more of the
   endorsements than its total. The answer to endorsing doesn't depend on them at all. That includes
   each refusal.
@@ -68,16 +75,14 @@ A change that breaks either of these is refused, but it isn't proved that none t
 - Only a planner can set someone else's name.
 
 ## What's only tested
-- No other call shows who endorsed a suggestion. src/privacy.tests swaps the endorser, and checks that
-  every route sends the same bytes to a fellow supporter, the author, an admin and a visitor. Its
-  suggestions are open, retired, removed and reopened, endorsements are taken back, and the endorser is
-  promoted and disabled. It doesn't compare how long a reply takes. Whoever can read the data folder
-  can still find out. **So can someone who knows when you endorse, and watches the public weights,**
-  as the open questions in NOTES.md explain.
+- No other call shows more of other people's endorsements than the totals and the order.
+  src/privacy.tests swaps the endorser, or changes how ballots overlap, and checks that every route
+  sends the same bytes to a fellow supporter, the author, an admin and a visitor. Its suggestions are
+  open, retired, removed and reopened, endorsements are taken back, and the endorser is promoted and
+  disabled. It doesn't compare how long a reply takes.
 - An inbox can't join twice by the usual aliases. Nothing stops a person who has several inboxes.
-- The rest of what the count sends: which runners-up are shown, how many places their supporters hold,
-  how many residents are reached, and the ranking by totals. src/model.tests compares these, and the
-  proved parts too, with a slow model, on generated boards and histories.
+- The row of squares for "If only totals counted". src/model.tests compares that, and the proved parts
+  too, with a slow model, on generated boards and histories.
 - Authors' names and removed suggestions are hidden from other residents.
 - Everyone is sent the same ranking, and a valid request is accepted.
 - Groups that endorse only their own suggestions each get their share of places, rounded down.
@@ -90,9 +95,9 @@ residents, 2,000 suggestions and 200,000 endorsements. A much larger or busier b
 
 ## Stet's parts
 The page uses the starter's look, data_table and its pagination, dialog, toasts, tabs, menus, tooltips,
-combobox, relative_time, avatar and icons. The front page, the count and the residents' list of
-suggestions aren't data tables, since the first two have a fixed order and the last is prose to read.
-There's no part for charts, so the bars and squares are plain CSS.
+combobox, relative_time, avatar and icons. The front page and the residents' list of suggestions aren't
+data tables, since the first has a fixed order and the second is prose to read. There's no part for
+charts, so the squares are plain CSS.
 
 ## Putting it online
 Stet's pages are experimental.

@@ -1,7 +1,7 @@
-// Compares all that the ranking's queries send with a slow model, which is written from the brief
-// and shares no code with them.
+// Compares all that the front page's query sends with a slow model, which is written from the brief
+// and shares no code with it.
 import calls { Seen }
-import server/scenarios { TestClient, anonymous, kill, start, wait }
+import server/scenarios { TestClient, kill, start, wait }
 import ../share/status { Reason, Status }
 import ./account { joined, signed_in }
 import ./cards { Card }
@@ -9,7 +9,7 @@ import ./endorsements { forge }
 import ./endorsing { endorse_all }
 import ./main { play }
 import ./planning { reopen_as, retire_as }
-import ./ranking { FrontPage, Round }
+import ./ranking { FrontPage }
 import ./state { State, Suggestion }
 import ./suggestions { posted }
 import ./wording { District, Wording }
@@ -20,8 +20,7 @@ pub data Idea { id: Text, district: District, status: Status = :open, supporters
 
 const resident_count = 6
 
-// The model has a common denominator of its own, which is 10 factorial, or 1,440 times the
-// server's.
+// The model has a common denominator of its own, which is 10 factorial.
 const one = 3_628_800
 
 fn places_held(resident: Int, placed: [Idea]) -> Int {
@@ -44,8 +43,6 @@ pub fn winners(board: [Idea]) -> List<Idea> {
   placed
 }
 
-fn residents_behind(ideas: [Idea]) -> Int { Set.of(ideas.flat_map(idea => idea.supporters)).size }
-
 fn top(ideas: [Idea], size: Size) -> List<Idea> { ideas[..min(size, ideas.size)] }
 
 fn expect_card(card: Card, idea: Idea) {
@@ -53,37 +50,13 @@ fn expect_card(card: Card, idea: Idea) {
   expect card.supporters == idea.supporters.size
 }
 
-fn expect_round(round: Round, leaders: [Idea], placed: [Idea]) {
-  expect round.leaders.size == leaders.size
-  for i, idea in leaders {
-    shown = round.leaders[i]
-    expect_card(shown.card, idea)
-    expect shown.weight * 1_440 == weight(idea, placed)
-    expect shown.supporters_by_places == List.filled_by(placed.size + 1, held => {
-      Int(idea.supporters.count(resident => places_held(resident, placed) == held))
-    })
-  }
-}
-
-fn expect_count(board: [Idea], front: FrontPage, rounds: [Round]) {
-  open = board.filter(idea => idea.status is :open)
-  expect front.places.size == min(open.size, 10) and rounds.size == front.places.size
-
-  var placed = List<Idea>()
-  for i, place in front.places {
-    // The sort is stable, so a tie stays with the older one.
-    waiting = open.filter(idea => not placed.has(idea)).sorted_by(idea => -weight(idea, placed))
-    expect_card(place.card, waiting[0])
-    expect place.weight * 1_440 == weight(waiting[0], placed)
-    expect_round(rounds[i], top(waiting, 5), placed)
-    placed.push(waiting[0])
-  }
-
-  expect front.voters == residents_behind(open) and front.reached == residents_behind(placed)
+fn expect_count(board: [Idea], front: FrontPage) {
+  (open, placed) = (board.filter(idea => idea.status is :open), winners(board))
+  expect front.places.size == placed.size
+  for i, place in front.places { expect_card(place.card, placed[i]) }
 
   by_totals = top(open.sorted_by(idea => -Int(idea.supporters.size)), 10)
-  expect front.by_totals.districts == by_totals.map(idea => Text(idea.district))
-  expect front.by_totals.reached == residents_behind(by_totals)
+  expect front.districts_by_totals == by_totals.map(idea => Text(idea.district))
 }
 
 // ## Any saved rows
@@ -127,7 +100,7 @@ pub fn saved(board: [Idea]) -> State {
 
 test "any saved rows give the count that the brief describes" (sketch: Sketch) {
   db = saved(sketch.board())
-  expect_count(sketch.board(), ranking.front_page(db), ranking.rounds(db))
+  expect_count(sketch.board(), ranking.front_page(db))
 }
 
 // ## Any history, on the whole server
@@ -149,11 +122,7 @@ test "any history gives the count that the brief describes" (steps: Steps) with 
     for (resident, action, number) in steps {
       act(edit board, residents, planner, resident, action, number)
       reader = residents[resident]
-      expect_count(
-        board,
-        reader.send(Server.ranking.front_page()),
-        anonymous().send(Server.ranking.rounds()),
-      )
+      expect_count(board, reader.send(Server.ranking.front_page()))
       expect reader.send(Server.endorsing.mine())
         == board.filter(idea => idea.supporters.has(resident)).map(idea => idea.id)
     }

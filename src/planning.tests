@@ -229,7 +229,7 @@ test "a suggestion's screen gives its place, and names its author only to planne
     towpath = "/suggestions/{town.riverside.ids[1]}"
     neighbor = town.riverside.residents[0].open_tab(towpath)
     expect neighbor.is_visible("Place 6 on the front page")
-    expect neighbor.texts(css(".weight")) == ["1 1/2"]
+    expect neighbor.texts(css(".standing > *")) == ["Where it stands", "Place 6 on the front page"]
     expect not neighbor.has_text(css(".byline"), " by ")
     expect town.riverside.residents[1].open_tab(towpath).has_text(css(".byline"), "by you")
     expect signed_in("admin").open_tab(towpath).has_text(css(".byline"), "by gus")

@@ -23,11 +23,12 @@ pub fn front_page_shows_only_totals_and_order(
   edit db: State,
   take others: Endorsements,
 ) -> ProofOnly<Bool> fails nothing {
+  proved require every id: Text { others.total(id) == db.endorsements.total(id) }
   claim result
 
-  (public, first) = (totals_and_order(db), outcome(() => ranking.front_page(db)))
+  (order, first) = (ranking.placed_ids(db), outcome(() => ranking.front_page(db)))
   db.endorsements = others
-  if totals_and_order(db) != public { return proof_only(true) }
+  if ranking.placed_ids(db) != order { return proof_only(true) }
   second = outcome(() => ranking.front_page(db))
   proof_only(identical(first, second))
 }
@@ -37,19 +38,14 @@ pub fn desk_shows_only_totals_and_order(
   take others: Endorsements,
   staff: Staff,
 ) -> ProofOnly<Bool> fails nothing {
+  proved require every id: Text { others.total(id) == db.endorsements.total(id) }
   claim result
 
-  (public, first) = (totals_and_order(db), outcome(() => desk.open_suggestions(staff, db)))
+  (order, first) = (ranking.placed_ids(db), outcome(() => desk.open_suggestions(staff, db)))
   db.endorsements = others
-  if totals_and_order(db) != public { return proof_only(true) }
+  if ranking.placed_ids(db) != order { return proof_only(true) }
   second = outcome(() => desk.open_suggestions(staff, db))
   proof_only(identical(first, second))
-}
-
-// All that anyone may know of the endorsements of open suggestions.
-fn totals_and_order(db: State) -> (List<Int>, List<Text>) {
-  open = db.suggestions.all_with_key(it => it.is_open, true).keys()
-  (open.map(id => db.endorsements.total(id)), ranking.placed_ids(db))
 }
 
 pub fn reading_shows_only_the_total(

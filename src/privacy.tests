@@ -71,7 +71,7 @@ test "nobody can tell which of two residents endorsed, not even a fellow support
   })
 }
 
-// Ann holds a place and Bo doesn't, so the weights would tell them apart if these still counted.
+// Ann holds a place and Bo doesn't.
 test "an endorsement that no longer counts can't be linked to one that does" with scenarios {
   set_time_limit(10m)
   two_worlds.run(play, worlds => {
@@ -225,7 +225,6 @@ fn expect_same_answers(board: [Idea], other_board: [Idea], filter: Filter) {
   shown = [model.saved(board), model.saved(other_board)].map(
     db => (
       ranking.front_page(db),
-      ranking.rounds(db),
       browsing.list(reader, db, filter),
       browsing.similar(db, "An idea"),
     )

@@ -1,5 +1,5 @@
 import test_tabs { BrowserTab, css, open_tab }
-import server/scenarios { anonymous, becomes_true, kill, move_clock, start, wait }
+import server/scenarios { anonymous, becomes_true, kill, move_clock, served_routes, start, wait }
 import ./account { joined, signed_in }
 import ./endorsing { endorse_all }
 import ./main { play }
@@ -29,8 +29,6 @@ test "five, three and two residents get five, three and two places" with scenari
       "Benches along Station Hill",
     ]
     expect tab.texts(css(".place-number")) == List.filled_by(10, i => "{i + 1}")
-    expect tab.texts(css(".sheet .weight"))
-      == ["5", "3", "2 1/2", "2", "1 2/3", "1 1/2", "1 1/4", "1", "1", "1"]
     expect tab.texts(css(".sheet .supporters"))
       == [5, 3, 5, 2, 5, 3, 5, 2, 3, 5].map(total => "{total} supporters")
   })
@@ -105,12 +103,33 @@ test "the front page is compared with a ranking by totals" with scenarios, test_
     (_, kim, _) = (settled_town(), joined("kim"), joined("onlooker"))
     endorse_all(kim, [posted(kim, "A skate park")])
     tab = open_tab("/")
-    expect tab.texts(css(".lineup strong")) == ["10 of 11 residents", "5 of 11 residents"]
+    expect tab.is_visible("Places by district")
+    expect tab.texts(css(".lineup figcaption")) == ["On this front page", "If only totals counted"]
 
     // Old Mill was named first, so it has the first color, and Northgate has the third.
     squares = [".tint-1", ".tint-2", ".tint-3"]
     expect squares.map(it => tab.count(css(".lineup:first-of-type {it}"))) == [2, 3, 5]
     expect squares.map(it => tab.count(css(".lineup:last-of-type {it}"))) == [0, 0, 10]
+  })
+}
+
+test "the districts' squares appear once something is endorsed" with scenarios, test_tabs {
+  play(() => {
+    ann = joined("ann")
+    (benches, tab) = (posted(ann, "Benches"), open_tab("/"))
+    expect titles(tab) == ["Benches"] and not tab.is_visible("Places by district")
+    endorse_all(ann, [benches])
+    expect becomes_true(2s, () => tab.is_visible("Places by district"))
+  })
+}
+
+test "the count has no screen, link or call" with scenarios, test_tabs {
+  play(() => {
+    _ = posted(joined("ann"), "Benches")
+    expect open_tab("/").texts(css("nav a")) == ["Top ten", "Suggestions", "How it works"]
+    expect open_tab("/count").is_visible("Go to the front page")
+    expect served_routes().map(route => route.1).filter(path => path.contains("/ranking/"))
+      == ["/_calls/ranking/front_page"]
   })
 }
 
@@ -131,6 +150,22 @@ test "each resident's note has their own places, and what they counted for"
     expect town.old_mill.residents[0].open_tab("/").texts(css(".private-note b")) == ["4", "8"]
     expect open_tab("/").is_visible("Where are you represented?")
     expect signed_in("admin").open_tab("/").count(css(".private-note")) == 0
+  })
+}
+
+test "a shared supporter's note gives the half that nobody else is shown"
+    with scenarios, test_tabs {
+  play(() => {
+    (ann, bo, cy) = (joined("ann"), joined("bo"), joined("cy"))
+    (park, pond) = (posted(bo, "Park"), posted(bo, "Pond"))
+    endorse_all(ann, [park, pond])
+    endorse_all(bo, [park])
+    expect note_lines(ann.open_tab("/"))
+      == ["1. Park: You counted in full", "2. Pond: You counted as a half"]
+
+    ann.send(Server.endorsing.take_back(park))
+    endorse_all(cy, [park])
+    expect note_lines(ann.open_tab("/")) == ["2. Pond: You counted in full"]
   })
 }
 
@@ -155,10 +190,6 @@ test "a resident who holds all ten places is told each share, down to a tenth"
       "You counted as a ninth",
       "You counted as a tenth",
     ]
-
-    // She's their only supporter, so the public weights have to say the same.
-    expect tab.texts(css(".sheet .weight"))
-      == ["1", "1/2", "1/3", "1/4", "1/5", "1/6", "1/7", "1/8", "1/9", "1/10"]
   })
 }
 
@@ -208,52 +239,13 @@ test "a resident who has no place is told so" with scenarios, test_tabs {
   })
 }
 
-// ## Following the count
+// ## How it works
 
-test "each round shows its leaders, their arithmetic and why the winner won"
-    with scenarios, test_tabs {
+test "the answer on privacy says what can still be given away" with scenarios, test_tabs {
   play(() => {
-    _ = settled_town()
-    tab = open_tab("/count")
-    expect tab.has_text(css(".verdict"), "exact tie")
-
-    tab.click("Place 6")
-    expect titles(tab)[..3]
-      == ["Light the towpath", "A footbridge at the weir", "Longer hours at the pool"]
-    expect tab.texts(css(".result")) == ["1 1/2", "1 1/2", "1 1/4", "1 1/4", "1 1/4"]
-    expect tab.texts(css(".arithmetic"))[1..3] == ["3 supporters × 1/2", "5 supporters × 1/4"]
-    expect tab.attribute(css(".winner .total"), "style")?.contains("60%") == true
-    expect tab.attribute(css(".winner .left"), "style")?.contains("30%") == true
-  })
-}
-
-test "supporters who hold different numbers of places are added up apart"
-    with scenarios, test_tabs {
-  play(() => {
-    tab = open_tab("/count?place=2")
-    expect tab.has_text(css("main"), "There's nothing to count")
-
-    town = settled_town()
-    endorse_all(town.northgate.residents[0], [town.riverside.ids[2]])
-    tab.reload()
-    expect tab.texts(css(".winner .arithmetic")) == ["3 supporters × 1 + 1 supporter × 1/2"]
-    expect tab.texts(css(".winner .result")) == ["3 1/2"]
-    expect tab.has_text(css(".verdict"), "“A footbridge at the weir” wins with fewer supporters")
-  })
-}
-
-test "a place's weight links to the round that it won" with scenarios, test_tabs {
-  play(() => {
-    (ann, bo) = (joined("ann"), joined("bo"))
-    endorse_all(ann, [posted(ann, "Benches"), posted(ann, "Trees")])
-    endorse_all(bo, [posted(bo, "Buses")])
-    tab = open_tab("/")
-    tab.click(css(".sheet li:nth-child(2) .facts a"))
-    expect tab.texts(css(".verdict")) == ["“Buses” has the most weight."]
-
-    tab.click("Trees")
-    tab.click("See how it was counted")
-    expect titles(tab) == ["Trees"] and tab.is_visible("Only one suggestion was left.")
+    tab = open_tab("/how")
+    tab.click("Who can see what I endorse?")
+    expect tab.has_text(css("main"), "that can give something away, above all on a small board")
   })
 }
 

@@ -10,26 +10,6 @@ spec fn is_front_page(db: State, placed: [Text]) -> Bool {
     and every i, winner in placed { wins_next_place(db, winner, placed[..i]) }
 }
 
-// Each round's first leader is the right winner, and all of its leaders have the right weights.
-spec fn are_rounds(db: State, shown: [Round]) -> Bool {
-  placed = winners_of(shown)
-  is_front_page(db, placed) and every i, round in shown {
-    round.leaders.size > 0 and every leader in round.leaders {
-      leader.weight == remaining_weight(db, leader.card.id, placed[..i])
-    }
-  }
-}
-
-spec fn Round.has_true_cards(self, db: State) -> Bool {
-  opaque
-
-  every leader in @leaders { leader.card.is_true_of(db) }
-}
-
-spec fn winners_of(shown: [Round]) -> [Text] {
-  shown.map(round => round.leaders.first()?.card.id else "")
-}
-
 // An earlier id is an older suggestion's, which `State.rules` sees to.
 spec fn wins_next_place(db: State, winner: Text, placed: [Text]) -> Bool {
   winning_weight = remaining_weight(db, winner, placed)

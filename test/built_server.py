@@ -89,21 +89,20 @@ def check_log_keeps_secret(ids):
 
 
 def expected_places(ids, ballots):
-    placed = {}
+    placed = []
 
     def weight(id):
         supporters = [ballot for ballot in ballots if id in ballot]
-        return sum(Fraction(1, 1 + len(placed.keys() & ballot)) for ballot in supporters)
+        return sum(Fraction(1, 1 + len(set(placed) & set(ballot))) for ballot in supporters)
 
     for _ in range(10):
         # Of several that tie, max gives the first, which is the oldest.
-        winner = max((id for id in ids if id not in placed), key=weight)
-        placed[winner] = weight(winner)
-    return list(placed.items())
+        placed.append(max((id for id in ids if id not in placed), key=weight))
+    return [(id, sum(id in ballot for ballot in ballots)) for id in placed]
 
 
 ids, ballots = with_server(fill_board)
 places = with_server(lambda: result("ranking/front_page"))["places"]
-shown = [(place["card"]["id"], Fraction(place["weight"], 2520)) for place in places]
+shown = [(place["card"]["id"], place["card"]["supporters"]) for place in places]
 assert shown == expected_places(ids, ballots), shown
 assert places[0]["card"]["wording"] == LONGEST

@@ -5,7 +5,6 @@ import site
 import ./layout { Shell }
 import ./account_screen
 import ./browse_screen
-import ./count_screen
 import ./desk_screen
 import ./front_screen
 import ./how_screen

@@ -3,10 +3,9 @@ import icons { Icon }
 import ../../src/ranking { Place }
 import ./card_parts { EndorseButton, Summary }
 import ./layout { Shell }
+import ./lineups { DistrictLineups }
 import ./post_screen { PostLink }
 import ./private_note { PrivateNote }
-import ./reach { ReachCard }
-import ./weight { Weight }
 
 view FrontScreen() at "/" in Shell {
   live front = await Server.ranking.front_page()
@@ -23,7 +22,9 @@ view FrontScreen() at "/" in Shell {
       <Places places={@front.places}/>
       <aside>
         <PrivateNote places={@front.places}/>
-        if @front.voters > 0 { <ReachCard front={@front}/> }
+        if @front.places.any(place => place.card.supporters > 0) {
+          <DistrictLineups front={@front}/>
+        }
       </aside>
     </div>
   </main>
@@ -47,11 +48,7 @@ view Places(places: [Place]) {
 view PlaceRow(number: Int, place: Place) {
   <li>
     <span class="place-number">"{number}"</span>
-    <Summary card={place.card}>
-      <a class="muted" href="/count?place={number}">
-        "Placed with weight " <Weight weight={place.weight}/>
-      </a>
-    </Summary>
+    <Summary card={place.card}/>
     <EndorseButton card={place.card}/>
   </li>
 }

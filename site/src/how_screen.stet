@@ -41,7 +41,13 @@ view Questions() {
     <details name="questions">
       <summary>"Who can see what I endorse?"</summary>
       <p>
-        "The board shows that only to you. Everyone else, planners included, sees totals and weights with no names. But someone who knows just when you endorse something could work out your choices from how those figures change. Your endorsements are also stored with your account, so whoever runs the server could read them from the disk."
+        "The board shows that only to you. Everyone else, planners included, sees just each suggestion's total and the order of the ten places."
+      </p>
+      <p>
+        "A total or the order may still change as you endorse, and that can give something away, above all on a small board. Someone who knows just when you endorse can see which total went up. If other places move too, they may learn what else you endorse."
+      </p>
+      <p>
+        "Your endorsements are also stored with your account, so whoever runs the server could read them from the disk."
       </p>
     </details>
     <details name="questions">

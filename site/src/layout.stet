@@ -35,7 +35,6 @@ pub view Shell(children: view()) in Layout {
         <a href="/suggestions" aria-current={current("suggestions")}>
           <Icon name={icons.lightbulb}/>"Suggestions"
         </a>
-        <a href="/count" aria-current={current("count")}><Icon name={icons.scale}/>"The count"</a>
         <a href="/how" aria-current={current("how")}><Icon name={icons.info}/>"How it works"</a>
         if @me.standing is :planner {
           <a href="/desk" aria-current={current("desk")}><Icon name={icons.inbox}/>"Desk"</a>

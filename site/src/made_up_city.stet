@@ -1,7 +1,7 @@
 // Sliders for three groups' sizes. It runs the same count as the server does.
 import ../../share/comparison
 import ../../share/count { Ballot, front_page_size }
-import ./reach { Lineup }
+import ./lineups { Lineup }
 
 data Group { key name: Text, residents: Int }
 
@@ -15,6 +15,7 @@ pub view MadeUpCity() {
   ]
   live ballots = ballots_of(@groups)
   live suggestion_count = @groups.size * front_page_size
+  live totals = List.filled_by(@suggestion_count, it => @groups[owner_of(it)].residents)
   live placed = count.fill_places(@suggestion_count, @ballots)
 
   <div class="card stack">
@@ -54,7 +55,7 @@ pub view MadeUpCity() {
           label="If only totals counted"
           groups={@groups}
           ballots={@ballots}
-          placed={comparison.fill_by_totals(@suggestion_count, @ballots)}
+          placed={comparison.fill_by_totals(@totals)}
         />
       </div>
     </div>
@@ -62,11 +63,9 @@ pub view MadeUpCity() {
 }
 
 view Outcome(label: Str, groups: [Group], ballots: [Ballot], placed: [Int]) {
-  <Lineup
-    label={label}
-    reached={comparison.residents_reached(ballots, placed)}
-    voters={ballots.size}
-  >
+  live reached = comparison.residents_reached(ballots, placed)
+
+  <Lineup label={label} figure="{@reached} of {ballots.size.with_noun("resident", "residents")}">
     for i, suggestion in placed key i {
       owner = owner_of(suggestion)
       <li class="square tint-{owner + 1}" aria-label="Place {i + 1}: {groups[owner].name}">

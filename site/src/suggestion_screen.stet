@@ -9,7 +9,6 @@ import ./author_tools { AuthorTools }
 import ./card_parts { EndorseButton, Facts, StatusBadge }
 import ./layout { Shell }
 import ./planner_forms { DecisionButton, ReplyForm }
-import ./weight { Weight }
 
 view SuggestionScreen(id: Text) at "/suggestions/{id}" in Shell {
   live detail = await Server.suggestions.detail(id)
@@ -65,8 +64,6 @@ view Standing(card: Card) {
 
   if places.find_where(place => place.card.id == card.id) is some(position) {
     <h2>"Place {position + 1} on the front page"</h2>
-    <p>"It won that place with a weight of " <Weight weight={places[position].weight}/> "."</p>
-    <a href="/count?place={position + 1}">"See how it was counted"</a>
   } else {
     <h2>"Not on the front page yet"</h2>
     <p>"Endorsements from people who have no place so far will help it the most."</p>
