@@ -66,6 +66,10 @@
   they've deleted.
 - A resident can try to reword or delete 20 times at once, and then once every two minutes. A restart
   of the server resets that.
+- A place is marked just when an open suggestion that's lower down, or has no place, has more
+  supporters. The mark says that some of those already hold a place, and links to "How it works".
+- Two rows of squares give each place's district, on this front page and if only totals counted. They
+  appear once an open suggestion has a supporter.
 - A title has up to 100 characters, a district 40, and details or a reply 2,000.
 - A district is only a label on a suggestion. The count never looks at it, and nobody is asked where
   they live. It takes the spelling that's already on the board, and a blank one means "Citywide".

@@ -39,6 +39,8 @@ These proofs take Stet's store and its sign-in on trust, and say nothing of a ca
 - Each place goes to the most remaining weight, with no rounding, and a tie goes to the earlier id.
 - Each suggestion is sent with its own words, and its total is the number of accounts that endorse it.
   Each of them counts once, there and in the count.
+- A place is sent with a mark just when an open suggestion that's lower down, or has no place, has more
+  supporters.
 - A large group can't crowd out a smaller one. If a winner's supporters all hold *n* places already,
   they're at least *n* + 1 times as many as any group that holds none yet and agrees on another
   suggestion (share/count_rules.stet).

@@ -53,7 +53,17 @@ fn expect_card(card: Card, idea: Idea) {
 fn expect_count(board: [Idea], front: FrontPage) {
   (open, placed) = (board.filter(idea => idea.status is :open), winners(board))
   expect front.places.size == placed.size
-  for i, place in front.places { expect_card(place.card, placed[i]) }
+  for i, place in front.places {
+    expect_card(place.card, placed[i])
+    lower_or_unplaced = open.filter(idea => not placed[..=i].has(idea))
+    bigger = lower_or_unplaced.filter(idea => idea.supporters.size > placed[i].supporters.size)
+    expect place.beats_a_bigger_one == not bigger.is_empty()
+
+    // The mark gives this as the reason, so it has to be true.
+    expect bigger.all(
+      idea => idea.supporters.any(resident => places_held(resident, placed[..i]) > 0)
+    )
+  }
 
   by_totals = top(open.sorted_by(idea => -Int(idea.supporters.size)), 10)
   expect front.districts_by_totals == by_totals.map(idea => Text(idea.district))

@@ -10,7 +10,9 @@ import ../share/representation
 import ./cards { Card }
 import ./state { State }
 
-pub data Place { card: Card }
+// `beats_a_bigger_one` is whether an open suggestion that's lower down, or has no place, has more
+// supporters.
+pub data Place { card: Card, beats_a_bigger_one: Bool }
 
 // `districts_by_totals` has the district of each place that an ordinary board would have.
 pub data FrontPage { places: List<Place>, districts_by_totals: List<Text> }
@@ -18,14 +20,24 @@ pub data FrontPage { places: List<Place>, districts_by_totals: List<Text> }
 export query front_page(db: State) -> FrontPage by anyone {
   claim succeeds and is_front_page(db, result.places.map(place => place.card.id))
   claim succeeds and every place in result.places { place.card.is_true_of(db) }
-
-  (ids, placed) = (open_ids(db), placed_ids(db))
-  totals = ids.map(id => db.endorsements.total(id))
-  by_totals = comparison.fill_by_totals(totals).map(number => card_of(db, ids[number]))
-  FrontPage {
-    places: placed.map(id => Place { card: card_of(db, id) }),
-    districts_by_totals: by_totals.map(card => card.wording.district),
+  claim succeeds and every i, place in result.places {
+    place.beats_a_bigger_one
+      == is_bigger_one_waiting(db, place.card, result.places.map(it => it.card.id)[..i])
   }
+
+  open = open_ids(db).map(id => Entry { id, total: db.endorsements.total(id) })
+  by_totals = comparison.fill_by_totals(open.map(it => it.total)).map(number => open[number].id)
+  placed = placed_ids(db)
+  places = List.filled_by(placed.size, i => Place(card_of(db, placed[i]), open, above: placed[..i]))
+  proof marks_are_right(db, open, places, placed)
+  FrontPage { places, districts_by_totals: by_totals.map(id => card_of(db, id).wording.district) }
+}
+
+data Entry { id: Text, total: Int }
+
+fn Place.new(card: Card, open: [Entry], above: [Text]) -> Place {
+  beats_a_bigger_one = open.any(rival => rival.total > card.supporters and not above.has(rival.id))
+  Place { card, beats_a_bigger_one }
 }
 
 // The order is all that leaves the count. A weight, or a number of residents, would show how

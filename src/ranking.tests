@@ -133,6 +133,99 @@ test "the count has no screen, link or call" with scenarios, test_tabs {
   })
 }
 
+// ## The mark on a place that beats a bigger suggestion
+
+fn marked_titles(tab: BrowserTab) -> List<Text> { tab.texts(css(".sheet li:has(.mark) h2")) }
+
+// `size` new residents all endorse these.
+fn endorse_as_group(name: Str, size: Size, ids: [Text]) {
+  for number in 0..size { endorse_all(joined("{name}{number}"), ids) }
+}
+
+test "three supporters who beat five are marked, until the bigger suggestion is retired"
+    with scenarios, test_tabs {
+  play(() => {
+    ann = joined("ann")
+    (park, bus, shelter) = (posted(ann, "Park"), posted(ann, "Bus"), posted(ann, "Shelter"))
+    endorse_as_group("many", 5, [park, bus])
+    endorse_as_group("few", 3, [shelter])
+    tab = open_tab("/")
+    expect titles(tab) == ["Park", "Shelter", "Bus"] and marked_titles(tab) == ["Shelter"]
+    expect tab.texts(css(".supporters")) == ["5 supporters", "3 supporters", "5 supporters"]
+    expect tab.has_text(
+      css(".mark"),
+      "bigger suggestion, some of whose supporters already hold a place",
+    )
+    expect tab.attribute(css(".mark a"), "href") == "/how"
+    expect not tab.screen().contains("weight") and not tab.screen().contains("residents")
+
+    retire_as(signed_in("admin"), bus, :done)
+    wait(2s)
+    expect titles(tab) == ["Park", "Shelter"] and marked_titles(tab).is_empty()
+  })
+}
+
+test "the winner of a tie is marked only if it has fewer supporters" with scenarios, test_tabs {
+  play(() => {
+    ann = joined("ann")
+    park = posted(ann, "Park")
+    is_bus_older = each(true, false)
+    (bus, shelter) = if is_bus_older {
+      (posted(ann, "Bus"), posted(ann, "Shelter"))
+    } else {
+      older = posted(ann, "Shelter")
+      (posted(ann, "Bus"), older)
+    }
+
+    endorse_as_group("many", 4, [park, bus])
+    endorse_as_group("few", 2, [shelter])
+    tab = open_tab("/")
+    if is_bus_older {
+      expect titles(tab) == ["Park", "Bus", "Shelter"] and marked_titles(tab).is_empty()
+    } else {
+      expect titles(tab) == ["Park", "Shelter", "Bus"] and marked_titles(tab) == ["Shelter"]
+    }
+  })
+}
+
+// The districts in the first and second rows of squares.
+fn squares(tab: BrowserTab) -> List<List<Text>> {
+  ["first", "last"].map(row => List.filled_by(10, i => {
+    label = tab.attribute(css(".lineup:{row}-of-type li:nth-child({i + 1})"), "aria-label")
+    Text(label?.strip_prefix("Place {i + 1}: ") else panic("each square has its place"))
+  }))
+}
+
+test "two residents win sixth place from eleven, and only that place is marked"
+    with scenarios, test_tabs {
+  play(() => {
+    authors = ["ann", "bo", "cy"].map(name => joined(name))
+    northgate = List.filled_by(10, i => posted(authors[i % 3], "An idea", "Northgate"))
+    pond = posted(authors[1], "Pond", "Riverside")
+    endorse_as_group("many", 11, northgate)
+    endorse_all(joined("di"), [pond])
+    tab = open_tab("/")
+    all_northgate = List.filled(10, Text("Northgate"))
+    expect titles(tab) == List.filled(10, Text("An idea")) and marked_titles(tab).is_empty()
+    expect squares(tab) == [all_northgate, all_northgate]
+
+    endorse_all(joined("ed"), [pond])
+    wait(2s)
+    expect titles(tab)[5] == "Pond" and marked_titles(tab) == ["Pond"]
+    expect squares(tab) == [all_northgate[..5] + ["Riverside"] + all_northgate[6..], all_northgate]
+  })
+}
+
+test "last place is marked if the bigger suggestion has no place" with scenarios, test_tabs {
+  play(() => {
+    authors = ["ann", "bo", "cy"].map(name => joined(name))
+    endorse_as_group("many", 9, List.filled_by(10, i => posted(authors[i % 3], "An idea")))
+    endorse_all(authors[1], [posted(authors[1], "Pond")])
+    tab = open_tab("/")
+    expect titles(tab)[9] == "Pond" and marked_titles(tab) == ["Pond"]
+  })
+}
+
 // ## The private note
 
 test "each resident's note has their own places, and what they counted for"

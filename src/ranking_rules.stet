@@ -24,6 +24,14 @@ spec fn is_waiting(db: State, id: Text, placed: [Text]) -> Bool {
   db.suggestions.row(id)?.status == :open and not placed.has(id)
 }
 
+spec fn is_bigger_one_waiting(db: State, winner: Card, placed: [Text]) -> Bool {
+  opaque
+
+  any rival: Text {
+    is_waiting(db, rival, placed) and db.endorsements.total(rival) > winner.supporters
+  }
+}
+
 spec fn remaining_weight(db: State, id: Text, placed: [Text]) -> Int {
   opaque
 

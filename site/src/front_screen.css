@@ -10,4 +10,7 @@
   text-align: center;
 }
 
+.mark { display: flex; flex-basis: 100%; gap: 0.4rem; margin: 0; font-size: 0.85rem }
+.mark :global(svg) { flex: none; margin-top: 0.15rem }
+
 .empty { padding-block: 4rem }

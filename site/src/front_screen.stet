@@ -50,5 +50,14 @@ view PlaceRow(number: Int, place: Place) {
     <span class="place-number">"{number}"</span>
     <Summary card={place.card}/>
     <EndorseButton card={place.card}/>
+    if place.beats_a_bigger_one {
+      <p class="mark muted">
+        <Icon name={icons.scale}/>
+        <span>
+          "This beat a bigger suggestion, some of whose supporters already hold a place. "
+          <a href="/how">"How it works"</a>
+        </span>
+      </p>
+    }
   </li>
 }

@@ -58,6 +58,20 @@ proof fn place_is_won(db: State, tally: Tally, place: Int) {
   }
 }
 
+proof fn marks_are_right(db: State, open: [Entry], places: [Place], placed: [Text]) {
+  require lists_open_in_order(db, open.map(entry => entry.id))
+  require every entry in open { entry.total == db.endorsements.total(entry.id) }
+  require places.size == placed.size
+  require every i, place in places {
+    place.beats_a_bigger_one
+      == open.any(rival => rival.total > place.card.supporters and not placed[..i].has(rival.id))
+  }
+
+  claim every i, place in places {
+    place.beats_a_bigger_one == is_bigger_one_waiting(db, place.card, placed[..i])
+  }
+}
+
 // ## The weights
 
 proof fn weights_agree(db: State, tally: Tally) {
