@@ -1,6 +1,6 @@
 #!/usr/bin/env python3
 """Runs the built server with the longest suggestions that it accepts, kills it, and then compares
-its front page with one that's worked out in Python's exact fractions."""
+its front page with one that's worked out in Python's exact fractions. It also reads the log."""
 import http.client
 import json
 import os
@@ -12,6 +12,7 @@ import uuid
 from fractions import Fraction
 
 LONGEST = {"title": "🌳" * 100, "details": "🌳" * 2000, "district": "🌳" * 40}
+ADMIN, PASSWORD = "admin@example.com", "a-long-password"
 
 
 def call(route, cookie="", **arguments):
@@ -43,15 +44,15 @@ def is_serving():
         return False
 
 
-def with_server(steps):
+def with_server(steps, stop=subprocess.Popen.kill):
     with open("server.log", "w") as log:
-        settings = os.environ | {"SMTP": "log"}
+        settings = os.environ | {"SMTP": "log", "ADMIN_EMAIL": ADMIN, "ADMIN_PASSWORD": PASSWORD}
         server = subprocess.Popen([os.environ["PROGRAM"]], env=settings, stdout=log, stderr=log)
     try:
         wait_for(is_serving)
         return steps()
     finally:
-        server.kill()
+        stop(server)
         server.wait()
 
 
@@ -59,12 +60,16 @@ def mailed_codes():
     return re.findall(r"mail: +(\w{4}-\w{4}-\w{4})\n", open("server.log").read())
 
 
+def cookie_of(response):
+    return response.getheader("set-cookie").split(";")[0]
+
+
 def join(name):
-    account = {"name": name, "email": f"{name}@example.com", "password": "a-long-password"}
+    account = {"name": name, "email": f"{name}@example.com", "password": PASSWORD}
     earlier = len(mailed_codes())
     result("account/join", **account)
     code = wait_for(lambda: mailed_codes()[earlier:])[0]
-    return call("account/join", code=code, **account).getheader("set-cookie").split(";")[0]
+    return cookie_of(call("account/join", code=code, **account))
 
 
 def fill_board():
@@ -101,8 +106,32 @@ def expected_places(ids, ballots):
     return [(id, sum(id in ballot for ballot in ballots)) for id in placed]
 
 
+def sign_everyone_in():
+    ann, _, _ = join("annabel"), join("bo"), join("cy")
+    admin = cookie_of(call("account/sign_in", email=ADMIN, password=PASSWORD))
+    return ann, admin, {person["name"]: person["id"] for person in result("people/list", admin)}
+
+
+def check_log_names_only_the_office(park):
+    """Ann signs in before a restart, so that the log has only what follows."""
+    ann, admin, accounts = with_server(sign_everyone_in)
+
+    def steps():
+        result("endorsing/endorse", ann, choice=park, seen=LONGEST)
+        result("endorsing/take_back", ann, choice=park)
+        result("people/set_role", admin, id=accounts["bo"], role="planner")
+        result("people/set_disabled", admin, id=accounts["cy"], is_disabled=True)
+
+    # Some lines wait in a batch, which a kill would lose.
+    with_server(steps, stop=subprocess.Popen.terminate)
+    lines = open("server.log").readlines()
+    leaks = [line for line in lines if accounts["annabel"] in line or "annabel" in line]
+    assert not leaks, leaks[0]
+
+
 ids, ballots = with_server(fill_board)
 places = with_server(lambda: result("ranking/front_page"))["places"]
 shown = [(place["card"]["id"], place["card"]["supporters"]) for place in places]
 assert shown == expected_places(ids, ballots), shown
 assert places[0]["card"]["wording"] == LONGEST
+check_log_names_only_the_office(ids[0])
