@@ -19,6 +19,7 @@ export query mine(user: User?, db: State) -> List<Text> by anyone {
 // `seen` is the wording that was on their screen, so nobody endorses words that they haven't seen.
 export mutation endorse(user: User, edit db: State, choice: Text, seen: Seen<Wording>) {
   claim if succeeds { sets_only(old db, db, user, choice, is_endorsed: true) }
+  claim never uses Log
 
   saved = access.suggestion(db, user, choice, :endorse)
   seen.check_unchanged(saved.wording)
@@ -27,6 +28,7 @@ export mutation endorse(user: User, edit db: State, choice: Text, seen: Seen<Wor
 
 export mutation take_back(user: User, edit db: State, choice: Text) {
   claim succeeds and sets_only(old db, db, user, choice, is_endorsed: false)
+  claim never uses Log
 
   db.endorsements.take_back(user, choice)
 }
