@@ -1,10 +1,6 @@
 # Notes
 
 ## Open questions
-- **Should the server's log say who endorsed something, and when?** Today it does, as for every write,
-  though not what. Someone who has the log and has watched the totals can match the two. Setting
-  `audit_before_write: false` in src/routes.stet drops those lines, but also those that say who
-  changed a role or disabled an account.
 - **Who counts as a resident?** Today it's anyone who confirms an email address, so one person with
   several inboxes, or a domain of their own, gets as many voices as they like. To admit only people
   whom the office has checked, set `anyone_may_join` to false in share/joining.stet, and planners
@@ -42,13 +38,14 @@
    sent. README.md says what a change in a total or the order can still give away.
 9. Only a resident can endorse, and only an open suggestion.
 10. What I've endorsed can't be reworded or deleted under me.
+11. The log never says who gave or took back an endorsement, though it may show a refused attempt.
 
 ### Suggestions and replies
-11. Only a resident can post a suggestion, and only in their own name.
-12. Only its author can reword or delete a suggestion, and not once a planner has answered it.
-13. Only a planner can reply to a suggestion, retire it or reopen it.
-14. Nothing is retired or reopened without a reason on the record, and the record never changes.
-15. That reason's reply gives the new status, and no reply gives a change or a time that isn't true.
+12. Only a resident can post a suggestion, and only in their own name.
+13. Only its author can reword or delete a suggestion, and not once a planner has answered it.
+14. Only a planner can reply to a suggestion, retire it or reopen it.
+15. Nothing is retired or reopened without a reason on the record, and the record never changes.
+16. That reason's reply gives the new status, and no reply gives a change or a time that isn't true.
 
 ### Who may do what
 | Person | Sees | Does |
@@ -61,6 +58,8 @@
 ## Other rules that a user would notice
 - You can't join if your inbox already has an account or an invitation, even a disabled one. Capitals,
   a `+tag` and the dots in a Gmail address make no difference. A planner can still invite you.
+- The log says who changed a role, disabled or enabled an account, or sent or withdrew an invitation,
+  with what they did, to whom and when. It gives accounts by their ids. Posts and replies aren't logged.
 - Posting a suggestion doesn't endorse it. Its author may, like any other resident.
 - A resident can have posted at most five suggestions in the last 24 hours, not counting any that
   they've deleted.

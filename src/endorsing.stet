@@ -1,6 +1,5 @@
 // Giving an endorsement, and taking it back. Repeating either changes nothing.
-//
-// `choice` is the suggestion's id. It mustn't be called `id`, since routes.stet has those logged.
+// `choice` is the suggestion's id.
 import calls { Seen }
 import server/backend { User }
 import ./access

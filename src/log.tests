@@ -1,9 +1,9 @@
 // What the server's log says, and what it mustn't.
 import test_tabs
 import server/scenarios { checkpoint, kill, send_sigterm, set_disk_fault, start, wait }
-import ./account { joined }
+import ./account { joined, signed_in }
 import ./main { play }
-import ./people { invited }
+import ./people { id_of, invited }
 import ./suggestions { card, posted }
 
 type Trouble = nothing | lost_request | lost_reply | repeat | slow_disk | crash | restart
@@ -45,5 +45,37 @@ test "no way of giving or taking back an endorsement puts its owner in the log" 
 
     expect since.log_lines().first_where(it => it.contains(ann_id) or it.contains("annabel"))
       == none
+  })
+}
+
+test "each change to an account is logged once, with who made it, and a refused one isn't"
+    with scenarios, test_tabs {
+  play(() => {
+    (admin, (pat, pat_id), (_, bo_id)) =
+      (signed_in("admin"), invited("pat", :planner), invited("bo"))
+    (admin_id, since) = (id_of(admin, "admin"), checkpoint())
+    pat.send(Server.people.invite("cy", "cy@example.com", :resident))
+    cy_id = id_of(admin, "cy")
+    admin.send(Server.people.withdraw(cy_id))
+
+    // The page sends this twice.
+    tab = pat.open_tab("/people")
+    tab.click("Change bo@example.com")
+    tab.set_network(:lost_reply(1))
+    tab.click("Disable")
+    wait(1m)
+
+    pat.send(Server.people.set_disabled(bo_id, false))
+    expect pat.send(Server.people.set_role(bo_id, :admin)) fails e and e.kind is :forbidden
+    admin.send(Server.people.set_role(bo_id, :planner))
+
+    changes = since.log_lines().filter_map(line => line.cut_text("people: ").1.map(it => Text(it)))
+    expect changes == [
+      "{pat_id} invited {cy_id} as resident",
+      "{admin_id} withdrew the invitation of {cy_id}",
+      "{pat_id} disabled {bo_id}",
+      "{pat_id} enabled {bo_id}",
+      "{admin_id} changed the role of {bo_id} to planner",
+    ]
   })
 }

@@ -4,6 +4,8 @@
 //
 // Nothing here sets a password or an address, since whoever can do that can sign in as anyone, and
 // read what's private to them. People choose their own passwords, by a link that's mailed to them.
+//
+// The server doesn't log who makes a write, so each change here logs that itself.
 import fields
 import server/backend { After, Staff, Tx }
 import server/members
@@ -68,6 +70,7 @@ Invitation is backend.Change {
     member = password_reset.invite(edit tx, @email, members.as_staff(staff), database)
     members.set_role(edit tx, member.id, @role.rank(), members.as_staff(staff), database)
     db.names.put(member.id, @name)
+    tx.log_after_commit("people: {staff.id} invited {member.id} as {@role.name}")
   }
 }
 
@@ -75,11 +78,13 @@ Invitation is backend.Change {
 export mutation withdraw(staff: Staff, edit db: State, edit tx: Tx, id: Text) {
   members.withdraw_invitation(edit tx, id, members.as_staff(staff), database)
   db.names.remove(id)
+  tx.log_after_commit("people: {staff.id} withdrew the invitation of {id}")
 }
 
 export mutation set_role(staff: Staff, edit _db: State, edit tx: Tx, id: Text, role: Role) {
   roles.check_at_least(staff.role, :admin)
   members.set_role(edit tx, id, role.rank(), members.as_staff(staff), database)
+  tx.log_after_commit("people: {staff.id} changed the role of {id} to {role.name}")
 }
 
 // For someone who has left. They're signed out and can't sign in, and their rows stay.
@@ -92,7 +97,9 @@ export mutation set_disabled(
 ) {
   if is_disabled {
     members.disable(edit tx, id, members.as_staff(staff), database)
+    tx.log_after_commit("people: {staff.id} disabled {id}")
   } else {
     members.enable(edit tx, id, members.as_staff(staff), database)
+    tx.log_after_commit("people: {staff.id} enabled {id}")
   }
 }

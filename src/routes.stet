@@ -17,8 +17,8 @@ import ./suggestions
 // To keep one user from filling the server, add `calls_per_tenant` (`stet doc OVERLOAD`).
 pub fn config() -> http.Config {
   http.Config {
-    // The log shows who made each mutation, and its `id`, so that mustn't be a secret.
-    logged_params: ["id"],
+    // Those lines would say who endorsed, and when. people.stet logs its own changes.
+    audit_before_write: false,
   }
 }
 

@@ -9,6 +9,7 @@ import re
 import subprocess
 import time
 import uuid
+from datetime import datetime
 from fractions import Fraction
 
 LONGEST = {"title": "🌳" * 100, "details": "🌳" * 2000, "district": "🌳" * 40}
@@ -82,15 +83,7 @@ def fill_board():
     for resident, ballot in zip(residents, ballots):
         for id in ballot:
             result("endorsing/endorse", resident, choice=id, seen=LONGEST)
-    check_log_keeps_secret(ids)
     return ids, ballots
-
-
-def check_log_keeps_secret(ids):
-    """The log says who made each call, so it mustn't also say which suggestion that was about."""
-    wait_for(lambda: "endorsing/endorse" in open("server.log").read())
-    leaks = [line for line in open("server.log") if any(id in line for id in ids)]
-    assert not leaks, leaks[0]
 
 
 def expected_places(ids, ballots):
@@ -123,10 +116,20 @@ def check_log_names_only_the_office(park):
         result("people/set_disabled", admin, id=accounts["cy"], is_disabled=True)
 
     # Some lines wait in a batch, which a kill would lose.
+    began = time.time()
     with_server(steps, stop=subprocess.Popen.terminate)
     lines = open("server.log").readlines()
-    leaks = [line for line in lines if accounts["annabel"] in line or "annabel" in line]
+    secrets = [accounts["annabel"], "annabel", park]
+    leaks = [line for line in lines if any(secret in line for secret in secrets)]
     assert not leaks, leaks[0]
+
+    changes = [line.strip().split(" people: ") for line in lines if " people: " in line]
+    assert [change for _, change in changes] == [
+        f"{accounts['Admin']} changed the role of {accounts['bo']} to planner",
+        f"{accounts['Admin']} disabled {accounts['cy']}",
+    ], changes
+    for stamp, _ in changes:
+        assert began <= datetime.strptime(stamp, "%Y-%m-%dT%H:%M:%S.%f%z").timestamp() <= time.time()
 
 
 ids, ballots = with_server(fill_board)
