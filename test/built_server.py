@@ -132,9 +132,16 @@ def check_log_names_only_the_office(park):
         assert began <= datetime.strptime(stamp, "%Y-%m-%dT%H:%M:%S.%f%z").timestamp() <= time.time()
 
 
+def check_full_audit_is_refused():
+    settings = os.environ | {"STET_AUDIT": "all"}
+    run = subprocess.run([os.environ["PROGRAM"]], env=settings, capture_output=True, timeout=30)
+    assert run.returncode == 2 and b"who endorses" in run.stderr, run
+
+
 ids, ballots = with_server(fill_board)
 places = with_server(lambda: result("ranking/front_page"))["places"]
 shown = [(place["card"]["id"], place["card"]["supporters"]) for place in places]
 assert shown == expected_places(ids, ballots), shown
 assert places[0]["card"]["wording"] == LONGEST
 check_log_names_only_the_office(ids[0])
+check_full_audit_is_refused()
