@@ -35,6 +35,10 @@ fn main() {
   system.private_file_modes()  // so that this machine's other users can't read what it saves
   host = settings.host("HOST") else "127.0.0.1"
   port = settings.port("PORT") else 8080
+  if settings.text("STET_AUDIT") == "all" {
+    fail settings.invalid("STET_AUDIT", "can't be all, since the log would say who endorses")
+  }
+
   routes.config().validate(host)  // so that a bad setting stops it before it upgrades the data
   var page = built_page.load()
   with saved_state.Store = database.open(state.store_options) {
