@@ -1,31 +1,18 @@
 # Notes
 
 ## Open questions
-- **Who counts as a resident?** Today it's anyone who confirms an email address, so one person with
-  several inboxes, or a domain of their own, gets as many voices as they like. To admit only people
-  whom the office has checked, set `anyone_may_join` to false in share/joining.stet, and planners
-  invite each of them.
-- **Should endorsements still count once their account is disabled, or made a planner's?** Today
-  they do. If they didn't, the office could find out what someone endorses by disabling them and
-  watching the totals. The price is that disabling a fake account doesn't undo its endorsements.
-- **How many places does the front page have?** The brief doesn't say. It has ten.
-- **Can a suggestion that nobody endorses take a place?** Today it can, once nothing else is left,
-  since it then has the most remaining weight.
-- **Which suggestion is older if the server's clock was set back between them?** Today it's the one
-  that was really posted first, though it then shows the later time.
-- **Should a reworded suggestion keep its age?** Today it does, so someone can post a placeholder,
-  later reword it into a copy of a newer idea, and win a tie with the original. If it didn't, mending
-  a typo would cost its author their place in a tie.
+There are none.
 
 ## Rules that must always hold
 
 ### The front page
-1. Places are filled one at a time, and each goes to the open suggestion with the most remaining
-   weight.
+1. There are ten places. They're filled one at a time, and each goes to the open suggestion with the
+   most remaining weight. A suggestion that nobody endorses may fill a spare one.
 2. My endorsement counts in full until one of my choices is placed, then as a half, as a third after
    two, and so on.
 3. Weights are compared exactly, and a tie goes to the older suggestion. That's the one that was
-   posted first, and so has the earlier id. Its time of posting never changes.
+   really posted first, and so has the earlier id, even if it's reworded or the clock is set back. Its
+   time of posting never changes.
 4. No suggestion has two places, and a retired one has none.
 5. Everyone sees the same ranking, whether or not they're signed in.
 
@@ -39,13 +26,15 @@
 9. Only a resident can endorse, and only an open suggestion.
 10. What I've endorsed can't be reworded or deleted under me.
 11. The log never says who gave or took back an endorsement, though it may show a refused attempt.
+12. My endorsements still count once my account is disabled or made a planner's. Otherwise the office
+    could find out what I endorse by doing that and watching the totals.
 
 ### Suggestions and replies
-12. Only a resident can post a suggestion, and only in their own name.
-13. Only its author can reword or delete a suggestion, and not once a planner has answered it.
-14. Only a planner can reply to a suggestion, retire it or reopen it.
-15. Nothing is retired or reopened without a reason on the record, and the record never changes.
-16. That reason's reply gives the new status, and no reply gives a change or a time that isn't true.
+13. Only a resident can post a suggestion, and only in their own name.
+14. Only its author can reword or delete a suggestion, and not once a planner has answered it.
+15. Only a planner can reply to a suggestion, retire it or reopen it.
+16. Nothing is retired or reopened without a reason on the record, and the record never changes.
+17. That reason's reply gives the new status, and no reply gives a change or a time that isn't true.
 
 ### Who may do what
 | Person | Sees | Does |
@@ -56,6 +45,9 @@
 | Admin | What a planner does | What a planner does, and gives roles |
 
 ## Other rules that a user would notice
+- A confirmed inbox is a resident, so someone with several inboxes has several voices. An office that
+  wants more can admit people by invitation only, by setting `anyone_may_join` to false in
+  share/joining.stet.
 - You can't join if your inbox already has an account or an invitation, even a disabled one. Capitals,
   a `+tag` and the dots in a Gmail address make no difference. A planner can still invite you.
 - The log says who changed a role, disabled or enabled an account, or sent or withdrew an invitation,
@@ -73,7 +65,7 @@
 - A district is only a label on a suggestion. The count never looks at it, and nobody is asked where
   they live. It takes the spelling that's already on the board, and a blank one means "Citywide".
   Capitals, extra spaces and invisible characters don't make it a different one.
-- Rewording a suggestion or reopening it doesn't change its age.
+- Reopening a suggestion doesn't change its age.
 - If a suggestion changed after your screen showed it, your endorsement, reply or decision is
   refused once, so that you can read it again. For a planner, a colleague's reply counts as a change.
 - Escape, or a click outside a dialog, asks before it discards a rewording, a decision or an invitation.

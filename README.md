@@ -6,7 +6,7 @@ Planners reply to suggestions or retire them.
 
 Once one of a resident's choices is placed, their endorsements count as a half, then a third, and so
 on. That method is known as sequential proportional approval voting. NOTES.md has the rest of the
-rules, and the open questions.
+rules.
 
 Of other people's endorsements, anyone is shown only each suggestion's total and the order of the ten
 places. That goes for planners and admins too, so nobody can check the count from the page.
