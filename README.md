@@ -82,9 +82,9 @@ A change that breaks either of these is refused, but it isn't proved that none t
   sends the same bytes to a fellow supporter, the author, an admin and a visitor. Its suggestions are
   open, retired, removed and reopened, endorsements are taken back, and the endorser is promoted and
   disabled. It doesn't compare how long a reply takes.
-- The log never names whoever gives or takes back an endorsement, and it says who made each change to
-  an account, and when. That line is written just after the change is saved, so a crash can lose it.
-  The log still says when each person signs in.
+- The log never names whoever gives or takes back an endorsement, though it says when people sign in.
+  It says who changed a role, disabled or enabled an account, or sent or withdrew an invitation, and
+  when. That line is written just after the change is saved, so a crash can lose it.
 - An inbox can't join twice by the usual aliases. Nothing stops a person who has several inboxes.
 - The row of squares for "If only totals counted". src/model.tests compares that, and the proved parts
   too, with a slow model, on generated boards and histories.

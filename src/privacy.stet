@@ -1,5 +1,5 @@
-// Proves that these calls can't tell anyone who else endorses a suggestion. Each is made twice,
-// with the endorsements replaced by any `others` in between. Nothing runs this code. The lists in
+// Proves that these calls can't tell anyone what anyone else endorses. Each is made twice, with
+// the endorsements replaced by any `others` in between. Nothing runs this code. The lists in
 // browsing.stet are left to privacy.tests.
 import calls { Seen }
 import server/backend { Staff, User }

@@ -71,7 +71,7 @@ test "nobody can tell which of two residents endorsed, not even a fellow support
   })
 }
 
-// Ann holds a place and Bo doesn't.
+// Ann holds a place and Bo doesn't, so a figure that still counted these could tell them apart.
 test "an endorsement that no longer counts can't be linked to one that does" with scenarios {
   set_time_limit(10m)
   two_worlds.run(play, worlds => {
