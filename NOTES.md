@@ -9,20 +9,20 @@ There are none.
 1. There are ten places. They're filled one at a time, and each goes to the open suggestion with the
    most remaining weight. A suggestion that nobody endorses may fill a spare one.
 2. My endorsement counts in full until one of my choices is placed, then as a half, as a third after
-   two, and so on.
+   two, and so on. Each recent win that I endorse counts as one of my choices already placed.
 3. Weights are compared exactly, and a tie goes to the older suggestion. That's the one that was
    really posted first, and so has the earlier id, even if it's reworded or the clock is set back. Its
    time of posting never changes.
-4. No suggestion has two places, and a retired one has none.
+4. No suggestion has two places, and a retired one has none, even if it's a win.
 5. Everyone sees the same ranking, whether or not they're signed in.
 
 ### Endorsements
 6. I endorse a suggestion at most once.
 7. Only I can give or take back my endorsement.
-8. Nobody else is shown what I endorse or where I'm represented, not even a planner or an admin.
-   If two boards differ only in other people's endorsements, and have the same totals and the same
-   order of places, I'm sent exactly the same, whoever I am. So no weight or number of residents is
-   sent. README.md says what a change in a total or the order can still give away.
+8. Nobody else is shown what I endorse, where I'm represented or which wins are mine, not even a
+   planner or an admin. If two boards differ only in other people's endorsements, and have the same
+   totals, order of places and wins, I'm sent exactly the same, whoever I am. So no weight or number
+   of residents is sent. README.md says what a change in a total or the order can still give away.
 9. Only a resident can endorse, and only an open suggestion.
 10. What I've endorsed can't be reworded or deleted under me.
 11. The log never says who gave or took back an endorsement, though it may show a refused attempt.
@@ -32,16 +32,25 @@ There are none.
 ### Suggestions and replies
 13. Only a resident can post a suggestion, and only in their own name.
 14. Only its author can reword or delete a suggestion, and not once a planner has answered it.
-15. Only a planner can reply to a suggestion, retire it or reopen it.
-16. Nothing is retired or reopened without a reason on the record, and the record never changes.
+15. Only a planner can reply to a suggestion, retire it, follow it up or reopen it.
+16. No status changes without a reason on the record, and the record never changes.
 17. That reason's reply gives the new status, and no reply gives a change or a time that isn't true.
+
+### Wins
+18. A suggestion becomes a win just when a planner retires it as "Going ahead" or "Done" while it holds
+    a place. Nothing that was retired before there were wins is one.
+19. A win stands until it's changed to "Not going ahead" or reopened. "Done" leaves it as it was, and
+    no newer. A reopened suggestion that's agreed to again is judged afresh.
+20. The recent wins are the ten newest that stand, in the order that they were really made, whatever
+    the clock said. So when one ends, an older one may be recent again.
+21. While a win is recent, its supporters never change. Any other endorsement can be taken back.
 
 ### Who may do what
 | Person | Sees | Does |
 |-|-|-|
-| Visitor | The front page, suggestions, their totals and planners' replies | Joins or signs in |
-| Resident | Also their own endorsements, and where they're represented | Posts, endorses, and takes an endorsement back |
-| Planner | What a visitor does, and authors' names, removed suggestions and the accounts | Replies, retires and reopens. Invites and disables residents |
+| Visitor | The front page, recent wins, suggestions, their totals and planners' replies | Joins or signs in |
+| Resident | Also their own endorsements, where they're represented, and their recent wins | Posts, endorses, and takes an endorsement back |
+| Planner | What a visitor does, and authors' names, removed suggestions and the accounts | Replies, retires, follows up and reopens. Invites and disables residents |
 | Admin | What a planner does | What a planner does, and gives roles |
 
 ## Other rules that a user would notice
@@ -58,19 +67,26 @@ There are none.
 - A resident can try to reword or delete 20 times at once, and then once every two minutes. A restart
   of the server resets that.
 - A place is marked just when an open suggestion that's lower down, or has no place, has more
-  supporters. The mark says that some of those already hold a place, and links to "How it works".
+  supporters. The mark says that some of those already hold a place or a recent win, and links to
+  "How it works".
 - Two rows of squares give each place's district, on this front page and if only totals counted. They
   appear once an open suggestion has a supporter.
 - A title has up to 100 characters, a district 40, and details or a reply 2,000.
 - A district is only a label on a suggestion. The count never looks at it, and nobody is asked where
   they live. It takes the spelling that's already on the board, and a blank one means "Citywide".
   Capitals, extra spaces and invisible characters don't make it a different one.
+- A planner can follow up "Going ahead" with "Done" or "Not going ahead", whether or not it's a win.
+  Any other change of reason takes a reopening.
+- Before retiring a suggestion that holds a place, a planner is told that agreeing to it makes a win,
+  and what that costs its supporters.
+- The front page lists the recent wins, newest first, and has no list if there are none. My private
+  note lists those that I endorse, and its shares allow for them.
 - Reopening a suggestion doesn't change its age.
 - If a suggestion changed after your screen showed it, your endorsement, reply or decision is
   refused once, so that you can read it again. For a planner, a colleague's reply counts as a change.
 - Escape, or a click outside a dialog, asks before it discards a rewording, a decision or an invitation.
-- A retired suggestion keeps its endorsements, which count again if it's reopened. Meanwhile they
-  don't reduce their owners' weight, and can still be taken back.
+- A retired suggestion keeps its endorsements, which count again if it's reopened. Unless it's a
+  recent win, they don't reduce their owners' weight meanwhile, and can still be taken back.
 - A suggestion that's retired as "Removed" is hidden from everyone but planners and its author. That
   includes its supporters, who don't see it among their endorsements unless it's reopened.
 - Only planners and the author see who posted a suggestion. A planner's reply shows their name to all.
