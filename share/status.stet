@@ -7,4 +7,7 @@ pub table Reason | label: Str        | meaning: Str {
   removed        | "Removed"         | "It's spam or abuse, so only planners and its author can see it."
 }
 
+// What "Going ahead" can be changed to without a reopening.
+pub type Outcome = Reason where it is :done | :declined, "Choose “Done” or “Not going ahead”."
+
 pub type Status = open | retired(Reason)

@@ -3,6 +3,7 @@
 import calls
 import server/backend { User }
 import server/rate
+import ../share/status { Status }
 import ./roles { Role }
 import ./state { State, Suggestion }
 
@@ -54,7 +55,7 @@ pub fn visible_suggestion(db: State, user: User?, id: Str) -> Suggestion {
 }
 
 // To revise a suggestion is to reword it or delete it.
-pub type Action = endorse | revise | reply | retire | reopen
+pub type Action = endorse | revise | reply | retire | follow_up | reopen
 
 // Returns the suggestion if `user` may do `action` to it. Otherwise the page shows why they can't.
 pub fn suggestion(db: State, user: User, id: Str, action: Action) -> Suggestion {
@@ -80,6 +81,10 @@ fn refusal(db: State, user: User, id: Str, saved: Suggestion, action: Action) ->
     (result is none) == (user.role >= Role.planner.rank() and saved.status is :open)
   }
 
+  claim if action is :follow_up {
+    (result is none) == (user.role >= Role.planner.rank() and saved.status is :retired(:adopted))
+  }
+
   claim if action is :reopen {
     (result is none) == (user.role >= Role.planner.rank() and saved.status is not :open)
   }
@@ -101,7 +106,8 @@ fn refusal(db: State, user: User, id: Str, saved: Suggestion, action: Action) ->
       is_answered: not is_open or db.replies.count_under(id) > 0,
       is_endorsed: db.endorsements.total(id) > 0,
     )
-    :reply | :retire | :reopen => planning_refusal(action, is_planner(user), is_open)
+    :reply | :retire | :follow_up | :reopen =>
+      planning_refusal(action, is_planner(user), saved.status)
   }
 }
 
@@ -119,9 +125,11 @@ table revising_refusal(is_author: Bool, is_answered: Bool, is_endorsed: Bool) ->
   _     | _    | _    => none
 }
 
-table planning_refusal(action: Action, by_planner: Bool, is_open: Bool) -> Text? {
-  _       | false | _     => "Only planners can do that."
-  :retire | _     | false => "This suggestion has already been retired."
-  :reopen | _     | true  => "This suggestion is already open."
-  _       | _     | _     => none
+table planning_refusal(action: Action, by_planner: Bool, status: Status) -> Text? {
+  _          | false | _                  => "Only planners can do that."
+  :retire    | _     | :retired(_)        => "This suggestion has already been retired."
+  :follow_up | _     | :retired(:adopted) => none
+  :follow_up | _     | _                  => "Only a suggestion that's going ahead can be followed up."
+  :reopen    | _     | :open              => "This suggestion is already open."
+  _          | _     | _                  => none
 }

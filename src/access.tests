@@ -2,11 +2,12 @@ import server/access_test { Customer }
 import server/request_search
 import server/scenarios { anonymous }
 import server/two_worlds
+import ../share/status { Outcome, Reason }
 import ./account { joined, signed_in }
 import ./endorsing { endorse_all, endorsement_of }
 import ./main { play }
 import ./people { invited }
-import ./planning { reopen_as, reply_as, retire_as }
+import ./planning { follow_up_as, reopen_as, reply_as, retire_as }
 import ./suggestions { posted }
 import ./wording { Wording }
 
@@ -43,7 +44,8 @@ test "only staff can tell what a member's email address is" with scenarios {
     // The test can't make up these calls by itself.
     benches = posted(bo, "Benches")
     reply_as(admin, benches)
-    retire_as(admin, benches, :done)
+    retire_as(admin, benches, :adopted)
+    follow_up_as(admin, benches, :done)
     reopen_as(admin, benches)
   })
 }
@@ -98,8 +100,12 @@ fn set_up_users(name: Str) -> Customer {
   benches = posted(user, "Benches")
   endorse_all(user, [benches])
   reply_as(clerk, benches)
-  retire_as(clerk, benches, :done)
-  reopen_as(clerk, benches)
+  for outcome in Reason.all.filter_map(it => Outcome.of(it)) {
+    retire_as(clerk, benches, :adopted)
+    follow_up_as(clerk, benches, outcome)
+    reopen_as(clerk, benches)
+  }
+
   Customer {
     people: [user],
     staff: [copy admin, copy clerk],  // They may see every user's data.

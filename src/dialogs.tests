@@ -8,16 +8,18 @@ import ./suggestions { posted }
 
 with scenarios, test_tabs
 
-table Form | opener: Str      | field: Str {
-  reword   | "Edit"           | "Details"
-  retire   | "Retire…"        | "Explanation"
-  reopen   | "Reopen…"        | "Explanation"
-  invite   | "Invite someone" | "Their name"
+table Form  | opener: Str      | field: Str {
+  reword    | "Edit"           | "Details"
+  retire    | "Retire…"        | "Explanation"
+  follow_up | "Follow up…"     | "Explanation"
+  reopen    | "Reopen…"        | "Explanation"
+  invite    | "Invite someone" | "Their name"
 }
 
 fn Form.opened(self) -> BrowserTab {
   (ann, admin) = (joined("ann"), signed_in("admin"))
   id = posted(ann, "Benches")
+  if self is :follow_up { retire_as(admin, id, :adopted) }
   if self is :reopen { retire_as(admin, id, :done) }
   person = if self is :reword { ann } else { admin }
   tab = if self is :invite {

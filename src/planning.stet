@@ -2,7 +2,7 @@
 // changed since.
 import calls { Seen }
 import server/backend { Tx, User }
-import ../share/status { Reason, Status }
+import ../share/status { Outcome, Reason, Status }
 import ./access
 import ./state { Reply, State, Suggestion }
 import ./wording { Message, Wording }
@@ -30,8 +30,20 @@ export mutation retire(
   message: Message,
 ) {
   saved = as_seen(db, user, seen, :retire)
-  db.suggestions.put(seen.value.id, Suggestion { ..saved, status: :retired(reason) })
-  record(edit db, edit tx, seen.value.id, message, new_status: :retired(reason))
+  decide(edit db, edit tx, seen.value.id, saved, :retired(reason), message)
+}
+
+// Says what became of a suggestion that was going ahead.
+export mutation follow_up(
+  user: User,
+  edit db: State,
+  edit tx: Tx,
+  seen: Seen<Subject>,
+  reason: Outcome,
+  message: Message,
+) {
+  saved = as_seen(db, user, seen, :follow_up)
+  decide(edit db, edit tx, seen.value.id, saved, :retired(reason), message)
 }
 
 export mutation reopen(
@@ -42,8 +54,7 @@ export mutation reopen(
   message: Message,
 ) {
   saved = as_seen(db, user, seen, :reopen)
-  db.suggestions.put(seen.value.id, Suggestion { ..saved, status: :open })
-  record(edit db, edit tx, seen.value.id, message, new_status: :open)
+  decide(edit db, edit tx, seen.value.id, saved, :open, message)
 }
 
 fn as_seen(db: State, user: User, seen: Seen<Subject>, action: access.Action) -> Suggestion {
@@ -52,6 +63,18 @@ fn as_seen(db: State, user: User, seen: Seen<Subject>, action: access.Action) ->
   reply_count = db.replies.count_under(id)
   seen.check_unchanged(Subject { id, wording: saved.wording, status: saved.status, reply_count })
   saved
+}
+
+fn decide(
+  edit db: State,
+  edit tx: Tx,
+  id: Str,
+  saved: Suggestion,
+  status: Status,
+  message: Message,
+) {
+  db.suggestions.put(id, Suggestion { ..saved, status })
+  record(edit db, edit tx, id, message, new_status: status)
 }
 
 fn record(edit db: State, edit tx: Tx, id: Str, message: Message, new_status: Status?) {

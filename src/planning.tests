@@ -27,6 +27,10 @@ pub fn retire_as(planner: TestClient, id: Str, reason: Reason) {
   planner.send(Server.planning.retire(seen_by(planner, id), reason, "Here's why."))
 }
 
+pub fn follow_up_as(planner: TestClient, id: Str, outcome: Outcome) {
+  planner.send(Server.planning.follow_up(seen_by(planner, id), outcome, "Here's the news."))
+}
+
 pub fn reply_as(planner: TestClient, id: Str, message: Message = "Thank you.") {
   planner.send(Server.planning.reply(seen_by(planner, id), message))
 }
@@ -177,6 +181,56 @@ test "however an author dodges, a planner removes their suggestion within 30 tri
   })
 }
 
+// ## Following up
+
+test "“Going ahead” changes straight to “Done” or “Not going ahead”, and the record has both" {
+  outcome: Outcome = each(:done, :declined)
+  play(() => {
+    (benches, planner) = (posted(joined("ann"), "Benches"), signed_in("admin"))
+    retire_as(planner, benches, :adopted)
+    follow_up_as(planner, benches, outcome)
+    detail = anonymous().send(Server.suggestions.detail(benches))
+    expect detail.card.status == :retired(outcome)
+    expect detail.replies.map(it => (it.new_status, it.message))
+      == [(some(:retired(:adopted)), "Here's why."), (some(:retired(outcome)), "Here's the news.")]
+  })
+}
+
+// Sends what the page's types wouldn't let it, and returns the reply's status.
+fn post_follow_up(planner: TestClient, id: Str, reason: Reason, message: Str) -> Int {
+  var call = Server.planning.follow_up(seen_by(planner, id), :done, "MESSAGE")
+  call.body = call.body.replace(`"reason":"done"`, "\"reason\":\"{reason.name}\"")
+  call.body = call.body.replace("MESSAGE", message)
+  planner.post_call(call).status()
+}
+
+test "any other change of reason takes a reopening" {
+  (from, to) = (each(Reason.all), each(Reason.all))
+  play(() => {
+    (benches, planner) = (posted(joined("ann"), "Benches"), signed_in("admin"))
+    expect post_follow_up(planner, benches, to, "It's still open.") != 200
+    retire_as(planner, benches, from)
+    is_allowed = from is :adopted and to is :done | :declined
+    expect (post_follow_up(planner, benches, to, "Here's the news.") == 200) == is_allowed
+    expect seen_by(planner, benches).value.status == :retired(if is_allowed { to } else { from })
+  })
+}
+
+test "a follow-up is refused from a resident, with no explanation, or from a stale screen" {
+  play(() => {
+    (ann, colleague, (pat, _)) = (joined("ann"), signed_in("admin"), invited("pat", :planner))
+    park = posted(ann, "Park")
+    retire_as(pat, park, :adopted)
+    expect follow_up_as(ann, park, :done) fails e and e.message == "Only planners can do that."
+    expect post_follow_up(pat, park, :done, " ") == 400
+
+    late = Server.planning.follow_up(seen_by(pat, park), :done, "It's open.")
+    reply_as(colleague, park)
+    expect pat.send(late) fails e and e.message.contains("changed since you saw it")
+    expect card(park).status == :retired(:adopted) and card(park).reply_count == 2
+  })
+}
+
 // ## Through the page
 
 test "a planner replies, retires and reopens, and a resident sees each step" with test_tabs {
@@ -209,6 +263,26 @@ test "a planner replies, retires and reopens, and a resident sees each step" wit
       == ["We're getting a quote.", "They're ordered.", "The supplier has closed."]
     expect home.texts(css(".reply strong")) == ["pat", "pat", "pat"]
     expect home.texts(css(".reply .badge")) == ["Going ahead", "Reopened"]
+  })
+}
+
+test "a planner is offered a follow-up only while a suggestion is going ahead" with test_tabs {
+  play(() => {
+    (ann, planner) = (joined("ann"), signed_in("admin"))
+    benches = posted(ann, "Benches")
+    office = planner.open_tab("/suggestions/{benches}")
+    expect not office.is_visible("Follow up…")
+    retire_as(planner, benches, :adopted)
+    expect not ann.open_tab("/suggestions/{benches}").is_visible("Follow up…")
+
+    office.reload()
+    office.click("Follow up…")
+    expect office.texts(css("dialog fieldset strong")) == ["Done.", "Not going ahead."]
+    office.click("Done")
+    office.type("Explanation", "They're in.")
+    office.click("Change it")
+    expect office.texts(css(".reply .badge")) == ["Going ahead", "Done"]
+    expect office.is_visible("Reopen…") and not office.is_visible("Follow up…")
   })
 }
 
@@ -284,10 +358,11 @@ test "Escape doesn't throw away a planner's explanation" with test_tabs {
 
 // ## Any news, at any moment, for any of a planner's forms
 
-table Form | button: Str {
-  reply    | "Publish reply"
-  retire   | "Retire it"
-  reopen   | "Reopen it"
+table Form  | button: Str {
+  reply     | "Publish reply"
+  retire    | "Retire it"
+  follow_up | "Change it"
+  reopen    | "Reopen it"
 }
 
 fn Form.fill_in(self, office: BrowserTab) {
@@ -296,6 +371,10 @@ fn Form.fill_in(self, office: BrowserTab) {
     :retire => {
       office.click("Retire…")
       office.click("Going ahead")
+    }
+    :follow_up => {
+      office.click("Follow up…")
+      office.click("Done")
     }
     :reopen => office.click("Reopen…")
   }
@@ -310,12 +389,12 @@ fn News.happen(self, author: TestClient, colleague: TestClient, id: Str) {
   match self {
     :reworded => _ = author.send(rewording(id, "A casino"))
     :answered => reply_as(colleague, id)
-    :decided_and_undone => for _ in 0..2 {
-      if card(id).status is :open {
-        retire_as(colleague, id, :done)
-      } else {
-        reopen_as(colleague, id)
-      }
+    :decided_and_undone => if card(id).status is :retired(reason) {
+      reopen_as(colleague, id)
+      retire_as(colleague, id, reason)
+    } else {
+      retire_as(colleague, id, :done)
+      reopen_as(colleague, id)
     }
     :endorsed => endorse_all(author, [id])
   }
@@ -328,11 +407,12 @@ test "any news but an endorsement stops a planner just once" with test_tabs {
   (form, news, arrival) = (each(Form.all), each(News.all), each(Arrival.all))
 
   // What's retired can't be reworded or endorsed.
-  if form is :reopen and news is :reworded | :endorsed { return }
+  if form is :follow_up | :reopen and news is :reworded | :endorsed { return }
 
   play(() => {
     (ann, colleague) = (joined("ann"), signed_in("admin"))
     id = posted(ann, "Benches")
+    if form is :follow_up { retire_as(colleague, id, :adopted) }
     if form is :reopen { retire_as(colleague, id, :done) }
     office = invited("pat", :planner).0.open_tab("/suggestions/{id}")
 

@@ -63,7 +63,7 @@ pub fn reading_shows_only_the_total(
   proof_only(identical(first, second))
 }
 
-// This is the check that comes before endorsing, revising, replying, retiring and reopening.
+// This is the check that comes before endorsing, revising, replying and each decision.
 pub fn permission_shows_only_the_total(
   edit db: State,
   take others: Endorsements,

@@ -25,7 +25,7 @@ pub SuggestionIndexes is store.Indexes<Text, Suggestion> {
   }
 }
 
-// A reply has a `new_status` if the planner retired or reopened the suggestion with it.
+// A reply has a `new_status` if the planner changed the suggestion's status with it.
 pub data Reply { planner_id: Text, message: Message, sent_at: Moment, new_status: Status? }
 
 pub type State {

@@ -1,6 +1,6 @@
-// A planner's forms for replying to a suggestion, retiring it and reopening it.
+// A planner's forms for replying to a suggestion, retiring it, following it up and reopening it.
 import calls { Seen }
-import ../../share/status { Reason }
+import ../../share/status { Outcome, Reason }
 import ../../src/access { Action }
 import ../../src/planning { Subject }
 import ./form_dialog { FormDialog }
@@ -27,9 +27,15 @@ pub view DecisionButton(subject: Subject, allowed: [Action]) {
   live shown = calls.deciding_on(subject)
 
   if allowed.has(:retire) { <button on.click={@asking = :retire}>"Retire…"</button> }
+  if allowed.has(:follow_up) {
+    <button on.click={@asking = :follow_up}>"Follow up…"</button>
+  }
   if allowed.has(:reopen) { <button on.click={@asking = :reopen}>"Reopen…"</button> }
   if @asking == :retire {
     <RetireDialog seen={@shown.seen} on.close={@asking = none}/>
+  }
+  if @asking == :follow_up {
+    <FollowUpDialog seen={@shown.seen} on.close={@asking = none}/>
   }
   if @asking == :reopen {
     <ReopenDialog seen={@shown.seen} on.close={@asking = none}/>
@@ -46,9 +52,29 @@ view RetireDialog(seen: Seen<Subject>, on.close) {
         on.close()
       }
     >
-      <ReasonField/>
+      <ReasonField question="Why is it leaving the count?" reasons={Reason.all}/>
       <MessageField label="Explanation"/>
       <Buttons verb="Retire" on.cancel={on.close()}/>
+    </form>
+  </FormDialog>
+}
+
+view FollowUpDialog(seen: Seen<Subject>, on.close) {
+  <FormDialog label="Follow up this suggestion" form_id="follow-up" on.close={on.close()}>
+    <h2>"Follow up “{seen.value.wording.title}”"</h2>
+    <form
+      id="follow-up"
+      on.submit={
+        await Server.planning.follow_up(seen, form)
+        on.close()
+      }
+    >
+      <ReasonField
+        question="What became of it?"
+        reasons={Reason.all.filter(it => Outcome.of(it) is not none)}
+      />
+      <MessageField label="Explanation"/>
+      <Buttons verb="Change" on.cancel={on.close()}/>
     </form>
   </FormDialog>
 }
@@ -70,10 +96,10 @@ view ReopenDialog(seen: Seen<Subject>, on.close) {
   </FormDialog>
 }
 
-view ReasonField() {
+view ReasonField(question: Str, reasons: [Reason]) {
   <fieldset>
-    <legend>"Why is it leaving the count?"</legend>
-    for reason in Reason.all {
+    <legend>{question}</legend>
+    for reason in reasons {
       <label>
         <input type="radio" name="reason" value={reason.name} aria-label={reason.label} required/>
         <span>
