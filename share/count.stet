@@ -1,28 +1,35 @@
 // The count that fills the front page. It knows nothing of names, titles or districts. Suggestions
 // are numbered from 0, oldest first, and a ballot has the numbers that one resident endorses.
-// count_rules.stet says what's proved of it.
+// Recent wins take the first numbers, if there are any, and the count treats them as already
+// placed. count_rules.stet says what's proved of it.
 part count_rules
 
 pub const front_page_size = 10
+pub const max_recent_wins = 10
 
-// Weights are whole numbers of 2,520ths of an endorsement. Every number from 1 to 10 divides 2,520,
-// so a half, a third and so on down to a tenth are all exact.
-pub const whole = 2_520
+// The weight of a full endorsement. Ten wins and nine places make it a twentieth, and every number
+// from 1 to 20 divides this, so all the shares are exact.
+pub const whole = 232_792_560
+
+pub type WinCount = Size where it <= max_recent_wins
 
 pub type Ballot = Set<Int>
 
-// Returns the suggestions that have a place, from first to last.
-pub fn fill_places(suggestion_count: Size, ballots: [Ballot]) -> List<Int> {
-  claim result.size == min(suggestion_count, 10)
-  claim every place, winner in result {
-    deserves_next_place(suggestion_count, ballots, result[..place], winner)
+// Returns the wins, and then the suggestions that have a place, from first to last.
+pub fn fill_places(suggestion_count: Size, ballots: [Ballot], wins: WinCount = 0) -> List<Int> {
+  require wins <= suggestion_count
+  claim result.size == min(suggestion_count, wins + 10)
+  claim every win in 0..wins { result[win] == win }
+  claim every place in wins..result.size {
+    deserves_next_place(suggestion_count, ballots, result[..place], result[place])
   }
 
-  var placed = List<Int>()
-  for filled in 0..min(suggestion_count, front_page_size) {
+  var placed = List.filled_by(wins, win => Int(win))
+  for filled in wins..min(suggestion_count, wins + front_page_size) {
     invariant placed.size == filled
-    invariant every place, winner in placed {
-      deserves_next_place(suggestion_count, ballots, placed[..place], winner)
+    invariant every win in 0..wins { placed[win] == win }
+    invariant every place in wins..placed.size {
+      deserves_next_place(suggestion_count, ballots, placed[..place], placed[place])
     }
 
     weights = remaining_weights(suggestion_count, ballots, placed)

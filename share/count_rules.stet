@@ -7,7 +7,7 @@ pub spec fn times_represented(ballot: Ballot, placed: [Int]) -> Int {
 }
 
 // An endorsement counts as a half once one of its owner's choices is placed, a third after two, and
-// so on.
+// so on. Here and below, `placed` begins with the recent wins.
 pub spec fn weight_of(suggestion: Int, ballots: [Ballot], placed: [Int]) -> Int {
   ballots.sum(ballot => if ballot.has(suggestion) {
     whole / (times_represented(ballot, placed) + 1)
@@ -18,7 +18,7 @@ pub spec fn weight_of(suggestion: Int, ballots: [Ballot], placed: [Int]) -> Int 
 
 // That division never rounds while there's a place to fill, so weights compare as exact fractions.
 pub proof fn shares_are_exact(ballot: Ballot, placed: [Int]) {
-  require placed.size < front_page_size
+  require placed.size < max_recent_wins + front_page_size
   claim whole > 0 and whole % (times_represented(ballot, placed) + 1) == 0
 }
 
@@ -51,7 +51,7 @@ spec fn leads(leader: Int?, weights: [Int], placed: [Int]) -> Bool {
 // ## The harm that the rule is there to prevent
 
 // A large group can't crowd out a smaller one. If all of a winner's supporters hold `held` places
-// already, they have to outnumber by `held + 1` to one the people who have none and agree on
+// or recent wins, they have to outnumber by `held + 1` to one the people who have none and agree on
 // something else. So to take a second place they must be twice as many, and so on.
 pub proof fn nobody_is_crowded_out(
   suggestion_count: Size,
@@ -62,7 +62,8 @@ pub proof fn nobody_is_crowded_out(
   held: Size,
 ) {
   require deserves_next_place(suggestion_count, ballots, placed, winner)
-  require 0 <= rival < suggestion_count and not placed.has(rival) and held < front_page_size
+  require 0 <= rival < suggestion_count and not placed.has(rival)
+  require held < max_recent_wins + front_page_size
   require every ballot in ballots {
     not ballot.has(winner) or times_represented(ballot, placed) >= held
   }
