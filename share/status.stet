@@ -11,3 +11,6 @@ pub table Reason | label: Str        | meaning: Str {
 pub type Outcome = Reason where it is :done | :declined, "Choose “Done” or “Not going ahead”."
 
 pub type Status = open | retired(Reason)
+
+// Retiring a suggestion for one of these reasons is agreeing to it.
+pub fn Status.is_agreed(self) -> Bool { self is :retired(:adopted | :done) }

@@ -10,6 +10,7 @@ pub data Card {
   status: Status,
   supporters: Int,
   reply_count: Int,
+  is_recent_win: Bool,
 }
 
 pub fn Card.new(db: State, id: Str, saved: Suggestion) -> Card {
@@ -26,6 +27,7 @@ pub fn Card.new(db: State, id: Str, saved: Suggestion) -> Card {
     status: saved.status,
     supporters: db.endorsements.total(id),
     reply_count: db.replies.count_under(id),
+    is_recent_win: db.wins.is_recent(id),
   }
 }
 

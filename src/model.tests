@@ -2,41 +2,56 @@
 // and shares no code with it.
 import calls { Seen }
 import server/scenarios { TestClient, kill, start, wait }
-import ../share/status { Reason, Status }
+import ../share/status { Outcome, Reason, Status }
 import ./account { joined, signed_in }
 import ./cards { Card }
 import ./endorsements { forge }
 import ./endorsing { endorse_all }
 import ./main { play }
-import ./planning { reopen_as, retire_as }
+import ./planning { follow_up_as, reopen_as, retire_as }
 import ./ranking { FrontPage }
 import ./state { State, Suggestion }
 import ./suggestions { posted }
 import ./wording { District, Wording }
 
 // ## The model
-// A board is a list of these, oldest first.
-pub data Idea { id: Text, district: District, status: Status = :open, supporters: List<Int> = [] }
+// A board is a list of these, oldest first. A win that stands has the step at which it was made.
+pub data Idea {
+  id: Text,
+  district: District,
+  status: Status = :open,
+  supporters: List<Int> = [],
+  won_at: Int? = none,
+}
 
 const resident_count = 6
 
-// The model has a common denominator of its own, which is 10 factorial.
-const one = 3_628_800
+// The model has a common denominator of its own, which is 20 factorial.
+const one: i128 = 2_432_902_008_176_640_000
 
 fn places_held(resident: Int, placed: [Idea]) -> Int {
   placed.count(idea => idea.supporters.has(resident))
 }
 
-fn weight(idea: Idea, placed: [Idea]) -> Int {
-  idea.supporters.sum(resident => one / (1 + places_held(resident, placed)))
+fn weight(idea: Idea, placed: [Idea]) -> i128 {
+  idea.supporters.sum(resident => one / i128(1 + places_held(resident, placed)))
 }
+
+// Oldest first.
+fn standing_wins(board: [Idea]) -> List<Idea> {
+  board.filter(idea => idea.won_at is not none).sorted_by(idea => idea.won_at else 0)
+}
+
+fn recent_wins(board: [Idea]) -> List<Idea> { top(standing_wins(board).reversed(), 10) }
 
 pub fn winners(board: [Idea]) -> List<Idea> {
   open = board.filter(idea => idea.status is :open)
   var placed = List<Idea>()
   for _ in 0..min(open.size, 10) {
+    held = recent_wins(board) + placed
+
     // The sort is stable, so a tie stays with the older one.
-    waiting = open.filter(idea => not placed.has(idea)).sorted_by(idea => -weight(idea, placed))
+    waiting = open.filter(idea => not placed.has(idea)).sorted_by(idea => -weight(idea, held))
     placed.push(waiting[0])
   }
 
@@ -45,23 +60,27 @@ pub fn winners(board: [Idea]) -> List<Idea> {
 
 fn top(ideas: [Idea], size: Size) -> List<Idea> { ideas[..min(size, ideas.size)] }
 
-fn expect_card(card: Card, idea: Idea) {
+fn expect_card(card: Card, idea: Idea, is_recent_win: Bool) {
   expect (card.id, card.wording.district, card.status) == (idea.id, idea.district, idea.status)
-  expect card.supporters == idea.supporters.size
+  expect card.supporters == idea.supporters.size and card.is_recent_win == is_recent_win
 }
 
 fn expect_count(board: [Idea], front: FrontPage) {
   (open, placed) = (board.filter(idea => idea.status is :open), winners(board))
+  wins = recent_wins(board)
+  expect front.recent_wins.size == wins.size
+  for i, card in front.recent_wins { expect_card(card, wins[i], is_recent_win: true) }
+
   expect front.places.size == placed.size
   for i, place in front.places {
-    expect_card(place.card, placed[i])
+    expect_card(place.card, placed[i], is_recent_win: false)
     lower_or_unplaced = open.filter(idea => not placed[..=i].has(idea))
     bigger = lower_or_unplaced.filter(idea => idea.supporters.size > placed[i].supporters.size)
     expect place.beats_a_bigger_one == not bigger.is_empty()
 
     // The mark gives this as the reason, so it has to be true.
     expect bigger.all(
-      idea => idea.supporters.any(resident => places_held(resident, placed[..i]) > 0)
+      idea => idea.supporters.any(resident => places_held(resident, wins + placed[..i]) > 0)
     )
   }
 
@@ -73,7 +92,15 @@ fn expect_count(board: [Idea], front: FrontPage) {
 
 // There are more suggestions than places, unless several are retired.
 pub type Number = Int where 0 <= it < 14
-pub data Sketch { endorsed_by: [[Bool; resident_count]; 14], retired: List<(Number, Reason)> }
+type Ticks = [Bool; resident_count]
+
+// The wins are further suggestions, of which the first `win_count` are used.
+pub data Sketch {
+  endorsed_by: [Ticks; 14],
+  retired: List<(Number, Reason)>,
+  wins: [Ticks; 13],
+  win_count: Number,
+}
 
 fn district(number: Int) -> District { District.of("Ward {number}") else panic("it's short") }
 
@@ -81,7 +108,17 @@ pub fn Sketch.board(self) -> List<Idea> {
   var board =
     List.filled_by(14, number => Idea { id: number.zero_pad(2), district: district(number) })
 
-  for number, ticks in @endorsed_by {
+  // They were made in a different order from the one that they were posted in.
+  for i in 0..@win_count {
+    board.push(Idea {
+      id: "{14 + i}",
+      district: district(14 + i),
+      status: :retired(:adopted),
+      won_at: i * 5 % 13,
+    })
+  }
+
+  for number, ticks in @endorsed_by + @wins[..@win_count] {
     for resident, is_ticked in ticks {
       if is_ticked { board[number].supporters.push(resident) }
     }
@@ -105,6 +142,8 @@ pub fn saved(board: [Idea]) -> State {
     for resident in idea.supporters { forge(edit db.endorsements, "{resident}", idea.id) }
   }
 
+  for idea in standing_wins(board) { db.wins.add(idea.id) }
+
   db
 }
 
@@ -116,7 +155,18 @@ test "any saved rows give the count that the brief describes" (sketch: Sketch) {
 // ## Any history, on the whole server
 
 type Resident = Int where 0 <= it < 3
-type Action = endorse | take_back | post | delete | retire(Reason) | reopen | crash
+
+type Action =
+  | endorse
+  | take_back
+  | post
+  | delete
+  | retire(Reason)
+  | agree
+  | follow_up(Outcome)
+  | reopen
+  | crash
+
 type Steps = [(Resident, Action, Number); 12]
 
 test "any history gives the count that the brief describes" (steps: Steps) with scenarios {
@@ -177,11 +227,22 @@ fn act(
     }
     :retire(reason) => if idea.status is :open {
       retire_as(planner, idea.id, reason)
+      if reason is :adopted | :done and winners(board).has(idea) {
+        board[at].won_at = 1 + (board.filter_map(it => it.won_at).max() else 0)
+      }
+
       board[at].status = :retired(reason)
+    }
+    :agree => act(edit board, residents, planner, resident, :retire(:adopted), number)
+    :follow_up(outcome) => if idea.status is :retired(:adopted) {
+      follow_up_as(planner, idea.id, outcome)
+      board[at].status = :retired(outcome)
+      if outcome is :declined { board[at].won_at = none }
     }
     :reopen => if idea.status is not :open {
       reopen_as(planner, idea.id)
       board[at].status = :open
+      board[at].won_at = none
     }
     :crash => {
       kill()

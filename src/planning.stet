@@ -4,6 +4,7 @@ import calls { Seen }
 import server/backend { Tx, User }
 import ../share/status { Outcome, Reason, Status }
 import ./access
+import ./ranking
 import ./state { Reply, State, Suggestion }
 import ./wording { Message, Wording }
 
@@ -73,6 +74,12 @@ fn decide(
   status: Status,
   message: Message,
 ) {
+  if not status.is_agreed() {
+    db.wins.end(id)
+  } else if saved.status is :open and ranking.placed_ids(db).has(id) {
+    db.wins.add(id)
+  }
+
   db.suggestions.put(id, Suggestion { ..saved, status })
   record(edit db, edit tx, id, message, new_status: status)
 }

@@ -43,14 +43,14 @@ fn placed_ids() -> List<Text> {
   anonymous().send(Server.ranking.front_page()).places.map(place => place.card.id)
 }
 
-test "retiring a suggestion gives its supporters their weight back, and reopening undoes that" {
+test "declining a suggestion gives its supporters their weight back, and reopening undoes that" {
   play(() => {
     (town, planner) = (settled_town(), signed_in("admin"))
     (flood_wall, towpath) = (town.riverside.ids[0], town.riverside.ids[1])
     at_first = placed_ids()
     expect at_first[1] == flood_wall and at_first[5] == towpath
 
-    retire_as(planner, flood_wall, :done)
+    retire_as(planner, flood_wall, :declined)
     expect placed_ids()[1] == towpath and not placed_ids().has(flood_wall)
 
     reopen_as(planner, flood_wall)

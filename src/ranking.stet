@@ -5,7 +5,7 @@ part ranking_rules
 part proofs/ranking
 
 import ../share/comparison
-import ../share/count { Ballot }
+import ../share/count { Ballot, WinCount }
 import ../share/representation
 import ./cards { Card }
 import ./state { State }
@@ -15,7 +15,8 @@ import ./state { State }
 pub data Place { card: Card, beats_a_bigger_one: Bool }
 
 // `districts_by_totals` has the district of each place that an ordinary board would have.
-pub data FrontPage { places: List<Place>, districts_by_totals: List<Text> }
+// `recent_wins` has the newest first.
+pub data FrontPage { places: List<Place>, districts_by_totals: List<Text>, recent_wins: List<Card> }
 
 export query front_page(db: State) -> FrontPage by anyone {
   claim succeeds and is_front_page(db, result.places.map(place => place.card.id))
@@ -30,7 +31,11 @@ export query front_page(db: State) -> FrontPage by anyone {
   placed = placed_ids(db)
   places = List.filled_by(placed.size, i => Place(card_of(db, placed[i]), open, above: placed[..i]))
   proof marks_are_right(db, open, places, placed)
-  FrontPage { places, districts_by_totals: by_totals.map(id => card_of(db, id).wording.district) }
+  FrontPage {
+    places,
+    districts_by_totals: by_totals.map(id => card_of(db, id).wording.district),
+    recent_wins: db.wins.recent().map(id => card_of(db, id)),
+  }
 }
 
 data Entry { id: Text, total: Int }
@@ -46,11 +51,12 @@ pub fn placed_ids(db: State) -> List<Text> {
   claim is_front_page(db, result)
 
   tally = Tally(db)
-  tally.placed.map(suggestion => tally.ids[suggestion])
+  tally.placed[tally.wins..].map(suggestion => tally.ids[suggestion])
 }
 
-// A finished count. A suggestion's number is its position in `ids`.
-type Tally { ids: List<Text>, ballots: List<Ballot>, placed: List<Int> }
+// A finished count. A suggestion's number is its position in `ids`. Both that and `placed`
+// begin with the recent wins.
+type Tally { ids: List<Text>, wins: WinCount, ballots: List<Ballot>, placed: List<Int> }
   claim every winner in @placed { 0 <= winner < @ids.size }
 
 fn open_ids(db: State) -> List<Text> {
@@ -62,10 +68,11 @@ fn open_ids(db: State) -> List<Text> {
 fn Tally.new(db: State) -> Tally {
   claim result.is_count_of(db)
 
-  ids = open_ids(db)
+  wins = db.wins.recent()
+  ids = wins + open_ids(db)
   ballots = db.endorsements.nameless_ballots(ids)
-  placed = count.fill_places(ids.size, ballots)
-  tally = Tally { ids, ballots, placed }
+  placed = count.fill_places(ids.size, ballots, wins: wins.size)
+  tally = Tally { ids, wins: wins.size, ballots, placed }
   proof weights_agree(db, tally)
   proof count_gives_front_page(db, tally)
   tally

@@ -159,7 +159,7 @@ test "three supporters who beat five are marked, until the bigger suggestion is 
     expect tab.attribute(css(".mark a"), "href") == "/how"
     expect not tab.screen().contains("weight") and not tab.screen().contains("residents")
 
-    retire_as(signed_in("admin"), bus, :done)
+    retire_as(signed_in("admin"), bus, :declined)
     wait(2s)
     expect titles(tab) == ["Park", "Shelter"] and marked_titles(tab).is_empty()
   })

@@ -8,6 +8,7 @@ import server/store
 import ../share/status { Status }
 import ./endorsements { Endorsements }
 import ./roles { Role }
+import ./wins { Wins }
 import ./wording { Message, Wording }
 
 // A form shows the message that follows each `where`.
@@ -39,6 +40,7 @@ pub type State {
   pub replies: store.Table<(Text, Text), Reply> = store.Table(),
 
   pub endorsements: Endorsements = Endorsements(),
+  pub wins: Wins = Wins(),
 }
 
 pub State is store.Tables
@@ -65,7 +67,7 @@ pub State is saved_state.Stored {
   // nothing is saved. Each `proved require` also shows that no mutation ever breaks its rule.
   fn rules(before: State, after: State, edit tx: Tx) {
     // A new table won't compile until it's listed here, as a reminder to give it rules.
-    State { names: _, suggestions: _, replies: _, endorsements: _ } = after
+    State { names: _, suggestions: _, replies: _, endorsements: _, wins: _ } = after
 
     tx.guard_rule(
       "only a planner can set someone else's name",

@@ -1,0 +1,216 @@
+// The boards here were worked out by hand, and name each suggestion by its title.
+import tasks
+import server/scenarios { TestClient, anonymous, kill, move_clock, start }
+import ../share/status { Reason, Status }
+import ./account { joined, signed_in }
+import ./endorsing { endorse_all }
+import ./main { play }
+import ./people { invited }
+import ./planning { follow_up_as, reopen_as, retire_as, seen_by }
+import ./ranking
+import ./suggestions { posted }
+
+pub data Board { planner: TestClient, ids: Map<Text, Text> }
+
+// Posts these in order. It takes several authors to stay within the daily limit.
+pub fn Board.new(titles: Str) -> Board {
+  var ids = Map<Text, Text>()
+  for number, batch in titles.words().list().chunks(5) {
+    author = joined("author{number}")
+    for title in batch { ids[title] = posted(author, title) }
+  }
+
+  Board { planner: signed_in("admin"), ids }
+}
+
+// Returns `size` new residents, who all endorse these.
+pub fn Board.group(self, name: Str, size: Size, titles: Str) -> List<TestClient> {
+  residents = List.filled_by(size, number => joined("{name}{number}"))
+  for resident in residents {
+    endorse_all(resident, titles.words().list().map(it => @ids[it]))
+  }
+
+  residents
+}
+
+pub fn Board.agree_to(self, titles: Str) {
+  for title in titles.words() { retire_as(@planner, @ids[title], :adopted) }
+}
+
+// As in "N1 N2 N3".
+pub fn series(letter: Str, last: Size = 10) -> Text {
+  List.filled_by(last, i => "{letter}{i + 1}").join(" ")
+}
+
+// A place that's marked has a star.
+pub fn order() -> Text {
+  places = anonymous().send(Server.ranking.front_page()).places
+  places
+    .map(it => "{it.card.wording.title}{if it.beats_a_bigger_one { "*" } else { "" }}")
+    .join(" ")
+}
+
+pub fn listed_wins() -> Text {
+  anonymous().send(Server.ranking.front_page()).recent_wins.map(it => it.wording.title).join(" ")
+}
+
+// Returns the board and one of the five.
+pub fn five_three_and_two() -> (Board, TestClient) {
+  board = Board("{series("N")} {series("R")} {series("O")}")
+  five = board.group("n", 5, series("N"))
+  _ = (board.group("r", 3, series("R")), board.group("o", 2, series("O")))
+  (board, five[0])
+}
+
+// Returns the board and one of the five, once Park has been agreed to.
+pub fn park_has_won() -> (Board, TestClient) {
+  board = Board("Park Bus Shelter")
+  five = board.group("many", 5, "Park Bus")
+  _ = board.group("few", 3, "Shelter")
+  board.agree_to("Park")
+  (board, five[0])
+}
+
+// ## Making a win
+
+test "agreeing to first place ten times gives five, three and two wins" with scenarios {
+  play(() => {
+    (board, _) = five_three_and_two()
+    for _ in 0..10 {
+      first = anonymous().send(Server.ranking.front_page()).places[0]
+      board.agree_to(first.card.wording.title)
+    }
+
+    if each(false, true) {
+      kill()
+      start([])
+    }
+
+    expect listed_wins() == "O2 R3 N5 N4 R2 N3 O1 N2 R1 N1"
+    expect order() == "N6 R4* N7 O3* N8 R5* N9 N10 R6 O4*"
+  })
+}
+
+test "agreeing to a suggestion that has no place makes no win" with scenarios {
+  play(() => {
+    (board, _) = five_three_and_two()
+    at_first = order()
+    retire_as(board.planner, board.ids["N10"], each(:done, :adopted))
+    expect listed_wins() == "" and order() == at_first
+  })
+}
+
+test "first place becomes a win only if it's going ahead or done" with scenarios {
+  reason = each(Reason.all)
+  play(() => {
+    (board, _) = five_three_and_two()
+    retire_as(board.planner, board.ids["N1"], reason)
+    expect listed_wins() == if reason is :adopted | :done { "N1" } else { "" }
+  })
+}
+
+test "tenth place can win, and eleventh can't until it has moved up" with scenarios {
+  play(() => {
+    board = Board(series("N", 13))
+    board.agree_to("N11 N10 N12")
+    expect listed_wins() == "N12 N10"
+  })
+}
+
+test "eleven elevenths tie with one, and the older suggestion comes first" with scenarios {
+  (last_two, expected) = each(("Bus Pond", "Bus Pond"), ("Pond Bus", "Pond* Bus"))
+  play(() => {
+    board = Board("{series("N")} {last_two}")
+    _ = (board.group("many", 11, "{series("N")} Bus"), board.group("few", 1, "Pond"))
+    board.agree_to(series("N"))
+    expect order() == expected
+  })
+}
+
+test "wins keep the order that they were made in, whatever the clock says" with scenarios {
+  play(() => {
+    board = Board("Park Bus Shelter")
+    board.agree_to("Bus")
+    move_clock(-2h)
+    if each(false, true) {
+      kill()
+      start([])
+    }
+
+    board.agree_to("Shelter Park")
+    expect listed_wins() == "Park Shelter Bus"
+  })
+}
+
+// N11 has no place until N10 has gone, so it can't be the older win.
+test "two planners who agree at once are judged one after the other" with scenarios {
+  play(() => {
+    simulate(only: [], () => {
+      board = Board(series("N", 11))
+      planners = [invited("pat", :planner).0, copy board.planner]
+      calls = ["N10", "N11"].map(title => {
+        Server.planning.retire(seen_by(board.planner, board.ids[title]), :adopted, "Yes.")
+      })
+
+      answers = tasks.map_index(2, i => planners[i].post_call(calls[i]))
+      expect answers.all(answer => answer.status() == 200)
+      expect listed_wins() is "N11 N10" | "N10"
+    })
+  })
+}
+
+// ## What becomes of one
+
+test "a win lasts through “Done”, and ends with “Not going ahead” or a reopening" with scenarios {
+  (status, wins, places) = each(
+    (Status.retired(:done), "Park", "Shelter* Bus"),
+    (Status.retired(:declined), "", "Bus Shelter"),
+    (Status.open, "", "Park Shelter* Bus"),
+  )
+
+  play(() => {
+    (board, _) = park_has_won()
+    expect listed_wins() == "Park" and order() == "Shelter* Bus"
+    if status is :retired(reason) {
+      follow_up_as(board.planner, board.ids["Park"], reason)
+    } else {
+      reopen_as(board.planner, board.ids["Park"])
+    }
+
+    expect listed_wins() == wins and order() == places
+  })
+}
+
+test "a reopened win that's agreed to again is judged afresh" with scenarios {
+  play(() => {
+    board = Board(series("N", 12))
+    board.agree_to("N10 N1")
+    reopen_as(board.planner, board.ids["N10"])
+    board.agree_to("N10")
+    expect listed_wins() == "N10 N1"
+
+    reopen_as(board.planner, board.ids["N10"])
+    _ = board.group("late", 1, "N11 N12")
+    board.agree_to("N10")
+    expect listed_wins() == "N1"
+  })
+}
+
+test "an eleventh win pushes out the oldest, which comes back if another ends" with scenarios {
+  (takes_park_back, last_order) = each((false, "Shelter* Bus"), (true, "Bus Shelter"))
+  play(() => {
+    board = Board("Park Bus Shelter {series("N")}")
+    five = board.group("many", 5, "Park Bus")
+    _ = (board.group("few", 3, "Shelter"), board.group("one", 1, series("N")))
+    board.agree_to("Park {series("N", 9)}")
+    follow_up_as(board.planner, board.ids["Park"], :done)
+    expect order() == "Shelter* Bus N10"
+
+    board.agree_to("N10")
+    expect listed_wins() == "N10 N9 N8 N7 N6 N5 N4 N3 N2 N1" and order() == "Bus Shelter"
+    if takes_park_back { five[0].send(Server.endorsing.take_back(board.ids["Park"])) }
+
+    follow_up_as(board.planner, board.ids["N10"], :declined)
+    expect listed_wins() == "N9 N8 N7 N6 N5 N4 N3 N2 N1 Park" and order() == last_order
+  })
+}
