@@ -54,6 +54,13 @@ pub fn visible_suggestion(db: State, user: User?, id: Str) -> Suggestion {
   fail calls.not_found("That suggestion isn't on the board.")
 }
 
+// Otherwise everyone would take back a win, and it would cost them nothing.
+pub fn check_may_take_back(db: State, user: User, id: Str) {
+  if db.wins.is_recent(id) and db.endorsements.choices_of(user).has(id) {
+    fail calls.forbidden("This is a recent win, so its endorsements can't be taken back.")
+  }
+}
+
 // To revise a suggestion is to reword it or delete it.
 pub type Action = endorse | revise | reply | retire | follow_up | reopen
 

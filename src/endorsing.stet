@@ -26,9 +26,11 @@ export mutation endorse(user: User, edit db: State, choice: Text, seen: Seen<Wor
 }
 
 export mutation take_back(user: User, edit db: State, choice: Text) {
-  claim succeeds and sets_only(old db, db, user, choice, is_endorsed: false)
+  claim fails == (old db.wins.recent().has(choice) and old db.endorsements.has(user.id, choice))
+  claim if succeeds { sets_only(old db, db, user, choice, is_endorsed: false) }
   claim never uses Log
 
+  access.check_may_take_back(db, user, choice)
   db.endorsements.take_back(user, choice)
 }
 

@@ -2,9 +2,11 @@
 import test_tabs
 import server/scenarios { checkpoint, kill, send_sigterm, set_disk_fault, start, wait }
 import ./account { joined, signed_in }
+import ./endorsing { endorse_all }
 import ./main { play }
 import ./people { id_of, invited }
 import ./suggestions { card, posted }
+import ./wins { Board }
 
 type Trouble = nothing | lost_request | lost_reply | repeat | slow_disk | crash | restart
 
@@ -43,6 +45,23 @@ test "no way of giving or taking back an endorsement puts its owner in the log" 
       expect card(park).supporters == (presses + 1) % 2
     }
 
+    expect since.log_lines().first_where(it => it.contains(ann_id) or it.contains("annabel"))
+      == none
+  })
+}
+
+// Only a supporter is refused, so a line about it would say whose win it is.
+test "trying to take back a recent win doesn't put its supporter in the log" with scenarios {
+  play(() => {
+    (board, (ann, ann_id)) = (Board("Park"), invited("annabel"))
+    endorse_all(ann, [board.ids["Park"]])
+    board.agree_to("Park")
+    wait(1m)
+
+    since = checkpoint()
+    expect ann.send(Server.endorsing.take_back(board.ids["Park"])) fails e
+      and e.message.contains("recent win")
+    wait(1m)
     expect since.log_lines().first_where(it => it.contains(ann_id) or it.contains("annabel"))
       == none
   })

@@ -11,6 +11,7 @@ import server/config
 import server/earlier_pages
 import server/http
 import server/saved_state
+import ./access
 import ./browsing
 import ./endorsements { Endorsements }
 import ./endorsing
@@ -23,7 +24,7 @@ import ./state { database }
 // Other code can only read totals. Ballots have no names, but any figure that's made from them can
 // give away what someone endorses. So all that gets beyond the count is the order of the places.
 claim never uses Endorsements.nameless_ballots except [ranking.placed_ids]
-claim never uses Endorsements.choices_of except [endorsing.mine, browsing.shelved]
+claim never uses Endorsements.choices_of except [endorsing.mine, browsing.shelved, access.check_may_take_back]
 claim never uses Endorsements.changed_only_for except [state.endorses_as_self]
 claim never uses Endorsements.all_newly_endorsed except [state.endorses_only_open]
 

@@ -215,8 +215,9 @@ fn act(
       if is_accepted and not idea.supporters.has(resident) { board[at].supporters.push(resident) }
     }
     :take_back => {
-      client.send(Server.endorsing.take_back(idea.id))
-      board[at].supporters.retain(other => other != resident)
+      is_accepted = client.post_call(Server.endorsing.take_back(idea.id)).status() == 200
+      expect is_accepted != (recent_wins(board).has(idea) and idea.supporters.has(resident))
+      if is_accepted { board[at].supporters.retain(other => other != resident) }
     }
     :delete => {
       replies = residents.map(it => it.post_call(Server.suggestions.delete(idea.id, seen)))

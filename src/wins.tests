@@ -3,12 +3,12 @@ import tasks
 import server/scenarios { TestClient, anonymous, kill, move_clock, start }
 import ../share/status { Reason, Status }
 import ./account { joined, signed_in }
-import ./endorsing { endorse_all }
+import ./endorsing { endorse_all, endorsement_of }
 import ./main { play }
 import ./people { invited }
 import ./planning { follow_up_as, reopen_as, retire_as, seen_by }
 import ./ranking
-import ./suggestions { posted }
+import ./suggestions { card, posted }
 
 pub data Board { planner: TestClient, ids: Map<Text, Text> }
 
@@ -93,10 +93,12 @@ test "agreeing to first place ten times gives five, three and two wins" with sce
 
 test "agreeing to a suggestion that has no place makes no win" with scenarios {
   play(() => {
-    (board, _) = five_three_and_two()
+    (board, supporter) = five_three_and_two()
     at_first = order()
     retire_as(board.planner, board.ids["N10"], each(:done, :adopted))
     expect listed_wins() == "" and order() == at_first
+    supporter.send(Server.endorsing.take_back(board.ids["N10"]))
+    expect card(board.ids["N10"]).supporters == 4
   })
 }
 
@@ -169,7 +171,7 @@ test "a win lasts through “Done”, and ends with “Not going ahead” or a r
   )
 
   play(() => {
-    (board, _) = park_has_won()
+    (board, ann) = park_has_won()
     expect listed_wins() == "Park" and order() == "Shelter* Bus"
     if status is :retired(reason) {
       follow_up_as(board.planner, board.ids["Park"], reason)
@@ -178,6 +180,8 @@ test "a win lasts through “Done”, and ends with “Not going ahead” or a r
     }
 
     expect listed_wins() == wins and order() == places
+    _ = ann.post_call(Server.endorsing.take_back(board.ids["Park"]))
+    expect card(board.ids["Park"]).supporters == if wins == "Park" { 5 } else { 4 }
   })
 }
 
@@ -212,5 +216,41 @@ test "an eleventh win pushes out the oldest, which comes back if another ends" w
 
     follow_up_as(board.planner, board.ids["N10"], :declined)
     expect listed_wins() == "N9 N8 N7 N6 N5 N4 N3 N2 N1 Park" and order() == last_order
+  })
+}
+
+// ## Its supporters
+
+test "a recent win can't be taken back or endorsed, though any other choice can" with scenarios {
+  play(() => {
+    ((board, ann), newcomer) = (park_has_won(), joined("newcomer"))
+    (park, bus) = (board.ids["Park"], board.ids["Bus"])
+    expect ann.send(Server.endorsing.take_back(park)) fails e and e.message.contains("recent win")
+    expect newcomer.send(endorsement_of(park)) fails e and e.message.contains("has been retired")
+    newcomer.send(Server.endorsing.take_back(park))
+    expect card(park).supporters == 5
+
+    endorse_all(newcomer, [bus])
+    expect order() == "Bus Shelter"
+    ann.send(Server.endorsing.take_back(bus))
+    expect order() == "Bus Shelter" and card(bus).supporters == 5
+  })
+}
+
+test "supporters who race a planner either get out first or stay in the win" with scenarios {
+  play(() => {
+    simulate(only: [], () => {
+      board = Board("Park")
+      (park, residents) = (board.ids["Park"], board.group("many", 3, "Park"))
+      agreeing = Server.planning.retire(seen_by(board.planner, park), :adopted, "Yes.")
+      answers = tasks.map_index(4, i => if i == 1 {
+        board.planner.post_call(agreeing)
+      } else {
+        residents[max(0, i - 1)].post_call(Server.endorsing.take_back(park))
+      })
+
+      expect listed_wins() == "Park"
+      expect card(park).supporters == answers.count(answer => answer.contains("recent win"))
+    })
   })
 }
