@@ -109,6 +109,11 @@ pub fn Endorsements.all_newly_endorsed(self, before: Endorsements, rule: fn(Str)
   @rows.all_changes(before.rows, (key, _, new_row) => new_row is none or rule(key.1))
 }
 
+// The same, for each that has lost one.
+pub fn Endorsements.all_taken_back(self, before: Endorsements, rule: fn(Str) -> Bool) -> Bool {
+  @rows.all_changes(before.rows, (key, _, new_row) => new_row is not none or rule(key.1))
+}
+
 // ## For claims
 // These never run, so they can't give the secret away.
 

@@ -27,6 +27,7 @@ claim never uses Endorsements.nameless_ballots except [ranking.placed_ids]
 claim never uses Endorsements.choices_of except [endorsing.mine, browsing.shelved, access.check_may_take_back]
 claim never uses Endorsements.changed_only_for except [state.endorses_as_self]
 claim never uses Endorsements.all_newly_endorsed except [state.endorses_only_open]
+claim never uses Endorsements.all_taken_back except [state.takes_back_no_recent_win]
 
 // `State.rules` would let any of a resident's calls change their endorsements, even unasked.
 claim never uses Endorsements.give except [endorsing.endorse]

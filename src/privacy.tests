@@ -4,21 +4,35 @@ import calls
 import server/backend { fake_user }
 import server/scenarios { Reply, TestClient, anonymous }
 import server/two_worlds
+import ../share/status { Reason }
 import ./account { joined, signed_in }
 import ./browsing { Filter, Order, Shelf }
 import ./endorsing { endorse_all, endorsement_of }
 import ./main { play }
-import ./model { Idea, Number, Sketch }
+import ./model { Idea, Sketch }
 import ./people { invited }
-import ./planning { reopen_as, reply_as, retire_as }
+import ./planning { follow_up_as, reopen_as, reply_as, retire_as }
 import ./ranking
 import ./suggestions { posted }
+import ./wins
 
 // A suggestion for each thing that can happen to an endorsement.
-data Fates { open: Text, reopened: Text, retired: Text, removed: Text, taken_back: Text }
+data Fates {
+  open: Text,
+  reopened: Text,
+  retired: Text,
+  removed: Text,
+  taken_back: Text,
+  won: Text,
+  won_and_ended: Text,
+}
 
 fn Fates.new(author: TestClient) -> Fates {
+  // An author can post only five a day.
+  another = joined("zoe")
   Fates {
+    won: posted(another, "A pool"),
+    won_and_ended: posted(another, "A tram"),
     open: posted(author, "Benches"),
     reopened: posted(author, "Trees"),
     retired: posted(author, "Buses"),
@@ -27,16 +41,24 @@ fn Fates.new(author: TestClient) -> Fates {
   }
 }
 
-fn Fates.uncounted(self) -> List<Text> { [@retired, @removed, @taken_back] }
-fn Fates.all(self) -> List<Text> { [@open, @reopened] + @uncounted() }
+fn Fates.uncounted(self) -> List<Text> { [@retired, @removed, @taken_back, @won_and_ended] }
+fn Fates.all(self) -> List<Text> { [@open, @reopened, @won] + @uncounted() }
 
 fn Fates.play_out(self, planner: TestClient, taking_back: [TestClient]) {
   reply_as(planner, @reopened)
   retire_as(planner, @reopened, :duplicate)
   reopen_as(planner, @reopened)
-  retire_as(planner, @retired, :done)
+  retire_as(planner, @retired, :declined)
   retire_as(planner, @removed, :removed)
-  for resident in taking_back { resident.send(Server.endorsing.take_back(@taken_back)) }
+  for (id, outcome) in [(@won, Reason.done), (@won_and_ended, Reason.declined)] {
+    retire_as(planner, id, :adopted)
+    follow_up_as(planner, id, outcome)
+  }
+
+  for resident in taking_back {
+    resident.send(Server.endorsing.take_back(@taken_back))
+    _ = resident.post_call(Server.endorsing.take_back(@won))
+  }
 }
 
 // Returns the last reply.
@@ -151,8 +173,10 @@ test "watching someone endorse first place shows none of their other choices" wi
 }
 
 // Two residents endorse something in one world and three in the other, and Pond's weight differs.
-test "no call shows whether two suggestions share a supporter" with scenarios {
+test "no call shows whether a suggestion shares a supporter with another, or with a win"
+    with scenarios {
   set_time_limit(10m)
+  is_agreed_to = each(false, true)
   two_worlds.run(play, worlds => {
     (ann, bo, cy) = (joined("ann"), joined("bo"), joined("cy"))
     (park, pond) = (posted(bo, "Park"), posted(bo, "Pond"))
@@ -168,6 +192,10 @@ test "no call shows whether two suggestions share a supporter" with scenarios {
     )
 
     expect standings() == ["Park 2", "Pond 1"]
+    if is_agreed_to {
+      retire_as(signed_in("admin"), park, :adopted)
+      expect standings() == ["Pond 1"] and wins.listed_wins() == "Park"
+    }
   })
 }
 
@@ -202,12 +230,13 @@ type Taker = Int where 1 <= it < 10
 
 test "on any board, endorsements can change hands, and no answer changes unless the order does" (
   sketch: Sketch,
-  moves: [(Number, Other, Taker); 12],
+  moves: [(u8, Other, Taker); 20],
   shelf: Shelf,
   order: Order,
 ) {
   var moved = sketch.board()
-  for (number, giver, taker) in moves {
+  for (drawn, giver, taker) in moves {
+    number = Int(drawn) % moved.size
     at = moved[number].supporters.find(giver) else continue
     if moved[number].supporters.has(taker) { continue }
     moved[number].supporters[at] = taker

@@ -106,3 +106,41 @@ fn replies_are_truthful(before: State, after: State, tx: Tx) -> Bool {
       and (reply.new_status is none or (is_new_status and reply.new_status == status))
   })
 }
+
+// ## Wins
+
+fn is_agreed(db: State, id: Str) -> Bool { db.suggestions.get(id)?.status.is_agreed() else false }
+
+fn wins_only_from_a_place(before: State, after: State) -> Bool {
+  after.wins.all_changed(before.wins, id => {
+    not after.wins.has(id)
+      or (is_agreed(after, id)
+        and after.wins.is_newer_than_all(before.wins, id)
+        and ranking.placed_ids(before).has(id))
+  })
+}
+
+fn wins_stand_while_agreed(before: State, after: State) -> Bool {
+  after.wins.all_changed(before.wins, id => after.wins.has(id) or not is_agreed(after, id))
+    and after.suggestions.all_changes(before.suggestions, (id, _, _) => {
+      not is_agreed(before, id) or is_agreed(after, id) or not after.wins.has(id)
+    })
+}
+
+fn takes_back_no_recent_win(before: State, after: State) -> Bool {
+  after.endorsements.all_taken_back(before.endorsements, id => not before.wins.is_recent(id))
+}
+
+// This is true of a board with no wins, and every change keeps it true.
+spec fn has_only_agreed_wins(db: State) -> Bool {
+  every id: Text { not db.wins.has(id) or is_agreed(db, id) }
+}
+
+// The harm that the rule above is there to prevent, together with the one on what can be endorsed.
+spec fn keeps_supporters_of_recent_wins(before: State, after: State) -> Bool {
+  every id in before.wins.recent() {
+    every resident_id: Text {
+      after.endorsements.has(resident_id, id) == before.endorsements.has(resident_id, id)
+    }
+  }
+}

@@ -7,6 +7,7 @@ import server/saved_state { Tx }
 import server/store
 import ../share/status { Status }
 import ./endorsements { Endorsements }
+import ./ranking
 import ./roles { Role }
 import ./wins { Wins }
 import ./wording { Message, Wording }
@@ -127,5 +128,28 @@ pub State is saved_state.Stored {
       replies_are_truthful(before, after, tx),
     )
     proved require kept_truth
+
+    kept_wins = tx.keeps_rule(
+      "only a place that's agreed to becomes a win, and it's the newest",
+      wins_only_from_a_place(before, after),
+    )
+    proved require kept_wins
+
+    kept_standing = tx.keeps_rule(
+      "a win ends just when it's no longer agreed to",
+      wins_stand_while_agreed(before, after),
+    )
+    proved require kept_standing
+
+    kept_supporters = tx.keeps_rule(
+      "nobody takes back an endorsement of a recent win",
+      takes_back_no_recent_win(before, after),
+    )
+    proved require kept_supporters
+    if not tx.skips_proof {
+      proved require if has_only_agreed_wins(before) {
+        has_only_agreed_wins(after) and keeps_supporters_of_recent_wins(before, after)
+      }
+    }
   }
 }

@@ -26,6 +26,10 @@ fn is_allowed(user_id: Str, role: Int = 0, make_edit: fn(edit State)) -> Bool {
   before.suggestions.insert("answered", benches(yesterday))
   before.replies.insert(("answered", "1"), pats_reply())
   before.suggestions.insert("retired", Suggestion { ..benches(yesterday), status: :retired(:done) })
+  is_allowed_from(before, user_id, role, make_edit)
+}
+
+fn is_allowed_from(before: State, user_id: Str, role: Int, make_edit: fn(edit State)) -> Bool {
   var after = copy before, tx = saved_state.fake_tx(user_id, today, role)
   make_edit(edit after)
   saved_state.run_rules(before, after, edit tx)
@@ -140,4 +144,68 @@ test "a reply records only what happened, and when" {
 
   misdated = Reply { ..pats_reply(), sent_at: today + 1ms }
   expect not is_allowed("pat", Role.planner.rank(), db => db.replies.put(("1", "1"), misdated))
+}
+
+// ## Wins
+
+// "open 00" to "open 10" are open, so the last has no place. "won 00" to "won 10" are wins that Bo
+// endorses, so the first isn't recent. "routine" is going ahead, but isn't a win.
+fn with_wins() -> State {
+  var db = State {}
+  agreed = Suggestion { ..benches(yesterday), status: :retired(:adopted) }
+  db.suggestions.insert("routine", agreed)
+  for number in 0..=10 {
+    won = "won {number.zero_pad(2)}"
+    db.suggestions.insert("open {number.zero_pad(2)}", benches(yesterday))
+    db.suggestions.insert(won, agreed)
+    db.wins.add(won)
+    forge(edit db.endorsements, "bo", won)
+  }
+
+  db
+}
+
+// Returns whether Pat may make this edit to the wins, along with any decision.
+fn may_edit_wins(id: Str, status: Status?, make_edit: fn(edit Wins)) -> Bool {
+  is_allowed_from(with_wins(), "pat", Role.planner.rank(), db => {
+    if status is some(decided) {
+      set_status(edit db, id, decided)
+      db.replies.put((id, "2"), pats_reply(new_status: decided))
+    }
+
+    make_edit(edit db.wins)
+  })
+}
+
+test "only a place that's agreed to becomes a win, and it's the newest" {
+  (id, status, is_due) = each<(Text, Status?, Bool)>(
+    ("open 09", some(:retired(:adopted)), true),
+    ("open 09", some(:retired(:done)), true),
+    ("open 09", some(:retired(:duplicate)), false),
+    ("open 09", none, false),
+    ("open 10", some(:retired(:adopted)), false),
+    ("routine", some(:retired(:done)), false),
+    ("won 05", some(:retired(:done)), false),
+  )
+
+  expect may_edit_wins(id, status, all => all.add(id)) == is_due
+  expect not may_edit_wins(id, status, all => wins.forge(edit all, id, number: 11))
+}
+
+test "a win ends just when it's no longer agreed to" {
+  (status, ends) = each<(Status?, Bool)>(
+    (some(:retired(:declined)), true),
+    (some(:open), true),
+    (some(:retired(:done)), false),
+    (none, false),
+  )
+
+  expect may_edit_wins("won 05", status, all => all.end("won 05")) == ends
+  expect may_edit_wins("won 05", status, _ => {}) != ends
+}
+
+test "nobody takes back an endorsement of a recent win" {
+  (id, is_recent) = each(("won 00", false), ("won 01", true), ("won 10", true))
+  expect is_allowed_from(with_wins(), "bo", 0, db => erase(edit db.endorsements, "bo", id))
+    != is_recent
 }

@@ -10,6 +10,9 @@ import ./planning { follow_up_as, reopen_as, retire_as, seen_by }
 import ./ranking
 import ./suggestions { card, posted }
 
+// This lets other tests misnumber a win, as no mutation can.
+pub fn forge(edit all: Wins, id: Str, number: Int) { all.rows.put(id, Win { number }) }
+
 pub data Board { planner: TestClient, ids: Map<Text, Text> }
 
 // Posts these in order. It takes several authors to stay within the daily limit.
