@@ -154,7 +154,7 @@ test "three supporters who beat five are marked, until the bigger suggestion is 
     expect tab.texts(css(".supporters")) == ["5 supporters", "3 supporters", "5 supporters"]
     expect tab.has_text(
       css(".mark"),
-      "bigger suggestion, some of whose supporters already hold a place",
+      "bigger suggestion, some of whose supporters already hold a place or a recent win",
     )
     expect tab.attribute(css(".mark a"), "href") == "/how"
     expect not tab.screen().contains("weight") and not tab.screen().contains("residents")
@@ -287,8 +287,8 @@ test "a resident who holds all ten places is told each share, down to a tenth"
 }
 
 // Each line is a place, its title, and what the reader counted for.
-fn note_lines(tab: BrowserTab) -> List<Text> {
-  [places, names, shares] = ["b", "a", "small"].map(tag => tab.texts(css(".private-note {tag}")))
+pub fn note_lines(tab: BrowserTab) -> List<Text> {
+  [places, names, shares] = ["b", "ol a", "small"].map(tag => tab.texts(css(".private-note {tag}")))
     else panic("there are three")
   List.filled_by(places.size, i => "{places[i]}. {names[i]}: {shares[i]}")
 }
@@ -306,7 +306,7 @@ test "an open note follows the count as choices move, are retired and are taken 
     wait(2s)
     expect note_lines(tab) == ["1. Trees: You counted in full", "2. Benches: You counted as a half"]
 
-    retire_as(planner, trees, each(:done, :removed))
+    retire_as(planner, trees, each(:declined, :removed))
     wait(2s)
     expect note_lines(tab) == ["1. Benches: You counted in full"]
 

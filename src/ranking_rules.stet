@@ -46,7 +46,7 @@ spec fn share_of(db: State, resident_id: Text, placed: [Text]) -> Int {
 // A private note gives each share that the count gave. `choices` is as `endorsing.mine` claims.
 pub proof fn note_agrees_with_count(db: State, resident_id: Text, placed: [Text], choices: [Text]) {
   require every id: Text { choices.has(id) == db.endorsements.has(resident_id, id) }
-  claim every held in representation.places_held(placed, choices) {
+  claim every held in representation.places_held(placed, db.wins.recent(), choices) {
     share_of(db, resident_id, placed[..held.position]) == count.whole / held.denominator
   }
 }

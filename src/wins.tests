@@ -1,13 +1,14 @@
 // The boards here were worked out by hand, and name each suggestion by its title.
 import tasks
-import server/scenarios { TestClient, anonymous, kill, move_clock, start }
+import test_tabs { BrowserTab, css, open_tab }
+import server/scenarios { TestClient, anonymous, kill, move_clock, start, wait }
 import ../share/status { Reason, Status }
 import ./account { joined, signed_in }
 import ./endorsing { endorse_all, endorsement_of }
 import ./main { play }
 import ./people { invited }
 import ./planning { follow_up_as, reopen_as, retire_as, seen_by }
-import ./ranking
+import ./ranking { note_lines }
 import ./suggestions { card, posted }
 
 // This lets other tests misnumber a win, as no mutation can.
@@ -74,11 +75,13 @@ pub fn park_has_won() -> (Board, TestClient) {
   (board, five[0])
 }
 
+fn noted_wins(tab: BrowserTab) -> Text { tab.texts(css(".private-note ul a")).join(" ") }
+
 // ## Making a win
 
-test "agreeing to first place ten times gives five, three and two wins" with scenarios {
+test "agreeing to first place ten times gives five, three and two wins" with scenarios, test_tabs {
   play(() => {
-    (board, _) = five_three_and_two()
+    (board, supporter) = five_three_and_two()
     for _ in 0..10 {
       first = anonymous().send(Server.ranking.front_page()).places[0]
       board.agree_to(first.card.wording.title)
@@ -91,6 +94,10 @@ test "agreeing to first place ten times gives five, three and two wins" with sce
 
     expect listed_wins() == "O2 R3 N5 N4 R2 N3 O1 N2 R1 N1"
     expect order() == "N6 R4* N7 O3* N8 R5* N9 N10 R6 O4*"
+    tab = supporter.open_tab("/")
+    expect tab.texts(css(".recent-wins li > a")).join(" ") == listed_wins()
+    expect noted_wins(tab) == "N5 N4 N3 N2 N1" and tab.is_visible("You have 5 recent wins")
+    expect note_lines(tab)[0] == "1. N6: You counted as a sixth"
   })
 }
 
@@ -122,13 +129,15 @@ test "tenth place can win, and eleventh can't until it has moved up" with scenar
   })
 }
 
-test "eleven elevenths tie with one, and the older suggestion comes first" with scenarios {
-  (last_two, expected) = each(("Bus Pond", "Bus Pond"), ("Pond Bus", "Pond* Bus"))
+test "eleven elevenths tie with one, and the older suggestion comes first"
+    with scenarios, test_tabs {
+  (last_two, expected, place) = each(("Bus Pond", "Bus Pond", 1), ("Pond Bus", "Pond* Bus", 2))
   play(() => {
     board = Board("{series("N")} {last_two}")
-    _ = (board.group("many", 11, "{series("N")} Bus"), board.group("few", 1, "Pond"))
+    (eleven, _) = (board.group("many", 11, "{series("N")} Bus"), board.group("few", 1, "Pond"))
     board.agree_to(series("N"))
     expect order() == expected
+    expect note_lines(eleven[0].open_tab("/")) == ["{place}. Bus: You counted as an eleventh"]
   })
 }
 
@@ -255,5 +264,74 @@ test "supporters who race a planner either get out first or stay in the win" wit
       expect listed_wins() == "Park"
       expect card(park).supporters == answers.count(answer => answer.contains("recent win"))
     })
+  })
+}
+
+// ## On the front page
+
+test "everyone sees each recent win's link, district, total and status" with scenarios, test_tabs {
+  play(() => {
+    (ann, planner) = (joined("ann"), signed_in("admin"))
+    (park, bus) = (posted(ann, "Park", "Riverside"), posted(ann, "Bus"))
+    endorse_all(ann, [park])
+    tabs = [open_tab("/"), ann.open_tab("/"), planner.open_tab("/")]
+    expect tabs.all(tab => not tab.screen().contains("Recent wins"))
+
+    retire_as(planner, park, :adopted)
+    retire_as(planner, bus, :adopted)
+    follow_up_as(planner, park, :done)
+    wait(2s)
+    for tab in tabs {
+      expect tab.texts(css(".recent-wins li > a, .recent-wins .facts > *")) == [
+        "Bus", "Citywide", "0 supporters", "Going ahead", "Park", "Riverside", "1 supporter",
+        "Done",
+      ]
+      expect tab.attribute(css(".recent-wins li:last-child a"), "href") == "/suggestions/{park}"
+    }
+  })
+}
+
+test "a note allows for its reader's win, even once they hold no place" with scenarios, test_tabs {
+  play(() => {
+    ((board, ann), newcomer) = (park_has_won(), joined("newcomer"))
+    tab = ann.open_tab("/")
+    expect noted_wins(tab) == "Park" and note_lines(tab) == ["2. Bus: You counted as a half"]
+    expect tab.has_text(css(".private-note"), "Recent wins reduce your weight.")
+
+    endorse_all(newcomer, [board.ids["Bus"]])
+    theirs = newcomer.open_tab("/")
+    expect note_lines(theirs) == ["1. Bus: You counted in full"]
+    expect not theirs.has_text(css(".private-note"), "win")
+
+    ann.send(Server.endorsing.take_back(board.ids["Bus"]))
+    wait(2s)
+    expect tab.is_visible("None of your choices has a place now") and noted_wins(tab) == "Park"
+    expect tab.has_text(css(".private-note"), "counted as a half for every place")
+    expect not tab.has_text(css(".private-note"), "in full")
+  })
+}
+
+test "a note lists a win only to someone who endorses it" with scenarios, test_tabs {
+  (is_anns, wins, share) = each((true, "Park", "as a half"), (false, "", "in full"))
+  play(() => {
+    board = Board("Park Pond")
+    (ann, _) = (board.group("ann", 1, "Pond")[0], board.group("bo", 1, "Park"))
+    endorse_all(if is_anns { ann } else { joined("cy") }, [board.ids["Park"]])
+    board.agree_to("Park")
+    tab = ann.open_tab("/")
+    expect noted_wins(tab) == wins and note_lines(tab) == ["1. Pond: You counted {share}"]
+  })
+}
+
+test "ten wins and ten places take a resident down to a twentieth" with scenarios, test_tabs {
+  play(() => {
+    board = Board(series("N", 21))
+    ann = board.group("ann", 1, series("N", 21))[0]
+    board.agree_to(series("N", 11))
+    shares = ann.open_tab("/").texts(css(".private-note small"))
+    expect shares.map(it => it.replace("You counted as ", "")) == [
+      "an eleventh", "a twelfth", "a thirteenth", "a fourteenth", "a fifteenth", "a sixteenth",
+      "a seventeenth", "an eighteenth", "a nineteenth", "a twentieth",
+    ]
   })
 }

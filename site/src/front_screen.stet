@@ -6,6 +6,7 @@ import ./layout { Shell }
 import ./lineups { DistrictLineups }
 import ./post_screen { PostLink }
 import ./private_note { PrivateNote }
+import ./recent_wins { RecentWins }
 
 view FrontScreen() at "/" in Shell {
   live front = await Server.ranking.front_page()
@@ -21,7 +22,8 @@ view FrontScreen() at "/" in Shell {
     <div class="with-aside">
       <Places places={@front.places}/>
       <aside>
-        <PrivateNote places={@front.places}/>
+        <PrivateNote front={@front}/>
+        if not @front.recent_wins.is_empty() { <RecentWins wins={@front.recent_wins}/> }
         if @front.places.any(place => place.card.supporters > 0) {
           <DistrictLineups front={@front}/>
         }
@@ -54,7 +56,7 @@ view PlaceRow(number: Int, place: Place) {
       <p class="mark muted">
         <Icon name={icons.scale}/>
         <span>
-          "This beat a bigger suggestion, some of whose supporters already hold a place. "
+          "This beat a bigger suggestion, some of whose supporters already hold a place or a recent win. "
           <a href="/how">"How it works"</a>
         </span>
       </p>

@@ -4,8 +4,10 @@
 }
 
 button { background: var(--card) }
-ol { display: grid; gap: 0.75rem; margin: 0; padding: 0; list-style: none }
+h3 { margin: 0.5rem 0 0; font: 700 1.05rem / 1.25 var(--font-heading) }
+ol, ul { display: grid; gap: 0.75rem; margin: 0; padding: 0; list-style: none }
 li { display: flex; align-items: center; gap: 0.75rem; overflow-wrap: anywhere }
+li :global(svg) { flex: none; width: 2rem; color: var(--primary-text) }
 li a { color: var(--foreground); font-weight: 500; text-decoration: none }
 li a:hover { text-decoration: underline }
 small { display: block; color: var(--muted-foreground) }
