@@ -252,7 +252,7 @@ test "a planner replies, retires and reopens, and a resident sees each step" wit
     office.click("Going ahead")
     office.type("Explanation", "They're ordered.")
     office.click("Retire it")
-    expect becomes_true(2s, () => home.is_visible("Retired"))
+    expect becomes_true(2s, () => home.is_visible("A recent win"))
     expect not home.is_visible("Endorse Benches")
 
     office.click("Reopen…")

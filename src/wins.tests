@@ -335,3 +335,70 @@ test "ten wins and ten places take a resident down to a twentieth" with scenario
     ]
   })
 }
+
+// ## On other screens
+
+test "a recent win's page says that it is one, until it's too old" with scenarios, test_tabs {
+  play(() => {
+    board = Board("Park {series("N")}")
+    ann = board.group("ann", 1, "Park")[0]
+    board.agree_to("Park {series("N", 9)}")
+    address = "/suggestions/{board.ids["Park"]}"
+    (tab, visitor) = (ann.open_tab(address), open_tab(address))
+    for it in [tab, visitor] {
+      expect it.is_visible("A recent win") and not it.screen().contains("no longer uses")
+    }
+
+    expect visitor.count(css(".tied, .endorse")) == 0
+
+    board.agree_to("N10")
+    wait(2s)
+    expect tab.texts(css(".standing h2")) == ["Retired"] and tab.count(css(".tied")) == 0
+    tab.click("Endorse Park")
+    expect card(board.ids["Park"]).supporters == 0
+  })
+}
+
+test "wherever a supporter sees a recent win's button, it says why it's off"
+    with scenarios, test_tabs {
+  play(() => {
+    (board, ann) = park_has_won()
+    for address in ["/{board.ids["Park"]}", "?shelf=retired", "?shelf=endorsed"] {
+      tab = ann.open_tab("/suggestions{address}")
+      expect tab.is_disabled("Endorse Park") and tab.count(css(".tied")) == 1
+      expect tab.has_text(css(".tied"), "can't take this back while it's a recent win")
+    }
+  })
+}
+
+test "a planner is told whether agreeing makes a win, and what that costs"
+    with scenarios, test_tabs {
+  play(() => {
+    board = Board(series("N", 11))
+    office = board.planner.open_tab("/suggestions/{board.ids["N11"]}")
+    office.click("Retire…")
+    expect office.has_text(css(".win-notice"), "makes a win only if it holds a place")
+
+    _ = board.group("ann", 1, "N11")
+    wait(2s)
+    expect office.has_text(css(".win-notice"), "This holds a place, so agreeing to it")
+    expect office.has_text(css(".win-notice"), "reduces its supporters' weight")
+    expect office.has_text(css(".win-notice"), "can't take back")
+
+    office.click("Going ahead")
+    office.type("Explanation", "It's funded.")
+    office.click("Retire it")
+    expect office.is_visible("A recent win")
+  })
+}
+
+test "“How it works” says that endorsing can tie you to a win" with scenarios, test_tabs {
+  play(() => {
+    tab = open_tab("/how")
+    tab.click("What's a win?")
+    expect tab.has_text(css("main"), "endorsing can tie you to a win")
+    tab.click("What happens when a suggestion is retired?")
+    expect tab.has_text(css("main"), "Unless it's a recent win")
+    expect not tab.screen().contains("weight back") and not tab.screen().contains("at any time")
+  })
+}

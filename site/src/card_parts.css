@@ -21,6 +21,7 @@ h2 a:hover { color: var(--primary-text); text-decoration: underline }
   font-size: 0.85rem;
 }
 
+.tied { flex-basis: 100%; max-width: none; font-size: 0.85rem }
 .endorse { flex: none; min-width: 7.5rem; border-radius: 2rem }
 .endorse[aria-pressed=true] { border-color: var(--primary); background: var(--primary); color: var(--primary-foreground) }
 .endorse[aria-pressed=true] :global(svg) { color: inherit }

@@ -58,6 +58,7 @@ pub view EndorseButton(card: Card) {
       class="endorse"
       aria-label="Endorse {card.wording.title}"
       aria-pressed={@is_mine}
+      disabled={card.is_recent_win}
       on.click={await press()}
     >
       if @is_mine {
@@ -66,5 +67,10 @@ pub view EndorseButton(card: Card) {
         <Icon name={icons.hand}/>"Endorse"
       }
     </button>
+    if card.is_recent_win {
+      <p class="tied muted">
+        "You can't take this back while it's a recent win. Otherwise everyone would, and the largest group would win every time."
+      </p>
+    }
   }
 }

@@ -15,7 +15,7 @@ view HowScreen() at "/how" in Shell {
       <li>
         <h2>"Endorse what you like"</h2>
         <p>
-          "Back as many suggestions as you want, once each. You can change your mind at any time."
+          "Back as many suggestions as you want, once each. You can change your mind, unless one has become a recent win."
         </p>
       </li>
       <li>
@@ -27,7 +27,7 @@ view HowScreen() at "/how" in Shell {
       <li>
         <h2>"Winners make room"</h2>
         <p>
-          "Once one of your choices is placed, you count as a half. After two you count as a third, and so on."
+          "Once one of your choices is placed, you count as a half. After two you count as a third, and so on. Your recent wins count as choices that are placed."
         </p>
       </li>
     </ol>
@@ -57,9 +57,21 @@ view Questions() {
       </p>
     </details>
     <details name="questions">
+      <summary>"What's a win?"</summary>
+      <p>
+        "A suggestion becomes a win if it holds a place when a planner retires it as “Going ahead” or “Done”. The ten newest are the recent wins. They use none of the ten places, but each one that you endorse counts as a place that you already hold. With one, you count as a half for first place."
+      </p>
+      <p>
+        "So endorsing can tie you to a win. You can't take back your endorsement while the win is recent, or everyone would. Nobody else is shown which wins are yours."
+      </p>
+      <p>
+        "A win ends if it's reopened or changed to “Not going ahead”. An older one may then be recent again, for those who still endorse it."
+      </p>
+    </details>
+    <details name="questions">
       <summary>"What happens when a suggestion is retired?"</summary>
       <p>
-        "A planner says why, and it leaves the count. Its supporters get their weight back for their other choices, and the front page is filled again."
+        "A planner says why, it leaves the count, and the front page is filled again. Unless it's a recent win, it no longer reduces its supporters' weight."
       </p>
     </details>
   </div>

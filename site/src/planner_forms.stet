@@ -3,6 +3,7 @@ import calls { Seen }
 import ../../share/status { Outcome, Reason }
 import ../../src/access { Action }
 import ../../src/planning { Subject }
+import ../../src/ranking
 import ./form_dialog { FormDialog }
 
 pub view ReplyForm(subject: Subject) {
@@ -53,10 +54,26 @@ view RetireDialog(seen: Seen<Subject>, on.close) {
       }
     >
       <ReasonField question="Why is it leaving the count?" reasons={Reason.all}/>
+      <WinNotice id={seen.value.id}/>
       <MessageField label="Explanation"/>
       <Buttons verb="Retire" on.cancel={on.close()}/>
     </form>
   </FormDialog>
+}
+
+// It may gain a place just before the planner presses, so they're given the rule either way.
+view WinNotice(id: Str) {
+  live front = Server.ranking.front_page()
+  live has_place = @front?.places.any(place => place.card.id == id) else false
+
+  <p class="win-notice" class.alert={@has_place} class.warning={@has_place} class.muted={not @has_place}>
+    if @has_place {
+      "This holds a place, so agreeing to it, with “Going ahead” or “Done”, makes a win. "
+    } else {
+      "Agreeing to a suggestion makes a win only if it holds a place at that moment. "
+    }
+    "A recent win reduces its supporters' weight as a place does, and they can't take back their endorsements of it."
+  </p>
 }
 
 view FollowUpDialog(seen: Seen<Subject>, on.close) {
@@ -73,6 +90,7 @@ view FollowUpDialog(seen: Seen<Subject>, on.close) {
         question="What became of it?"
         reasons={Reason.all.filter(it => Outcome.of(it) is not none)}
       />
+      <p class="muted">"If it's a win, “Done” leaves it as one, and “Not going ahead” ends it."</p>
       <MessageField label="Explanation"/>
       <Buttons verb="Change" on.cancel={on.close()}/>
     </form>
@@ -89,7 +107,7 @@ view ReopenDialog(seen: Seen<Subject>, on.close) {
         on.close()
       }
     >
-      <p>"It goes back into the count, with the endorsements that it still has."</p>
+      <p>"It goes back into the count, with the endorsements that it still has. If it's a win, that ends."</p>
       <MessageField label="Explanation"/>
       <Buttons verb="Reopen" on.cancel={on.close()}/>
     </form>

@@ -54,6 +54,14 @@ view SuggestionScreen(id: Text) at "/suggestions/{id}" in Shell {
 view Standing(card: Card) {
   live front = Server.ranking.front_page()
 
+  if card.is_recent_win {
+    <h2>"A recent win"</h2>
+    <p>
+      "It held a place when the city agreed to it. While it's one of the ten newest wins, it counts as a place that its supporters already hold."
+    </p>
+    return
+  }
+
   if card.status is not :open {
     <h2>"Retired"</h2>
     <p>"It's out of the count, and no longer uses any of its supporters' weight."</p>
@@ -66,7 +74,7 @@ view Standing(card: Card) {
     <h2>"Place {position + 1} on the front page"</h2>
   } else {
     <h2>"Not on the front page yet"</h2>
-    <p>"Endorsements from people who have no place so far will help it the most."</p>
+    <p>"Endorsements from people who have no place or recent win so far will help it the most."</p>
   }
 }
 
