@@ -56,7 +56,7 @@ pub fn visible_suggestion(db: State, user: User?, id: Str) -> Suggestion {
 
 // Otherwise everyone would take back a win, and it would cost them nothing.
 pub fn check_may_take_back(db: State, user: User, id: Str) {
-  if db.wins.is_recent(id) and db.endorsements.choices_of(user).has(id) {
+  if db.wins.is_recent(id) and db.endorsements.is_choice_of(user, id) {
     fail calls.forbidden("This is a recent win, so its endorsements can't be taken back.")
   }
 }

@@ -18,6 +18,7 @@ pub fn Card.new(db: State, id: Str, saved: Suggestion) -> Card {
   claim result.posted_at == saved.posted_at and result.status == saved.status
   claim result.reply_count == db.replies.count_in(:under(id))
   claim result.supporters == min(db.endorsements.pairs().count(pair => pair.1 == id), 1 << 50)
+  claim result.is_recent_win == db.wins.recent().has(id)
   claim if db.suggestions.row(id) is some(row) and identical(row, saved) { result.is_true_of(db) }
 
   Card {

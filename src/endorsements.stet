@@ -90,6 +90,10 @@ pub fn Endorsements.choices_of(self, user: User) -> List<Text> {
   own.map(key => key.1)
 }
 
+pub fn Endorsements.is_choice_of(self, user: User, suggestion_id: Str) -> Bool {
+  @rows.has((user.id, suggestion_id))
+}
+
 pub fn Endorsements.give(edit self, user: User, suggestion_id: Str) {
   @rows.put((user.id, suggestion_id), Endorsement {})
 }

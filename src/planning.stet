@@ -30,6 +30,11 @@ export mutation retire(
   reason: Reason,
   message: Message,
 ) {
+  claim if succeeds and not old db.wins.has(seen.value.id) {
+    db.wins.has(seen.value.id)
+      == (reason is :adopted | :done and ranking.placed_ids(old db).has(seen.value.id))
+  }
+
   saved = as_seen(db, user, seen, :retire)
   decide(edit db, edit tx, seen.value.id, saved, :retired(reason), message)
 }

@@ -19,8 +19,13 @@ pub data Place { card: Card, beats_a_bigger_one: Bool }
 pub data FrontPage { places: List<Place>, districts_by_totals: List<Text>, recent_wins: List<Card> }
 
 export query front_page(db: State) -> FrontPage by anyone {
-  claim succeeds and is_front_page(db, result.places.map(place => place.card.id))
-  claim succeeds and every place in result.places { place.card.is_true_of(db) }
+  claim succeeds and is_front_page(db, db.wins.recent(), result.places.map(place => place.card.id))
+  claim succeeds and every place in result.places {
+    place.card.is_true_of(db) and place.card.is_recent_win == db.wins.recent().has(place.card.id)
+  }
+
+  claim succeeds and result.recent_wins.map(card => card.id) == db.wins.recent()
+  claim succeeds and every card in result.recent_wins { card.is_true_of(db) and card.is_recent_win }
   claim succeeds and every i, place in result.places {
     place.beats_a_bigger_one
       == is_bigger_one_waiting(db, place.card, result.places.map(it => it.card.id)[..i])
@@ -48,7 +53,7 @@ fn Place.new(card: Card, open: [Entry], above: [Text]) -> Place {
 // The order is all that leaves the count. A weight, or a number of residents, would show how
 // people's ballots overlap.
 pub fn placed_ids(db: State) -> List<Text> {
-  claim is_front_page(db, result)
+  claim is_front_page(db, db.wins.recent(), result)
 
   tally = Tally(db)
   tally.placed[tally.wins..].map(suggestion => tally.ids[suggestion])
@@ -57,6 +62,7 @@ pub fn placed_ids(db: State) -> List<Text> {
 // A finished count. A suggestion's number is its position in `ids`. Both that and `placed`
 // begin with the recent wins.
 type Tally { ids: List<Text>, wins: WinCount, ballots: List<Ballot>, placed: List<Int> }
+  claim @wins <= @placed.size and @wins <= @ids.size
   claim every winner in @placed { 0 <= winner < @ids.size }
 
 fn open_ids(db: State) -> List<Text> {
@@ -66,10 +72,16 @@ fn open_ids(db: State) -> List<Text> {
 }
 
 fn Tally.new(db: State) -> Tally {
-  claim result.is_count_of(db)
+  claim result.is_count_of(db) and result.ids[..result.wins] == db.wins.recent()
 
   wins = db.wins.recent()
   ids = wins + open_ids(db)
+  for i, win in wins {
+    if ids[i + 1..].has(win) {
+      panic("a win is listed once, and `State.rules` keeps it retired")
+    }
+  }
+
   ballots = db.endorsements.nameless_ballots(ids)
   placed = count.fill_places(ids.size, ballots, wins: wins.size)
   tally = Tally { ids, wins: wins.size, ballots, placed }
@@ -80,6 +92,7 @@ fn Tally.new(db: State) -> Tally {
 
 fn card_of(db: State, id: Str) -> Card {
   claim result.id == id and result.is_true_of(db)
+  claim result.is_recent_win == db.wins.recent().has(id)
 
   Card(db, id, db.suggestions.get(id) else panic("the ids came from this table"))
 }

@@ -138,9 +138,8 @@ spec fn has_only_agreed_wins(db: State) -> Bool {
 
 // The harm that the rule above is there to prevent, together with the one on what can be endorsed.
 spec fn keeps_supporters_of_recent_wins(before: State, after: State) -> Bool {
-  every id in before.wins.recent() {
-    every resident_id: Text {
-      after.endorsements.has(resident_id, id) == before.endorsements.has(resident_id, id)
-    }
+  every pair: (Text, Text) {
+    after.endorsements.has(pair.0, pair.1) == before.endorsements.has(pair.0, pair.1)
+      or not before.wins.is_recent(pair.1)
   }
 }

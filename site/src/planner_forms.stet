@@ -66,7 +66,12 @@ view WinNotice(id: Str) {
   live front = Server.ranking.front_page()
   live has_place = @front?.places.any(place => place.card.id == id) else false
 
-  <p class="win-notice" class.alert={@has_place} class.warning={@has_place} class.muted={not @has_place}>
+  <p
+    class="win-notice"
+    class.alert={@has_place}
+    class.warning={@has_place}
+    class.muted={not @has_place}
+  >
     if @has_place {
       "This holds a place, so agreeing to it, with “Going ahead” or “Done”, makes a win. "
     } else {
@@ -107,7 +112,9 @@ view ReopenDialog(seen: Seen<Subject>, on.close) {
         on.close()
       }
     >
-      <p>"It goes back into the count, with the endorsements that it still has. If it's a win, that ends."</p>
+      <p>
+        "It goes back into the count, with the endorsements that it still has. If it's a win, that ends."
+      </p>
       <MessageField label="Explanation"/>
       <Buttons verb="Reopen" on.cancel={on.close()}/>
     </form>

@@ -46,7 +46,9 @@ view OwnPlaces(front: FrontPage, choices: [Text]) {
       <p>"So your endorsements of open suggestions counted in full for every place."</p>
     } else {
       <h2>"None of your choices has a place now"</h2>
-      <p>"Your endorsements of open suggestions counted {share_in_words(denominator)} for every place."</p>
+      <p>
+        "Your endorsements of open suggestions counted {share_in_words(denominator)} for every place."
+      </p>
     }
   } else {
     <h2>"You're represented in {@held.size.with_noun("place", "places")}"</h2>
@@ -87,15 +89,15 @@ table share_in_words(denominator: Int) -> Str {
   7    => "as a seventh"
   8    => "as an eighth"
   9    => "as a ninth"
-  10 => "as a tenth"
-  11 => "as an eleventh"
-  12 => "as a twelfth"
-  13 => "as a thirteenth"
-  14 => "as a fourteenth"
-  15 => "as a fifteenth"
-  16 => "as a sixteenth"
-  17 => "as a seventeenth"
-  18 => "as an eighteenth"
-  19 => "as a nineteenth"
+  10   => "as a tenth"
+  11   => "as an eleventh"
+  12   => "as a twelfth"
+  13   => "as a thirteenth"
+  14   => "as a fourteenth"
+  15   => "as a fifteenth"
+  16   => "as a sixteenth"
+  17   => "as a seventeenth"
+  18   => "as an eighteenth"
+  19   => "as a nineteenth"
   else => "as a twentieth"
 }

@@ -6,7 +6,9 @@ pub view RecentWins(wins: [Card]) {
   <section class="card stack recent-wins" aria-label="Recent wins">
     <h2>"Recent wins"</h2>
     <p class="muted">
-      <small>"Each held a place when the city agreed to it, and counts as one for its supporters."</small>
+      <small>
+        "Each held a place when the city agreed to it, and counts as one for its supporters."
+      </small>
     </p>
     <ol>
       for card in wins {

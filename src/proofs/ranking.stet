@@ -4,7 +4,7 @@ part of ranking
 spec fn Tally.winners(self) -> [Text] { @placed.map(suggestion => @ids[suggestion]) }
 
 spec fn Tally.is_count_of(self, db: State) -> Bool {
-  @has_weights_of(db) and is_front_page(db, @winners())
+  @has_weights_of(db) and is_front_page(db, @ids[..@wins], @winners()[@wins..])
 }
 
 spec fn Tally.has_weights_of(self, db: State) -> Bool {
@@ -23,38 +23,66 @@ spec fn lists_open_in_order(db: State, ids: [Text]) -> Bool {
     }
 }
 
+// After the wins, the count was given what's open, and it began by placing the wins.
+spec fn Tally.starts_from(self, db: State) -> Bool {
+  lists_open_in_order(db, @ids[@wins..])
+    and @ids.all_distinct(id => id)
+    and every win in 0..@wins { @placed[win] == win }
+}
+
 // ## The places
 
 proof fn count_gives_front_page(db: State, tally: Tally) {
-  require lists_open_in_order(db, tally.ids) and tally.has_weights_of(db)
-  require tally.placed.size == min(tally.ids.size, 10)
-  require every place, winner in tally.placed {
-    count.deserves_next_place(tally.ids.size, tally.ballots, tally.placed[..place], winner)
+  require tally.starts_from(db) and tally.has_weights_of(db)
+  require tally.placed.size == min(tally.ids.size, tally.wins + 10)
+  require every place in tally.wins..tally.placed.size {
+    count.deserves_next_place(
+      tally.ids.size,
+      tally.ballots,
+      tally.placed[..place],
+      tally.placed[place],
+    )
   }
 
-  claim is_front_page(db, tally.winners())
+  claim is_front_page(db, tally.ids[..tally.wins], tally.winners()[tally.wins..])
 
-  winners = tally.winners()
-  prove every place, winner in winners { wins_next_place(db, winner, winners[..place]) } by {
-    place_is_won(db, tally, place)
+  winners = tally.winners()[tally.wins..]
+  prove every place, winner in winners {
+    wins_next_place(db, tally.ids[..tally.wins], winner, winners[..place])
+  } by {
+    place_is_won(db, tally, tally.wins + place)
+    prove winners[..place] == tally.winners()[tally.wins..tally.wins + place]
   }
 
-  pigeonhole(winners, id => id, tally.ids)
+  pigeonhole(winners, id => id, tally.ids[tally.wins..])
 }
 
 proof fn place_is_won(db: State, tally: Tally, place: Int) {
-  require lists_open_in_order(db, tally.ids) and tally.has_weights_of(db)
-  require 0 <= place < tally.placed.size
+  require tally.starts_from(db) and tally.has_weights_of(db)
+  require tally.wins <= place < tally.placed.size
   require count.deserves_next_place(
     tally.ids.size,
     tally.ballots,
     tally.placed[..place],
     tally.placed[place],
   )
-  claim wins_next_place(db, tally.winners()[place], tally.winners()[..place])
+  claim wins_next_place(
+    db,
+    tally.ids[..tally.wins],
+    tally.winners()[place],
+    tally.winners()[tally.wins..place],
+  )
 
+  above = tally.winners()[tally.wins..place]
+  prove tally.winners()[..tally.wins] == tally.ids[..tally.wins]
+  prove tally.winners()[..place] == tally.ids[..tally.wins] + above
+  prove tally.placed[place] >= tally.wins
   prove every suggestion, id in tally.ids {
     tally.winners()[..place].has(id) == tally.placed[..place].has(suggestion)
+  }
+
+  prove every suggestion in tally.wins..tally.ids.size {
+    above.has(tally.ids[suggestion]) == tally.placed[..place].has(suggestion)
   }
 }
 
