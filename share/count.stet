@@ -27,7 +27,6 @@ pub fn fill_places(suggestion_count: Size, ballots: [Ballot], wins: WinCount = 0
   var placed = List.filled_by(wins, win => Int(win))
   for filled in wins..min(suggestion_count, wins + front_page_size) {
     invariant placed.size == filled
-    invariant every win in 0..wins { placed[win] == win }
     invariant every place in wins..placed.size {
       deserves_next_place(suggestion_count, ballots, placed[..place], placed[place])
     }

@@ -51,7 +51,6 @@ proof fn count_gives_front_page(db: State, tally: Tally) {
     wins_next_place(db, tally.ids[..tally.wins], winner, winners[..place])
   } by {
     place_is_won(db, tally, tally.wins + place)
-    prove winners[..place] == tally.winners()[tally.wins..tally.wins + place]
   }
 
   pigeonhole(winners, id => id, tally.ids[tally.wins..])
@@ -75,11 +74,7 @@ proof fn place_is_won(db: State, tally: Tally, place: Int) {
 
   above = tally.winners()[tally.wins..place]
   prove tally.winners()[..tally.wins] == tally.ids[..tally.wins]
-  prove tally.winners()[..place] == tally.ids[..tally.wins] + above
   prove tally.placed[place] >= tally.wins
-  prove every suggestion, id in tally.ids {
-    tally.winners()[..place].has(id) == tally.placed[..place].has(suggestion)
-  }
 
   prove every suggestion in tally.wins..tally.ids.size {
     above.has(tally.ids[suggestion]) == tally.placed[..place].has(suggestion)
