@@ -1,12 +1,14 @@
 #!/usr/bin/env python3
 """Runs the built server with the longest suggestions that it accepts, kills it, and then compares
-its front page with one that's worked out in Python's exact fractions. It also reads the log."""
+its front page with one that's worked out in Python's exact fractions. It also reads the log, and
+opens data that was saved before there were wins."""
 import http.client
 import json
 import os
 import random
 import re
 import subprocess
+import tarfile
 import time
 import uuid
 from datetime import datetime
@@ -78,30 +80,50 @@ def fill_board():
     too_long = LONGEST | {"details": "x" * 2001}
     assert call("suggestions/post", residents[0], typed=too_long).status == 400
 
-    ids = [result("suggestions/post", resident, typed=LONGEST) for resident in residents * 3]
-    ballots = [random.Random(seed).sample(ids, 8) for seed in range(len(residents))]
+    ids = [result("suggestions/post", resident, typed=LONGEST) for resident in residents * 5]
+    ballots = [random.Random(seed).sample(ids, 16) for seed in range(len(residents))]
     for resident, ballot in zip(residents, ballots):
         for id in ballot:
             result("endorsing/endorse", resident, choice=id, seen=LONGEST)
-    return ids, ballots
+    return ids, ballots, residents
 
 
-def expected_places(ids, ballots):
+def expected_places(ids, ballots, wins=()):
+    """`wins` has the newest first."""
     placed = []
 
     def weight(id):
         supporters = [ballot for ballot in ballots if id in ballot]
-        return sum(Fraction(1, 1 + len(set(placed) & set(ballot))) for ballot in supporters)
+        return sum(Fraction(1, 1 + len({*placed, *wins[:10]} & set(ballot))) for ballot in supporters)
 
     for _ in range(10):
         # Of several that tie, max gives the first, which is the oldest.
-        placed.append(max((id for id in ids if id not in placed), key=weight))
+        placed.append(max((id for id in ids if id not in [*placed, *wins]), key=weight))
     return [(id, sum(id in ballot for ballot in ballots)) for id in placed]
+
+
+def shown_places():
+    places = result("ranking/front_page")["places"]
+    return [(place["card"]["id"], place["card"]["supporters"]) for place in places]
+
+
+def shown_wins():
+    return [card["id"] for card in result("ranking/front_page")["recent_wins"]]
+
+
+def sign_in_admin():
+    return cookie_of(call("account/sign_in", email=ADMIN, password=PASSWORD))
+
+
+def decide(route, admin, id, reason):
+    card = result("suggestions/detail", id=id)["card"]
+    seen = {field: card[field] for field in ["id", "wording", "status", "reply_count"]}
+    result(f"planning/{route}", admin, seen=seen, reason=reason, message="🌳" * 2000)
 
 
 def sign_everyone_in():
     ann, _, _ = join("annabel"), join("bo"), join("cy")
-    admin = cookie_of(call("account/sign_in", email=ADMIN, password=PASSWORD))
+    admin = sign_in_admin()
     return ann, admin, {person["name"]: person["id"] for person in result("people/list", admin)}
 
 
@@ -132,16 +154,63 @@ def check_log_names_only_the_office(park):
         assert began <= datetime.strptime(stamp, "%Y-%m-%dT%H:%M:%S.%f%z").timestamp() <= time.time()
 
 
+def check_wins(ids, ballots, residents):
+    wins = []
+
+    def agree_to_first_place():
+        admin = sign_in_admin()
+        for _ in range(12):
+            wins.insert(0, shown_places()[0][0])
+            decide("retire", admin, wins[0], "adopted")
+            assert shown_places() == expected_places(ids, ballots, wins)
+        decide("follow_up", admin, wins[5], "done")
+        return [person["id"] for person in result("people/list", admin)]
+
+    def try_to_take_back():
+        for resident, ballot in zip(residents, ballots):
+            status = call("endorsing/take_back", resident, choice=wins[0]).status
+            assert status == (403 if wins[0] in ballot else 200), status
+        assert shown_wins() == wins[:10] and shown_places() == expected_places(ids, ballots, wins)
+
+    accounts = with_server(agree_to_first_place)
+    with_server(try_to_take_back, stop=subprocess.Popen.terminate)
+    log = open("server.log").read()
+    assert not any(account in log for account in accounts), log
+
+
+def check_data_from_before_wins():
+    """The last build without wins saved this, just after a planner agreed to Park. Five residents
+    endorse Park and Bus, and three others Shelter."""
+    os.environ["DATA"] = "before_wins"
+    with tarfile.open(os.path.join(os.path.dirname(__file__), "data/before_wins.tar.gz")) as saved:
+        saved.extractall("before_wins")
+
+    def titles():
+        return [it["card"]["wording"]["title"] for it in result("ranking/front_page")["places"]]
+
+    def steps():
+        assert shown_wins() == [] and titles() == ["Bus", "Shelter"]
+        retired = {"shelf": "retired", "search": "", "district": "", "order": "newest", "page": 1}
+        [park] = result("browsing/list", filter=retired)["cards"]
+        decide("follow_up", sign_in_admin(), park["id"], "done")
+        assert result("suggestions/detail", id=park["id"])["card"]["status"] == {"retired": "done"}
+        assert shown_wins() == [] and titles() == ["Bus", "Shelter"]
+
+    with_server(steps)
+
+
 def check_full_audit_is_refused():
     settings = os.environ | {"STET_AUDIT": "all"}
     run = subprocess.run([os.environ["PROGRAM"]], env=settings, capture_output=True, timeout=30)
     assert run.returncode == 2 and b"who endorses" in run.stderr, run
 
 
-ids, ballots = with_server(fill_board)
+ids, ballots, residents = with_server(fill_board)
 places = with_server(lambda: result("ranking/front_page"))["places"]
 shown = [(place["card"]["id"], place["card"]["supporters"]) for place in places]
 assert shown == expected_places(ids, ballots), shown
 assert places[0]["card"]["wording"] == LONGEST
 check_log_names_only_the_office(ids[0])
+check_wins(ids, ballots, residents)
 check_full_audit_is_refused()
+check_data_from_before_wins()
