@@ -26,6 +26,7 @@ There are none.
 9. Only a resident can endorse, and only an open suggestion.
 10. What I've endorsed can't be reworded or deleted under me.
 11. The log never says who gave or took back an endorsement, though it may show a refused attempt.
+    It never says who tried to take back a recent win, since only its supporters are refused.
 12. My endorsements still count once my account is disabled or made a planner's. Otherwise the office
     could find out what I endorse by doing that and watching the totals.
 
@@ -78,7 +79,9 @@ There are none.
 - A planner can follow up "Going ahead" with "Done" or "Not going ahead", whether or not it's a win.
   Any other change of reason takes a reopening.
 - Before retiring a suggestion that holds a place, a planner is told that agreeing to it makes a win,
-  and what that costs its supporters.
+  and what that costs its supporters. Gaining or losing a place doesn't make their screen stale, so
+  they're given the rule for any other suggestion too.
+- Taking back a recent win that you don't endorse changes nothing, and isn't refused.
 - The front page lists the recent wins, newest first, and has no list if there are none. My private
   note lists those that I endorse, and its shares allow for them.
 - Reopening a suggestion doesn't change its age.

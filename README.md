@@ -5,15 +5,21 @@ Residents post and endorse suggestions, and each gets a private note of where th
 Planners reply to suggestions or retire them.
 
 Once one of a resident's choices is placed, their endorsements count as a half, then a third, and so
-on. That method is known as sequential proportional approval voting. NOTES.md has the rest of the
-rules.
+on. That method is known as sequential proportional approval voting.
+
+A suggestion that holds a place when a planner retires it as "Going ahead" or "Done" becomes a *win*.
+The ten newest that still stand are the recent wins. They use no place, but each counts as a choice
+that's already placed for everyone who endorses it, so groups take turns as the office works down the
+page. **Endorsing can tie you to a win,** since you can't take your endorsement back while the win is
+recent. A win ends if it's reopened or changed to "Not going ahead". NOTES.md has the rest of the rules.
 
 Of other people's endorsements, anyone is shown only each suggestion's total and the order of the ten
 places. That goes for planners and admins too, so nobody can check the count from the page.
 **A total or the order may still change as someone endorses, and that can give something away, above
 all on a small board.** Someone who knows just when you endorse can see which total went up, and if
-other places move too, they may learn what else you endorse. Whoever can read the data folder can read
-every endorsement.
+other places move too, they may learn what else you endorse. The order also shifts as a win is made or
+ends, which can hint at what else its supporters endorse, though not at who they are. Whoever can read
+the data folder can read every endorsement.
 
 ## Starting it
 
@@ -37,12 +43,15 @@ These proofs take Stet's store and its sign-in on trust, and say nothing of a ca
 - The front page has ten places, or one for each open suggestion if there are fewer. No suggestion has
   two, and a retired one has none.
 - Each place goes to the most remaining weight, with no rounding, and a tie goes to the earlier id.
+  Each recent win counts as a place that its supporters already hold.
+- The recent wins are the ten newest that stand, or all of them if there are fewer, and are sent newest
+  first (src/wins.stet).
 - Each suggestion is sent with its own words, and its total is the number of accounts that endorse it.
   Each of them counts once, there and in the count.
 - A place is sent with a mark just when an open suggestion that's lower down, or has no place, has more
   supporters.
-- A large group can't crowd out a smaller one. If a winner's supporters all hold *n* places already,
-  they're at least *n* + 1 times as many as any group that holds none yet and agrees on another
+- A large group can't crowd out a smaller one. If a winner's supporters all hold *n* places or recent
+  wins, they're at least *n* + 1 times as many as any group that holds none yet and agrees on another
   suggestion (share/count_rules.stet).
 
 **Every change that this build saves** (src/rules.stet). These are also checked as it's saved, but
@@ -53,22 +62,28 @@ rows that were there already aren't checked again:
   posted, and that never changes.
 - Only its author can reword or delete a suggestion, and not while anyone else endorses it or it has
   a reply.
-- Only a planner can reply, retire or reopen. Retiring and reopening each add a reply that records
-  the new status. No reply records a change that didn't happen or the wrong time, and none is ever
-  changed.
+- Only a planner can reply, retire, follow up or reopen. Each change of status adds a reply that
+  records it. No reply records a change that didn't happen or the wrong time, and none is ever changed.
+- A suggestion becomes a win only as a planner agrees to it while it holds a place, and it's then newer
+  than every other. Retiring a placed suggestion as "Going ahead" or "Done" always makes one
+  (src/planning.stet). A win ends just when it's no longer either of those, and never gets newer.
+- While a win is recent, its supporters never change.
 
 **Your own endorsements:**
 - If endorsing or taking back succeeds, that endorsement is as you asked, and no other has changed.
+  Taking back is refused just when it's your endorsement of a recent win.
 - The list that your private note is made from has all of your endorsements, and nobody else's.
 - Given that list and the front page, the note finds just the places that you hold, each with the
-  share that the count gave you. Passing those in, and putting the result in words, are only tested.
+  share that the count gave you, allowing for your wins. If you hold none, it finds the share that you
+  had for every place. Passing those in, listing your wins and the wording are only tested.
 
 **The secret,** in part (src/privacy.stet):
-- The front page and the desk are the same for any two sets of endorsements that give the same totals
-  and the same order of places. Ballots are used only to work out that order (src/main.stet).
+- The front page, with its list of wins, and the desk are the same for any two sets of endorsements
+  that give the same totals and the same order of places. Ballots are used only to work out that order
+  (src/main.stet).
 - A suggestion's details, and the check of whether you may act on it, depend on no more of the
-  endorsements than its total. The answer to endorsing doesn't depend on them at all. That includes
-  each refusal.
+  endorsements than its total. The answer to endorsing doesn't depend on them at all, and whether you
+  may take one back depends only on your own. That includes each refusal.
 
 ## What's checked at run time
 A change that breaks either of these is refused, but it isn't proved that none tries:
@@ -76,33 +91,40 @@ A change that breaks either of these is refused, but it isn't proved that none t
   suggestion, even if the clock has been set back.
 - Only a planner can set someone else's name.
 
+Each count also checks that no recent win is listed twice or is still open, and stops if one is.
+
 ## What's only tested
 - No other call shows more of other people's endorsements than the totals and the order.
   src/privacy.tests swaps the endorser, or changes how ballots overlap, and checks that every route
   sends the same bytes to a fellow supporter, the author, an admin and a visitor. Its suggestions are
-  open, retired, removed and reopened, endorsements are taken back, and the endorser is promoted and
-  disabled. It doesn't compare how long a reply takes.
-- The log never names whoever gives or takes back an endorsement, though it says when people sign in.
-  It says who changed a role, disabled or enabled an account, or sent or withdrew an invitation, and
-  when. That line is written just after the change is saved, so a crash can lose it.
+  open, retired, removed and reopened, wins are made and ended, endorsements are taken back, and the
+  endorser is promoted and disabled. It doesn't compare how long a reply takes.
+- The log never names whoever gives or takes back an endorsement, or tries to take back a recent win,
+  though it says when people sign in. It says who changed a role, disabled or enabled an account, or
+  sent or withdrew an invitation, and when. That line is written just after the change is saved, so a
+  crash can lose it.
 - An inbox can't join twice by the usual aliases. Nothing stops a person who has several inboxes.
 - The row of squares for "If only totals counted". src/model.tests compares that, and the proved parts
   too, with a slow model, on generated boards and histories.
 - Authors' names and removed suggestions are hidden from other residents.
 - Everyone is sent the same ranking, and a valid request is accepted.
-- Groups that endorse only their own suggestions each get their share of places, rounded down.
+- Groups that endorse only their own suggestions each get their share of places, rounded down, on a
+  board with no wins.
 - A post, a reply or a decision is saved with the words and the reason that were sent.
+- A follow-up can only be to "Done" or "Not going ahead".
+- Data from before there were wins opens with none. test/data has some that the last such build saved.
 - Everything on the page, the lists and the desk, the limits on posting and revising, races, stale
   screens, lost replies and restarts.
 
 The front page is counted afresh for each request. By hand, that took about 0.15 s with 20,000
 residents, 2,000 suggestions and 200,000 endorsements. A much larger or busier board would need a cache.
+Wins add under a tenth to that. Making one runs the count twice, since the rules check it.
 
 ## Stet's parts
 The page uses the starter's look, data_table and its pagination, dialog, toasts, tabs, menus, tooltips,
-combobox, relative_time, avatar and icons. The front page and the residents' list of suggestions aren't
-data tables, since the first has a fixed order and the second is prose to read. There's no part for
-charts, so the squares are plain CSS.
+combobox, relative_time, avatar and icons. The front page, its recent wins and the residents' list of
+suggestions aren't data tables, since the first two have a fixed order and the last is prose to read.
+There's no part for charts, so the squares are plain CSS.
 
 ## Putting it online
 Stet's pages are experimental.
