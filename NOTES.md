@@ -1,7 +1,15 @@
 # Notes
 
 ## Open questions
-There are none.
+- **What should a move do once the cover has been retired too?** The ticket lets people move for as
+  long as it stays a duplicate, but only an open suggestion can be endorsed (rule 9), and a recent
+  win's supporters never change (rule 21). Those rules are kept, so the move is refused, unless it would
+  only take back. It doesn't go on to the cover's own cover. To offer that one, a planner reopens the
+  duplicate and picks again.
+- **May a supporter who has since been made a planner move?** The ticket says anyone, but only a
+  resident can endorse (rule 9). So they're refused too, unless the move would only take back.
+- **Should a cover that's been "Removed" still be shown?** The ticket shows it to everyone, but only
+  planners and its author may see it. For anyone else it's as if it were deleted, until it's reopened.
 
 ## Rules that must always hold
 
@@ -18,7 +26,7 @@ There are none.
 
 ### Endorsements
 6. I endorse a suggestion at most once.
-7. Only I can give or take back my endorsement.
+7. Only I can give, take back or move my endorsement.
 8. Nobody else is shown what I endorse, where I'm represented or which wins are mine, not even a
    planner or an admin. If two boards differ only in other people's endorsements, and have the same
    totals, order of places and wins, I'm sent exactly the same, whoever I am. So no weight or number
@@ -46,12 +54,21 @@ There are none.
     the clock said. So when one ends, an older one may be recent again.
 21. While a win is recent, its supporters never change. Any other endorsement can be taken back.
 
+### Duplicates
+22. A planner may pick a suggestion's *cover* only as they retire it as "Duplicate". The cover is a
+    different suggestion, and open when it's picked. The pick lasts until the duplicate is reopened.
+23. A pick moves nobody's endorsement. Only my own press moves mine.
+24. A move takes back my endorsement of the duplicate, and leaves me endorsing the cover that I was
+    shown. It happens whole or not at all, and touches no other endorsement.
+25. Nobody else is shown who moved, and the log doesn't say. Nor does it say who was refused a move,
+    since only the duplicate's supporters are.
+
 ### Who may do what
 | Person | Sees | Does |
 |-|-|-|
-| Visitor | The front page, recent wins, suggestions, their totals and planners' replies | Joins or signs in |
-| Resident | Also their own endorsements, where they're represented, and their recent wins | Posts, endorses, and takes an endorsement back |
-| Planner | What a visitor does, and authors' names, removed suggestions and the accounts | Replies, retires, follows up and reopens. Invites and disables residents |
+| Visitor | The front page, recent wins, suggestions, their totals, their covers and planners' replies | Joins or signs in |
+| Resident | Also their own endorsements, where they're represented, and their recent wins | Posts, endorses, and moves an endorsement or takes it back |
+| Planner | What a visitor does, and authors' names, removed suggestions and the accounts | Replies, retires, picks a cover, follows up and reopens. Invites and disables residents |
 | Admin | What a planner does | What a planner does, and gives roles |
 
 ## Other rules that a user would notice
@@ -84,6 +101,14 @@ There are none.
 - Taking back a recent win that you don't endorse changes nothing, and isn't refused.
 - The front page lists the recent wins, newest first, and has no list if there are none. My private
   note lists those that I endorse, and its shares allow for them.
+- A duplicate's page shows "Covered by", with the cover's linked title, details and total. Its
+  supporters also see "Move my endorsement", with no deadline. Where the move would be refused, the
+  button is disabled and says why.
+- Being picked doesn't stop a cover's author from rewording or deleting it. Deleting it, or reopening
+  the duplicate, takes away the link and the button. Whoever has moved stays moved.
+- A move changes nothing, and isn't refused, if you don't endorse the duplicate or its link has gone.
+- A move is refused once if the cover's words changed after your screen showed them, or if it's now a
+  different suggestion, even one with the same words.
 - Reopening a suggestion doesn't change its age.
 - If a suggestion changed after your screen showed it, your endorsement, reply or decision is
   refused once, so that you can read it again. For a planner, a colleague's reply counts as a change.
