@@ -54,6 +54,14 @@ pub fn visible_suggestion(db: State, user: User?, id: Str) -> Suggestion {
   fail calls.not_found("That suggestion isn't on the board.")
 }
 
+// Returns the suggestion that covers a duplicate, with its id. As above, one that was removed gets
+// the same answer as one that was deleted.
+pub fn visible_cover(db: State, user: User?, duplicate: Suggestion) -> (Text, Suggestion)? {
+  id = try duplicate.covered_by
+  cover = try db.suggestions.get(id)
+  if may_read(user, cover) { (id, cover) } else { none }
+}
+
 // Otherwise everyone would take back a win, and it would cost them nothing.
 pub fn check_may_take_back(db: State, user: User, id: Str) {
   if db.wins.is_recent(id) and db.endorsements.is_choice_of(user, id) {

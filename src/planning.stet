@@ -22,6 +22,7 @@ export mutation reply(
   record(edit db, edit tx, seen.value.id, message, new_status: none)
 }
 
+// `covered_by` is the id of the suggestion that covers a duplicate, if the planner picks one.
 export mutation retire(
   user: User,
   edit db: State,
@@ -29,6 +30,7 @@ export mutation retire(
   seen: Seen<Subject>,
   reason: Reason,
   message: Message,
+  covered_by: Text? = none,
 ) {
   claim if succeeds and not old db.wins.has(seen.value.id) {
     db.wins.has(seen.value.id)
@@ -36,7 +38,21 @@ export mutation retire(
   }
 
   saved = as_seen(db, user, seen, :retire)
-  decide(edit db, edit tx, seen.value.id, saved, :retired(reason), message)
+  if covered_by is some(cover_id) {
+    is_open = db.suggestions.get(cover_id)?.status == :open
+    if picking_refusal(reason, is_itself: cover_id == seen.value.id, is_open) is some(why) {
+      fail calls.invalid(why, field: "covered_by")
+    }
+  }
+
+  decide(edit db, edit tx, seen.value.id, saved, :retired(reason), message, covered_by)
+}
+
+table picking_refusal(reason: Reason, is_itself: Bool, is_open: Bool) -> Text? {
+  :duplicate | true | _     => "A suggestion can't cover itself."
+  :duplicate | _    | false => "That suggestion is no longer open. Pick another, or none."
+  :duplicate | _    | _     => none
+  _          | _    | _     => "Only a duplicate can be covered by another suggestion."
 }
 
 // Says what became of a suggestion that was going ahead.
@@ -78,6 +94,7 @@ fn decide(
   saved: Suggestion,
   status: Status,
   message: Message,
+  covered_by: Text? = none,
 ) {
   if not status.is_agreed() {
     db.wins.end(id)
@@ -85,7 +102,7 @@ fn decide(
     db.wins.add(id)
   }
 
-  db.suggestions.put(id, Suggestion { ..saved, status })
+  db.suggestions.put(id, Suggestion { ..saved, status, covered_by })
   record(edit db, edit tx, id, message, new_status: status)
 }
 

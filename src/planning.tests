@@ -27,6 +27,10 @@ pub fn retire_as(planner: TestClient, id: Str, reason: Reason) {
   planner.send(Server.planning.retire(seen_by(planner, id), reason, "Here's why."))
 }
 
+pub fn cover_as(planner: TestClient, id: Str, cover_id: Str, reason: Reason = :duplicate) {
+  planner.send(Server.planning.retire(seen_by(planner, id), reason, "Here's why.", cover_id))
+}
+
 pub fn follow_up_as(planner: TestClient, id: Str, outcome: Outcome) {
   planner.send(Server.planning.follow_up(seen_by(planner, id), outcome, "Here's the news."))
 }

@@ -107,6 +107,21 @@ fn replies_are_truthful(before: State, after: State, tx: Tx) -> Bool {
   })
 }
 
+// A cover comes and goes only with a change of status, which only a planner can make.
+fn covers_only_duplicates(before: State, after: State) -> Bool {
+  after.suggestions.all_changes(before.suggestions, (id, old_row, new_row) => {
+    saved = new_row else return true
+    if saved.status == (old_row?.status else :open) {
+      return saved.covered_by == old_row?.covered_by
+    }
+
+    cover_id = saved.covered_by else return true
+    saved.status is :retired(:duplicate)
+      and cover_id != id
+      and after.suggestions.get(cover_id)?.status == :open
+  })
+}
+
 // ## Wins
 
 fn is_agreed(db: State, id: Str) -> Bool { db.suggestions.get(id)?.status.is_agreed() else false }

@@ -16,7 +16,15 @@ import ./wording { Message, Wording }
 pub type UserName = Text
   where not it.is_blank() and it.char_count() <= 100, "Enter a name of up to 100 characters."
 
-pub data Suggestion { wording: Wording, author_id: Text, posted_at: Moment, status: Status = :open }
+pub data Suggestion {
+  wording: Wording,
+  author_id: Text,
+  posted_at: Moment,
+  status: Status = :open,
+
+  // The id of a duplicate's cover, if a planner picked one. Its author may have deleted it since.
+  covered_by: Text? = none,
+}
 
 pub data SuggestionIndexes { author: store.Index<(Text, Moment)>, is_open: store.Index<Bool> }
 
@@ -128,6 +136,12 @@ pub State is saved_state.Stored {
       replies_are_truthful(before, after, tx),
     )
     proved require kept_truth
+
+    kept_covers = tx.keeps_rule(
+      "a cover is another open suggestion, and is picked only as a duplicate is retired",
+      covers_only_duplicates(before, after),
+    )
+    proved require kept_covers
 
     kept_wins = tx.keeps_rule(
       "only a place that's agreed to becomes a win, and it's the newest",

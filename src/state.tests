@@ -1,5 +1,6 @@
 // These tests break each rule in `State.rules` on purpose. The mutations never do, so nothing else
 // would notice if a rule were weakened or removed.
+import ../share/status { Reason }
 import ./endorsements { erase, forge }
 
 const yesterday = Moment.epoch()
@@ -144,6 +145,43 @@ test "a reply records only what happened, and when" {
 
   misdated = Reply { ..pats_reply(), sent_at: today + 1ms }
   expect not is_allowed("pat", Role.planner.rank(), db => db.replies.put(("1", "1"), misdated))
+}
+
+// Returns whether Pat may leave a suggestion with this cover, along with any decision. Before that,
+// "duplicate" is covered by "answered".
+fn may_cover(id: Str, status: Status?, covered_by: Text?) -> Bool {
+  var before = State {}
+  for open_id in ["1", "answered"] { before.suggestions.insert(open_id, benches(yesterday)) }
+  before.suggestions.insert("duplicate", Suggestion {
+    ..benches(yesterday),
+    status: :retired(:duplicate),
+    covered_by: "answered",
+  })
+
+  is_allowed_from(before, "pat", Role.planner.rank(), db => {
+    if status is some(decided) {
+      set_status(edit db, id, decided)
+      db.replies.put((id, "2"), pats_reply(new_status: decided))
+    }
+
+    _ = db.suggestions.update(id, row => row.covered_by = covered_by)
+  })
+}
+
+test "a cover is another open suggestion, and is picked only as a duplicate is retired" {
+  for reason in Reason.all {
+    expect may_cover("1", :retired(reason), none)
+    expect may_cover("1", :retired(reason), "answered") == (reason is :duplicate)
+  }
+
+  for id in ["1", "duplicate", "made-up"] { expect not may_cover("1", :retired(:duplicate), id) }
+
+  expect not may_cover("1", none, "answered")
+  expect not may_cover("duplicate", none, "1") and not may_cover("duplicate", none, none)
+  expect may_cover("duplicate", :open, none) and not may_cover("duplicate", :open, "answered")
+  expect not is_allowed("ann", db => {
+    db.suggestions.put(new_id, Suggestion { ..benches(), covered_by: "1" })
+  })
 }
 
 // ## Wins
