@@ -1,6 +1,7 @@
 // Covering a duplicate with another suggestion, and moving an endorsement across.
 import calls { Seen }
-import server/scenarios { TestClient, anonymous, kill, start }
+import test_tabs { BrowserTab, css }
+import server/scenarios { TestClient, anonymous, kill, start, wait }
 import ../share/status { Reason }
 import ./account { joined }
 import ./endorsing { endorse_all }
@@ -9,6 +10,7 @@ import ./people { invited }
 import ./planning { cover_as, reopen_as, retire_as }
 import ./suggestions { card, posted }
 import ./wins { Board, order }
+import ./wording { Wording }
 
 with scenarios
 
@@ -111,5 +113,99 @@ test "a cover that's been removed is shown only to planners and its author, unti
 
     reopen_as(baths.board.planner, baths.id("Lido"))
     expect baths.link() == "Lido"
+  })
+}
+
+// ## Picking through the page
+
+fn Baths.open_swim(self, person: TestClient) -> BrowserTab {
+  person.open_tab("/suggestions/{@id("Swim")}")
+}
+
+// Returns a planner's tab, with all but the pick filled in.
+fn Baths.retiring_swim(self) -> BrowserTab {
+  office = @open_swim(@board.planner)
+  office.click("Retire…")
+  office.click("Duplicate")
+  office.type("Explanation", "It's the same idea.")
+  office
+}
+
+fn pick(office: BrowserTab, title: Str) {
+  office.type("Covered by", title)
+  office.click(css("[role=option]"))
+}
+
+test "a planner finds a cover, and everyone sees its linked title, details and total"
+    with test_tabs {
+  play(() => {
+    baths = Baths()
+    lido = baths.ann.send(Server.suggestions.post(Wording {
+      title: "Lido",
+      details: "Heated.",
+      district: "Weir",
+    }))
+
+    endorse_all(baths.park_supporter, [lido])
+    retire_as(baths.board.planner, baths.id("Bus"), :declined)
+    office = baths.retiring_swim()
+    office.press_in("Covered by", "down")
+    expect office.texts(css("[role=option]"))
+      == ["Park (Citywide, by author0)", "Pool (Citywide, by author0)", "Lido (Weir, by ann)"]
+    pick(office, "lido")
+    office.click("Retire it")
+
+    for tab in [office, baths.open_swim(anonymous()), baths.open_swim(baths.bo)] {
+      expect tab.texts(css(".cover :is(.eyebrow, h2, .details, .supporters)"))
+        == ["Covered by", "Lido", "Heated.", "1 supporter"]
+      tab.click("Lido")
+      expect tab.address() == "/suggestions/{lido}" and not tab.is_visible("Covered by")
+    }
+  })
+}
+
+test "the page sends no pick if it's left blank, or the reason is changed" with test_tabs {
+  reason = each(Reason.duplicate, Reason.declined)
+  play(() => {
+    baths = Baths()
+    office = baths.retiring_swim()
+    if reason is :declined {
+      pick(office, "Pool")
+      office.click("Not going ahead")
+      expect not office.is_visible("Covered by")
+    }
+
+    office.click("Retire it")
+    expect card(baths.id("Swim")).status == :retired(reason)
+    expect not baths.open_swim(baths.ann).is_visible("Covered by")
+  })
+}
+
+test "a planner is told if a colleague has just retired their pick" with test_tabs {
+  play(() => {
+    baths = Baths()
+    office = baths.retiring_swim()
+    pick(office, "Bus")
+    retire_as(invited("pat", :planner).0, baths.id("Bus"), :declined)
+    wait(each(0s, 5s))
+    office.click("Retire it")
+    expect office.has_text(css("dialog"), "no longer open")
+    expect card(baths.id("Swim")).status == :open and card(baths.id("Swim")).reply_count == 0
+  })
+}
+
+test "of two suggestions with the same words, the one that's clicked is picked" with test_tabs {
+  chosen = each(0, 1)
+  play(() => {
+    baths = Baths()
+    twins = [posted(baths.ann, "Lido"), posted(baths.ann, "Lido")]
+    office = baths.retiring_swim()
+    office.type("Covered by", "Lido")
+    office.click(
+      css(if chosen == 0 { "[role=option]:first-child" } else { "[role=option]:last-child" })
+    )
+    wait(5s)
+    office.click("Retire it")
+    expect anonymous().send(Server.suggestions.detail(baths.id("Swim"))).cover?.id == twins[chosen]
   })
 }

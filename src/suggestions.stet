@@ -69,7 +69,8 @@ export query detail(user: User?, db: State, id: Text) -> Detail by anyone {
   saved = access.visible_suggestion(db, user, id)
   Detail {
     card: Card(db, id, saved),
-    cover: access.visible_cover(db, user, saved).map(((cover_id, cover)) => Card(db, cover_id, cover)),
+    cover: access.visible_cover(db, user, saved)
+      .map(((cover_id, cover)) => Card(db, cover_id, cover)),
     author: access.byline(db, user, saved),
     replies: replies_to(db, id),
     allowed: access.allowed_actions(db, user, id, saved),

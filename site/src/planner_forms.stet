@@ -1,7 +1,10 @@
 // A planner's forms for replying to a suggestion, retiring it, following it up and reopening it.
 import calls { Seen }
+import text_search
+import widgets/combobox
 import ../../share/status { Outcome, Reason }
 import ../../src/access { Action }
+import ../../src/desk
 import ../../src/planning { Subject }
 import ../../src/ranking
 import ./form_dialog { FormDialog }
@@ -44,6 +47,8 @@ pub view DecisionButton(subject: Subject, allowed: [Action]) {
 }
 
 view RetireDialog(seen: Seen<Subject>, on.close) {
+  var is_duplicate = false
+
   <FormDialog label="Retire this suggestion" form_id="retire" on.close={on.close()}>
     <h2>"Retire “{seen.value.wording.title}”"</h2>
     <form
@@ -53,12 +58,39 @@ view RetireDialog(seen: Seen<Subject>, on.close) {
         on.close()
       }
     >
-      <ReasonField question="Why is it leaving the count?" reasons={Reason.all}/>
+      <ReasonField
+        question="Why is it leaving the count?"
+        reasons={Reason.all}
+        on.choose={@is_duplicate = value is :duplicate}
+      />
+      if @is_duplicate { <CoverField duplicate_id={seen.value.id}/> }
       <WinNotice id={seen.value.id}/>
       <MessageField label="Explanation"/>
       <Buttons verb="Retire" on.cancel={on.close()}/>
     </form>
   </FormDialog>
+}
+
+// Versions of one idea often share a title, so each option says more than that.
+view CoverField(duplicate_id: Str) {
+  var search = ""
+  live open = Server.desk.open_suggestions()
+  live others = @open?.filter(row => row.id != duplicate_id).map(row => combobox.Option {
+    value: row.id,
+    label: "{row.title} ({row.district}, by {row.author})",
+  })
+
+  <div class="stack" style.gap="0.375rem">
+    <label for="cover">"Covered by"</label>
+    <combobox.SearchableSelect
+      id="cover"
+      name="covered_by"
+      placeholder="Search the open suggestions, or leave blank"
+      options={@others?.filter(option => text_search.contains(option.label, @search))}
+      on.search={@search = value}
+    />
+    <small class="muted">"This moves no endorsements. Each supporter can move their own."</small>
+  </div>
 }
 
 // It may gain a place just before the planner presses, so they're given the rule either way.
@@ -121,12 +153,19 @@ view ReopenDialog(seen: Seen<Subject>, on.close) {
   </FormDialog>
 }
 
-view ReasonField(question: Str, reasons: [Reason]) {
+view ReasonField(question: Str, reasons: [Reason], on.choose: Reason) {
   <fieldset>
     <legend>{question}</legend>
     for reason in reasons {
       <label>
-        <input type="radio" name="reason" value={reason.name} aria-label={reason.label} required/>
+        <input
+          type="radio"
+          name="reason"
+          value={reason.name}
+          aria-label={reason.label}
+          required
+          on.change={on.choose(reason)}
+        />
         <span>
           <strong>"{reason.label}."</strong> " " <span class="muted">{reason.meaning}</span>
         </span>

@@ -7,6 +7,7 @@ import ../../src/ranking
 import ../../src/suggestions { SignedReply }
 import ./author_tools { AuthorTools }
 import ./card_parts { EndorseButton, Facts, StatusBadge }
+import ./covered_by { CoveredBy }
 import ./layout { Shell }
 import ./planner_forms { DecisionButton, ReplyForm }
 
@@ -33,6 +34,7 @@ view SuggestionScreen(id: Text) at "/suggestions/{id}" in Shell {
         </Facts>
         if not @card.wording.details.is_blank() { <p class="details">{@card.wording.details}</p> }
         <EndorseButton card={@card}/>
+        if @detail.cover is some(cover) { <CoveredBy cover={cover}/> }
 
         <h2 class="replies-heading">"From the planning office"</h2>
         if @detail.replies.is_empty() { <p class="muted">"No planner has replied yet."</p> }
