@@ -69,6 +69,20 @@ pub fn check_may_take_back(db: State, user: User, id: Str) {
   }
 }
 
+// Returns the cover that `user` may move their endorsement of this suggestion to, or none if they
+// have nothing to move or nowhere to move it. A move is refused wherever either half of it would
+// be.
+pub fn destination(db: State, user: User, id: Str) -> (Text, Suggestion)? {
+  if not db.endorsements.is_choice_of(user, id) { return none }
+  (cover_id, cover) = try visible_cover(db, user, try db.suggestions.get(id))
+  check_may_take_back(db, user, id)
+  if not db.endorsements.is_choice_of(user, cover_id) {
+    _ = suggestion(db, user, cover_id, :endorse)
+  }
+
+  (cover_id, cover)
+}
+
 // To revise a suggestion is to reword it or delete it.
 pub type Action = endorse | revise | reply | retire | follow_up | reopen
 

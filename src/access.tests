@@ -4,10 +4,10 @@ import server/scenarios { anonymous }
 import server/two_worlds
 import ../share/status { Outcome, Reason }
 import ./account { joined, signed_in }
-import ./endorsing { endorse_all, endorsement_of }
+import ./endorsing { endorse_all, endorsement_of, move_between }
 import ./main { play }
 import ./people { invited }
-import ./planning { follow_up_as, reopen_as, reply_as, retire_as }
+import ./planning { cover_as, follow_up_as, reopen_as, reply_as, retire_as }
 import ./suggestions { posted }
 import ./wording { Wording }
 
@@ -15,7 +15,7 @@ import ./wording { Wording }
 // each export by itself. What the board is meant to share is listed here.
 test "each route keeps users apart" with scenarios {
   set_time_limit(5m)
-  access_test.run(play, set_up_users, [
+  access_test.run(play, name => set_up_users(name), [
     :shared("/_calls/account/join"),
     :shared("/_calls/browsing/*"),
     :shared("/_calls/districts/all"),
@@ -81,7 +81,7 @@ test "other residents can't tell who posted a suggestion" with scenarios {
 
 test "no generated request breaks a rule or panics" (seed: request_search.Seed) with scenarios {
   set_time_limit(10m)
-  request_search.run(play, seed, set_up_users)
+  request_search.run(play, seed, name => set_up_users(name, has_moved: true))
 }
 
 // List what a lower role may use after `except`, so that a route that's added later is refused too.
@@ -92,7 +92,7 @@ const only_for_admins = """
 
 // This is called for each of two users, on one server. If the test can't make an export work, it
 // prints a line to add here, and a release waits for that.
-fn set_up_users(name: Str) -> Customer {
+fn set_up_users(name: Str, has_moved: Bool = false) -> Customer {
   (user, signed_out, admin) = (joined(name), joined("old-{name}"), signed_in("admin"))
   expect signed_out.post("/_calls/sign_out", "").status() == 204
   ((clerk, _), (leaver, leaver_id)) =
@@ -105,6 +105,13 @@ fn set_up_users(name: Str) -> Customer {
     follow_up_as(clerk, benches, outcome)
     reopen_as(clerk, benches)
   }
+
+  seats = posted(user, "Seats")
+  endorse_all(user, [seats])
+  cover_as(clerk, seats, benches)
+
+  // The search needs a move to copy, but the access test only gets one to work by itself.
+  if has_moved { expect user.send(move_between(seats, benches)) }
 
   Customer {
     people: [user],

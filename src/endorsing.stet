@@ -1,4 +1,4 @@
-// Giving an endorsement, and taking it back. Repeating either changes nothing.
+// Giving an endorsement, taking it back and moving it. Repeating any of those changes nothing.
 // `choice` is the suggestion's id.
 import calls { Seen }
 import server/backend { User }
@@ -32,6 +32,23 @@ export mutation take_back(user: User, edit db: State, choice: Text) {
 
   access.check_may_take_back(db, user, choice)
   db.endorsements.take_back(user, choice)
+}
+
+// It has the id too, since a planner may swap one cover for another that has the same words.
+pub data Cover { id: Text, wording: Wording }
+
+// Moves the user's endorsement from a duplicate to its cover, and returns whether there was one to
+// move. `seen` is the cover that was on their screen.
+export mutation move(user: User, edit db: State, choice: Text, seen: Seen<Cover>) -> Bool {
+  claim never uses Log
+
+  (id, cover) = access.destination(db, user, choice) else return false
+  seen.check_unchanged(Cover { id, wording: cover.wording })
+
+  // Giving it again would break `State.rules` if the cover has been retired since.
+  if not db.endorsements.is_choice_of(user, id) { db.endorsements.give(user, id) }
+  db.endorsements.take_back(user, choice)
+  true
 }
 
 // The user's endorsement of `choice` ends up as they asked, and every other is left as it was.

@@ -17,6 +17,11 @@ pub fn endorsement_of(id: Str) -> calls.ExportCall<()> {
   Server.endorsing.endorse(id, Seen.of(card(id).wording))
 }
 
+// The same, for moving from a duplicate to its cover.
+pub fn move_between(id: Str, cover_id: Str) -> calls.ExportCall<Bool> {
+  Server.endorsing.move(id, Seen.of(Cover { id: cover_id, wording: card(cover_id).wording }))
+}
+
 test "endorsing twice counts once, and lasts through a crash" {
   play(() => {
     ann = joined("ann")
