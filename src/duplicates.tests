@@ -2,7 +2,7 @@
 import calls { Seen }
 import tasks
 import test_tabs { BrowserTab, css }
-import server/scenarios { TestClient, anonymous, kill, move_clock, start, wait }
+import server/scenarios { TestClient, anonymous, becomes_true, kill, move_clock, start, wait }
 import ../share/status { Reason }
 import ./account { joined, signed_in }
 import ./endorsing { endorse_all, move_between }
@@ -392,5 +392,126 @@ test "of two suggestions with the same words, the one that's clicked is picked" 
     wait(5s)
     office.click("Retire it")
     expect anonymous().send(Server.suggestions.detail(baths.id("Swim"))).cover?.id == twins[chosen]
+  })
+}
+
+// ## Moving through the page
+
+const button = "Move my endorsement"
+
+fn shown_cover(tab: BrowserTab) -> List<Text> { tab.texts(css(".cover :is(h2, .supporters)")) }
+
+test "one press moves an endorsement, and leaves the link with no button" with test_tabs {
+  (is_endorsed, is_reply_lost) = (each(false, true), each(false, true))
+  play(() => {
+    baths = Baths()
+    if is_endorsed { endorse_all(baths.ann, [baths.id("Pool")]) }
+    tab = baths.open_swim(baths.ann)
+    baths.cover_swim_with("Pool")
+    wait(5s)
+    expect tab.has_text(css(".cover"), "You already endorse it") == is_endorsed
+
+    if is_reply_lost { tab.set_network(:lost_reply(1)) }
+    tab.click(button)
+    expect becomes_true(45s, () => tab.is_visible("Your endorsement has moved."))
+    expect shown_cover(tab) == ["Pool", "3 supporters"]
+    expect not tab.is_visible(button) and not tab.is_visible("Endorse Swim")
+    expect baths.totals("Swim Pool") == [1, 3]
+  })
+}
+
+test "only the duplicate's supporters see the button" with test_tabs {
+  play(() => {
+    baths = Baths()
+    baths.cover_swim_with("Pool")
+    for person in [anonymous(), copy baths.board.planner, copy baths.park_supporter] {
+      tab = baths.open_swim(person)
+      expect shown_cover(tab) == ["Pool", "2 supporters"] and not tab.is_visible(button)
+    }
+  })
+}
+
+test "a rewording stops a move just once, whether or not the page has had it" with test_tabs {
+  delay = each(0s, 5s)
+  play(() => {
+    var baths = Baths()
+    cy = baths.post_lido()
+    baths.cover_swim_with("Lido")
+    tab = baths.open_swim(baths.ann)
+    _ = cy.send(rewording(baths.id("Lido"), "Heated lido"))
+    wait(delay)
+
+    tab.click(button)
+    expect tab.has_text(css("body"), "changed since") and baths.totals("Swim Lido") == [2, 0]
+    wait(2s)
+    expect shown_cover(tab) == ["Heated lido", "0 supporters"]
+    tab.click(button)
+    expect baths.totals("Swim Lido") == [1, 1]
+  })
+}
+
+test "a new cover stops a move just once, and someone else's move doesn't" with test_tabs {
+  delay = each(0s, 5s)
+  play(() => {
+    baths = Baths()
+    baths.cover_swim_with("Pool")
+    tab = baths.open_swim(baths.bo)
+    reopen_as(baths.board.planner, baths.id("Swim"))
+    wait(delay)
+    baths.cover_swim_with("Bus")
+    wait(delay)
+
+    tab.click(button)
+    expect tab.has_text(css("body"), "changed since") and baths.totals("Swim Bus") == [2, 7]
+    expect baths.ann.send(baths.move_to("Bus"))
+    wait(5s)
+    tab.click(button)
+    expect baths.totals("Swim Bus") == [0, 9]
+  })
+}
+
+test "the link and the button go with a reopening or a deletion, and a late press says so"
+    with test_tabs {
+  (is_deleted, is_pressed) = (each(false, true), each(false, true))
+  play(() => {
+    var baths = Baths()
+    cy = baths.post_lido()
+    baths.cover_swim_with("Lido")
+    (tab, lido) = (baths.open_swim(baths.ann), baths.id("Lido"))
+    if is_pressed {
+      tab.set_network(:late_request(1s))
+      tab.click(button)
+    }
+
+    if is_deleted {
+      cy.send(Server.suggestions.delete(lido, Seen.of(card(lido).wording)))
+    } else {
+      reopen_as(baths.board.planner, baths.id("Swim"))
+    }
+
+    wait(3s)
+    expect tab.has_text(css("body"), "Nothing was moved") == is_pressed
+    expect not tab.is_visible("Covered by") and not tab.is_visible(button)
+    expect baths.totals("Swim") == [2] and baths.choices_of(baths.ann) == "Swim"
+  })
+}
+
+test "the button is disabled just where the move would be refused, and says why" with test_tabs {
+  is_retired = each(false, true)
+  play(() => {
+    baths = Baths()
+    endorse_all(baths.bo, [baths.id("Pool")])
+    baths.cover_swim_with("Pool")
+    if is_retired {
+      baths.board.agree_to("Pool")
+    } else {
+      for name in ["ann", "bo"] { baths.promote(name) }
+    }
+
+    tab = baths.open_swim(signed_in("ann"))
+    expect tab.is_disabled(button)
+    expect tab.has_text(css(".cover"), if is_retired { "retired too" } else { "Only residents" })
+    baths.open_swim(signed_in("bo")).click(button)
+    expect baths.totals("Swim Pool") == [1, 3]
   })
 }

@@ -39,7 +39,7 @@ pub data Cover { id: Text, wording: Wording }
 
 // Moves the user's endorsement from a duplicate to its cover, and returns whether there was one to
 // move. `seen` is the cover that was on their screen.
-export mutation move(user: User, edit db: State, choice: Text, seen: Seen<Cover>) -> Bool {
+export mutation move(user: User, edit db: State, choice: Text, seen: Seen<Cover?>) -> Bool {
   claim never uses Log
 
   (id, cover) = access.destination(db, user, choice) else return false

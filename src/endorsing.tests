@@ -19,7 +19,7 @@ pub fn endorsement_of(id: Str) -> calls.ExportCall<()> {
 
 // The same, for moving from a duplicate to its cover.
 pub fn move_between(id: Str, cover_id: Str) -> calls.ExportCall<Bool> {
-  Server.endorsing.move(id, Seen.of(Cover { id: cover_id, wording: card(cover_id).wording }))
+  Server.endorsing.move(id, Seen.of(some(Cover { id: cover_id, wording: card(cover_id).wording })))
 }
 
 test "endorsing twice counts once, and lasts through a crash" {

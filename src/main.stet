@@ -25,7 +25,13 @@ import ./state { database }
 // give away what someone endorses. So all that gets beyond the count is the order of the places.
 claim never uses Endorsements.nameless_ballots except [ranking.placed_ids]
 claim never uses Endorsements.choices_of except [endorsing.mine, browsing.shelved]
-claim never uses Endorsements.is_choice_of except [access.check_may_take_back, access.destination, endorsing.move]
+
+claim never uses Endorsements.is_choice_of except [
+  access.check_may_take_back,
+  access.destination,
+  endorsing.move,
+]
+
 claim never uses Endorsements.changed_only_for except [state.endorses_as_self]
 claim never uses Endorsements.all_newly_endorsed except [state.endorses_only_open]
 claim never uses Endorsements.all_taken_back except [state.takes_back_no_recent_win]

@@ -73,6 +73,9 @@ view Questions() {
       <p>
         "A planner says why, it leaves the count, and the front page is filled again. Unless it's a recent win, it no longer reduces its supporters' weight."
       </p>
+      <p>
+        "If it's a duplicate, the planner may pick the suggestion that covers it. That moves nobody's endorsement, but you can move yours from the duplicate's page, with no deadline."
+      </p>
     </details>
   </div>
 }

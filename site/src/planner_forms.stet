@@ -85,6 +85,7 @@ view CoverField(duplicate_id: Str) {
     <combobox.SearchableSelect
       id="cover"
       name="covered_by"
+      style.width="100%"
       placeholder="Search the open suggestions, or leave blank"
       options={@others?.filter(option => text_search.contains(option.label, @search))}
       on.search={@search = value}

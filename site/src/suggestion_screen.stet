@@ -34,7 +34,7 @@ view SuggestionScreen(id: Text) at "/suggestions/{id}" in Shell {
         </Facts>
         if not @card.wording.details.is_blank() { <p class="details">{@card.wording.details}</p> }
         <EndorseButton card={@card}/>
-        if @detail.cover is some(cover) { <CoveredBy cover={cover}/> }
+        <CoveredBy duplicate_id={id} cover={@detail.cover}/>
 
         <h2 class="replies-heading">"From the planning office"</h2>
         if @detail.replies.is_empty() { <p class="muted">"No planner has replied yet."</p> }
