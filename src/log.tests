@@ -1,14 +1,36 @@
 // What the server's log says, and what it mustn't.
-import test_tabs
+import test_tabs { BrowserTab }
 import server/scenarios { checkpoint, kill, send_sigterm, set_disk_fault, start, wait }
 import ./account { joined, signed_in }
-import ./endorsing { endorse_all }
+import ./endorsing { endorse_all, move_between }
 import ./main { play }
 import ./people { id_of, invited }
-import ./suggestions { card, posted }
+import ./planning { cover_as, reopen_as, retire_as }
+import ./suggestions { card, posted, rewording }
 import ./wins { Board }
 
 type Trouble = nothing | lost_request | lost_reply | repeat | slow_disk | crash | restart
+
+fn Trouble.click(self, tab: BrowserTab, button: Str) {
+  match self {
+    :lost_request => tab.set_network(:lost_request(1))
+    :lost_reply => tab.set_network(:lost_reply(1))
+    :repeat => tab.set_network(:repeat(5s))
+    :slow_disk => set_disk_fault(:slow(3s))
+    :nothing | :crash | :restart => {}
+  }
+
+  tab.click(button)
+  if self is :crash | :restart {
+    if self is :crash { kill() } else { send_sigterm() }
+    wait(10s)
+    start([])
+  }
+
+  wait(1m)
+  tab.set_network(:ok)
+  set_disk_fault(:ok)
+}
 
 test "no way of giving or taking back an endorsement puts its owner in the log" (
   troubles: [Trouble; 3],
@@ -24,24 +46,7 @@ test "no way of giving or taking back an endorsement puts its owner in the log" 
     expect before_joining.was_logged(ann_id)
     since = checkpoint()
     for presses, trouble in troubles {
-      match trouble {
-        :lost_request => tab.set_network(:lost_request(1))
-        :lost_reply => tab.set_network(:lost_reply(1))
-        :repeat => tab.set_network(:repeat(5s))
-        :slow_disk => set_disk_fault(:slow(3s))
-        :nothing | :crash | :restart => {}
-      }
-
-      tab.click("Endorse Park")
-      if trouble is :crash | :restart {
-        if trouble is :crash { kill() } else { send_sigterm() }
-        wait(10s)
-        start([])
-      }
-
-      wait(1m)
-      tab.set_network(:ok)
-      set_disk_fault(:ok)
+      trouble.click(tab, "Endorse Park")
       expect card(park).supporters == (presses + 1) % 2
     }
 
@@ -62,6 +67,31 @@ test "trying to take back a recent win doesn't put its supporter in the log" wit
     expect ann.send(Server.endorsing.take_back(board.ids["Park"])) fails e
       and e.message.contains("recent win")
     wait(1m)
+    expect since.log_lines().first_where(it => it.contains(ann_id) or it.contains("annabel"))
+      == none
+  })
+}
+
+// Here too, only a supporter is refused.
+test "no move puts its owner in the log, whether it's refused or meets any trouble"
+    with scenarios, test_tabs {
+  trouble = each(Trouble.all)
+  play(() => {
+    (bo, planner, (ann, ann_id)) = (joined("bo"), signed_in("admin"), invited("annabel"))
+    (swim, pool) = (posted(bo, "Swim"), posted(bo, "Pool"))
+    endorse_all(ann, [swim])
+    cover_as(planner, swim, pool)
+    wait(1m)
+
+    (since, stale) = (checkpoint(), move_between(swim, pool))
+    _ = bo.send(rewording(pool, "A heated pool"))
+    expect ann.send(stale) fails e and e.message.contains("changed since")
+    retire_as(planner, pool, :declined)
+    expect ann.send(move_between(swim, pool)) fails e and e.message.contains("retired")
+    reopen_as(planner, pool)
+
+    trouble.click(ann.open_tab("/suggestions/{swim}"), "Move my endorsement")
+    expect card(swim).supporters == 0 and card(pool).supporters == 1
     expect since.log_lines().first_where(it => it.contains(ann_id) or it.contains("annabel"))
       == none
   })

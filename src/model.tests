@@ -6,9 +6,9 @@ import ../share/status { Outcome, Reason, Status }
 import ./account { joined, signed_in }
 import ./cards { Card }
 import ./endorsements { forge }
-import ./endorsing { endorse_all }
+import ./endorsing { Cover, endorse_all }
 import ./main { play }
-import ./planning { follow_up_as, reopen_as, retire_as }
+import ./planning { cover_as, follow_up_as, reopen_as, retire_as }
 import ./ranking { FrontPage }
 import ./state { State, Suggestion }
 import ./suggestions { posted }
@@ -19,9 +19,11 @@ import ./wording { District, Wording }
 pub data Idea {
   id: Text,
   district: District,
+  author: Int = 0,
   status: Status = :open,
   supporters: List<Int> = [],
   won_at: Int? = none,
+  covered_by: Text? = none,
 }
 
 const resident_count = 6
@@ -163,6 +165,8 @@ type Action =
   | delete
   | retire(Reason)
   | agree
+  | cover_with(Number)
+  | move
   | follow_up(Outcome)
   | reopen
   | crash
@@ -178,6 +182,11 @@ test "any history gives the count that the brief describes" (steps: Steps) with 
     var board = List<Idea>()
     for resident in 0..3 { act(edit board, residents, planner, resident, :post, 0) }
     for resident in 0..3 { act(edit board, residents, planner, resident, :endorse, 2) }
+
+    // There's also a duplicate that two of them endorse, which the first suggestion covers.
+    act(edit board, residents, planner, 0, :post, 0)
+    for resident in 0..2 { act(edit board, residents, planner, resident, :endorse, 3) }
+    act(edit board, residents, planner, 0, :cover_with(0), 3)
 
     for (resident, action, number) in steps {
       act(edit board, residents, planner, resident, action, number)
@@ -202,7 +211,11 @@ fn act(
   if action is :post or board.is_empty() {
     wait(5h)  // to stay within the daily limit
     label = district(board.size)
-    return board.push(Idea { id: posted(client, "An idea", label), district: label })
+    return board.push(Idea {
+      id: posted(client, "An idea", label),
+      district: label,
+      author: resident,
+    })
   }
 
   at = number % board.size
@@ -235,6 +248,18 @@ fn act(
       board[at].status = :retired(reason)
     }
     :agree => act(edit board, residents, planner, resident, :retire(:adopted), number)
+    :cover_with(other) => if idea.status is :open {
+      cover = copy board[other % board.size]
+      if cover.id != idea.id and cover.status is :open {
+        cover_as(planner, idea.id, cover.id)
+        board[at].status = :retired(:duplicate)
+        board[at].covered_by = cover.id
+      } else {
+        expect cover_as(planner, idea.id, cover.id) fails e and e.kind is :invalid
+      }
+    }
+    // Few would have a cover by chance, so they try to move from every suggestion.
+    :move => for from in 0..board.size { move(edit board, client, resident, from) }
     :follow_up(outcome) => if idea.status is :retired(:adopted) {
       follow_up_as(planner, idea.id, outcome)
       board[at].status = :retired(outcome)
@@ -244,11 +269,31 @@ fn act(
       reopen_as(planner, idea.id)
       board[at].status = :open
       board[at].won_at = none
+      board[at].covered_by = none
     }
     :crash => {
       kill()
       start([])
     }
     :post => {}
+  }
+}
+
+fn move(edit board: List<Idea>, client: TestClient, resident: Int, from: Int) {
+  found = board.find_where(idea => board[from].covered_by == idea.id)
+  to = found else 0
+  cover = copy board[to]
+  seen = Cover { id: cover.id, wording: Wording { title: "An idea", district: cover.district } }
+  reply = client.post_call(Server.endorsing.move(board[from].id, Seen.of(some(seen))))
+
+  is_hidden = cover.status is :retired(:removed) and cover.author != resident
+  if found is none or is_hidden or not board[from].supporters.has(resident) {
+    expect reply.status() == 200
+  } else if cover.status is :open or cover.supporters.has(resident) {
+    expect reply.status() == 200
+    board[from].supporters.retain(other => other != resident)
+    if not cover.supporters.has(resident) { board[to].supporters.push(resident) }
+  } else {
+    expect reply.status() == 403
   }
 }

@@ -7,11 +7,11 @@ import server/two_worlds
 import ../share/status { Reason }
 import ./account { joined, signed_in }
 import ./browsing { Filter, Order, Shelf }
-import ./endorsing { endorse_all, endorsement_of }
+import ./endorsing { endorse_all, endorsement_of, move_between }
 import ./main { play }
 import ./model { Idea, Sketch }
 import ./people { invited }
-import ./planning { follow_up_as, reopen_as, reply_as, retire_as }
+import ./planning { cover_as, follow_up_as, reopen_as, reply_as, retire_as }
 import ./ranking
 import ./suggestions { posted }
 import ./wins
@@ -25,6 +25,9 @@ data Fates {
   taken_back: Text,
   won: Text,
   won_and_ended: Text,
+  moved: Text,
+  moved_to: Text,
+  moved_to_own_choice: Text,
 }
 
 fn Fates.new(author: TestClient) -> Fates {
@@ -33,6 +36,9 @@ fn Fates.new(author: TestClient) -> Fates {
   Fates {
     won: posted(another, "A pool"),
     won_and_ended: posted(another, "A tram"),
+    moved: posted(another, "A market"),
+    moved_to: posted(another, "A market hall"),
+    moved_to_own_choice: posted(another, "Seats"),
     open: posted(author, "Benches"),
     reopened: posted(author, "Trees"),
     retired: posted(author, "Buses"),
@@ -42,7 +48,10 @@ fn Fates.new(author: TestClient) -> Fates {
 }
 
 fn Fates.uncounted(self) -> List<Text> { [@retired, @removed, @taken_back, @won_and_ended] }
-fn Fates.all(self) -> List<Text> { [@open, @reopened, @won] + @uncounted() }
+
+fn Fates.all(self) -> List<Text> {
+  [@open, @reopened, @won, @moved, @moved_to_own_choice] + @uncounted()
+}
 
 fn Fates.play_out(self, planner: TestClient, taking_back: [TestClient]) {
   reply_as(planner, @reopened)
@@ -55,7 +64,13 @@ fn Fates.play_out(self, planner: TestClient, taking_back: [TestClient]) {
     follow_up_as(planner, id, outcome)
   }
 
+  covers = [(@moved, @moved_to), (@moved_to_own_choice, @open)]
+  for (id, cover_id) in covers { cover_as(planner, id, cover_id) }
+
+  // A visitor reads the covers now, since their totals differ between one turn and the next.
+  moves = covers.map(((id, cover_id)) => move_between(id, cover_id))
   for resident in taking_back {
+    for move in moves { _ = resident.send(move) }
     resident.send(Server.endorsing.take_back(@taken_back))
     _ = resident.post_call(Server.endorsing.take_back(@won))
   }
@@ -129,6 +144,28 @@ test "an endorsement that's taken back leaves no trace" with scenarios {
     // Only Ann looks while the totals differ.
     _ = ann.send(Server.endorsing.mine())
     for id in ids { ann.send(Server.endorsing.take_back(id)) }
+  })
+}
+
+test "nobody can tell which of a duplicate's supporters moved, not even another of them"
+    with scenarios {
+  set_time_limit(10m)
+  two_worlds.run(play, worlds => {
+    (ann, fellow, bo) = (joined("ann"), joined("cy"), joined("bo"))
+    (author, admin) = (joined("di"), signed_in("admin"))
+    (swim, pool) = (posted(author, "Swim"), posted(author, "Pool"))
+    for resident in [copy ann, copy fellow, copy bo] { endorse_all(resident, [swim]) }
+    cover_as(admin, swim, pool)
+
+    moving = move_between(swim, pool)
+    _ = worlds.secretly_either(
+      owner: ann,
+      outsiders: [fellow, author, admin, anonymous()],
+      () => ann.post_call(moving),
+      () => bo.post_call(moving),
+    )
+
+    expect standings() == ["Pool 1"]
   })
 }
 
