@@ -1,7 +1,7 @@
 #!/usr/bin/env python3
 """Runs the built server with the longest suggestions that it accepts, kills it, and then compares
 its front page with one that's worked out in Python's exact fractions. It also reads the log, and
-opens data that was saved before there were wins."""
+opens data that was saved before there were wins or covers."""
 import http.client
 import json
 import os
@@ -115,10 +115,10 @@ def sign_in_admin():
     return cookie_of(call("account/sign_in", email=ADMIN, password=PASSWORD))
 
 
-def decide(route, admin, id, reason):
+def decide(route, admin, id, **decision):
     card = result("suggestions/detail", id=id)["card"]
     seen = {field: card[field] for field in ["id", "wording", "status", "reply_count"]}
-    result(f"planning/{route}", admin, seen=seen, reason=reason, message="🌳" * 2000)
+    result(f"planning/{route}", admin, seen=seen, message="🌳" * 2000, **decision)
 
 
 def sign_everyone_in():
@@ -161,9 +161,9 @@ def check_wins(ids, ballots, residents):
         admin = sign_in_admin()
         for _ in range(12):
             wins.insert(0, shown_places()[0][0])
-            decide("retire", admin, wins[0], "adopted")
+            decide("retire", admin, wins[0], reason="adopted")
             assert shown_places() == expected_places(ids, ballots, wins)
-        decide("follow_up", admin, wins[5], "done")
+        decide("follow_up", admin, wins[5], reason="done")
         return [person["id"] for person in result("people/list", admin)]
 
     def try_to_take_back():
@@ -178,23 +178,90 @@ def check_wins(ids, ballots, residents):
     assert not any(account in log for account in accounts), log
 
 
+def check_moves(ids, ballots, residents):
+    """Everyone tries to move. The duplicate is then reopened, with no supporters."""
+    duplicate, cover = ids[1], ids[5]
+    kinds = {(duplicate in ballot, cover in ballot) for ballot in ballots}
+    assert kinds >= {(True, True), (True, False), (False, False)}, kinds
+
+    def pick():
+        admin = sign_in_admin()
+        decide("retire", admin, duplicate, reason="duplicate", covered_by=cover)
+        return admin, [person["id"] for person in result("people/list", admin)]
+
+    def move():
+        seen = {"id": cover, "wording": LONGEST}
+        stale = seen | {"wording": LONGEST | {"title": "Older words"}}
+        for resident, ballot in zip(residents, ballots):
+            answer = json.load(call("endorsing/move", resident, choice=duplicate, seen=stale))
+            assert answer["code"] == "changed_elsewhere" if duplicate in ballot else answer is False
+            has_moved = result("endorsing/move", resident, choice=duplicate, seen=seen)
+            assert has_moved == (duplicate in ballot)
+            if has_moved:
+                ballot[:] = {*ballot, cover} - {duplicate}
+
+    def read_back():
+        shown = result("suggestions/detail", id=duplicate)["cover"]
+        assert shown["id"] == cover and shown["wording"] == LONGEST
+        for resident, ballot in zip(residents, ballots):
+            assert result("endorsing/mine", resident) == sorted(ballot)
+        decide("reopen", admin, duplicate)
+        assert shown_places() == expected_places(ids, ballots)
+
+    admin, accounts = with_server(pick)
+    with_server(move, stop=subprocess.Popen.terminate)
+    log = open("server.log").read()
+    assert not any(secret in log for secret in [*accounts, duplicate, cover]), log
+    with_server(read_back)
+
+
+def use_saved_data(name):
+    os.environ["DATA"] = name
+    with tarfile.open(os.path.join(os.path.dirname(__file__), f"data/{name}.tar.gz")) as saved:
+        saved.extractall(name)
+
+
+def retired_cards():
+    retired = {"shelf": "retired", "search": "", "district": "", "order": "newest", "page": 1}
+    return result("browsing/list", filter=retired)["cards"]
+
+
 def check_data_from_before_wins():
     """The last build without wins saved this, just after a planner agreed to Park. Five residents
     endorse Park and Bus, and three others Shelter."""
-    os.environ["DATA"] = "before_wins"
-    with tarfile.open(os.path.join(os.path.dirname(__file__), "data/before_wins.tar.gz")) as saved:
-        saved.extractall("before_wins")
+    use_saved_data("before_wins")
 
     def titles():
         return [it["card"]["wording"]["title"] for it in result("ranking/front_page")["places"]]
 
     def steps():
         assert shown_wins() == [] and titles() == ["Bus", "Shelter"]
-        retired = {"shelf": "retired", "search": "", "district": "", "order": "newest", "page": 1}
-        [park] = result("browsing/list", filter=retired)["cards"]
-        decide("follow_up", sign_in_admin(), park["id"], "done")
+        [park] = retired_cards()
+        decide("follow_up", sign_in_admin(), park["id"], reason="done")
         assert result("suggestions/detail", id=park["id"])["card"]["status"] == {"retired": "done"}
         assert shown_wins() == [] and titles() == ["Bus", "Shelter"]
+
+    with_server(steps)
+
+
+def check_data_from_before_covers():
+    """The last build without covers saved this. Pool is open, and Ann endorses Swim, a duplicate."""
+    use_saved_data("before_covers")
+
+    def steps():
+        [swim], [(pool, _)] = retired_cards(), shown_places()
+        assert swim["status"] == {"retired": "duplicate"} and swim["supporters"] == 1
+        assert result("suggestions/detail", id=swim["id"]).get("cover") is None
+
+        ann = cookie_of(call("account/sign_in", email="ann@example.com", password=PASSWORD))
+        seen = {"id": pool, "wording": {"title": "Pool", "details": "", "district": ""}}
+        assert not result("endorsing/move", ann, choice=swim["id"], seen=seen)
+
+        admin = sign_in_admin()
+        decide("reopen", admin, swim["id"])
+        decide("retire", admin, swim["id"], reason="duplicate", covered_by=pool)
+        assert result("endorsing/move", ann, choice=swim["id"], seen=seen)
+        assert shown_places() == [(pool, 1)]
 
     with_server(steps)
 
@@ -211,6 +278,8 @@ shown = [(place["card"]["id"], place["card"]["supporters"]) for place in places]
 assert shown == expected_places(ids, ballots), shown
 assert places[0]["card"]["wording"] == LONGEST
 check_log_names_only_the_office(ids[0])
+check_moves(ids, ballots, residents)
 check_wins(ids, ballots, residents)
 check_full_audit_is_refused()
 check_data_from_before_wins()
+check_data_from_before_covers()
