@@ -3,6 +3,7 @@
 import calls { Seen }
 import server/backend { User }
 import ./access
+import ./roles { Role }
 import ./state { State }
 import ./wording { Wording }
 
@@ -40,6 +41,15 @@ pub data Cover { id: Text, wording: Wording }
 // Moves the user's endorsement from a duplicate to its cover, and returns whether there was one to
 // move. `seen` is the cover that was on their screen.
 export mutation move(user: User, edit db: State, choice: Text, seen: Seen<Cover?>) -> Bool {
+  spec due = due_move(old db, user, choice)
+  claim fails == (due is some(to) and (seen.value != to or is_barred(old db, user, choice, to.id)))
+  claim if succeeds { result == (due is not none) }
+  claim if succeeds and due is some(to) {
+    moves_only(old db, db, user, from: choice, to: to.id)
+  } else {
+    identical(db, old db)
+  }
+
   claim never uses Log
 
   (id, cover) = access.destination(db, user, choice) else return false
@@ -66,5 +76,31 @@ spec fn sets_only(
       } else {
         before.endorsements.has(pair.0, pair.1)
       }
+  }
+}
+
+// The user endorses `choice`, and its cover is still there for them to read.
+spec fn due_move(db: State, user: User, choice: Text) -> Cover? {
+  if not db.endorsements.has(user.id, choice) { return none }
+  id = try db.suggestions.row(choice)?.covered_by
+  cover = try db.suggestions.row(id)
+  is_hidden = cover.status is :retired(:removed)
+    and user.role < Role.planner.rank()
+    and user.id != cover.author_id
+  if is_hidden { none } else { Cover { id, wording: cover.wording } }
+}
+
+// The move would take back a recent win, or give an endorsement that nobody could give by hand.
+spec fn is_barred(db: State, user: User, from: Text, to: Text) -> Bool {
+  may_give = user.role < Role.planner.rank() and db.suggestions.row(to)?.status == :open
+  db.wins.recent().has(from) or not (may_give or db.endorsements.has(user.id, to))
+}
+
+// The user ends up endorsing `to` and not `from`, and every other endorsement is left as it was.
+spec fn moves_only(before: State, after: State, user: User, from: Text, to: Text) -> Bool {
+  every pair: (Text, Text) {
+    after.endorsements.has(pair.0, pair.1)
+      == (pair != (user.id, from)
+        and (pair == (user.id, to) or before.endorsements.has(pair.0, pair.1)))
   }
 }

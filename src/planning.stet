@@ -37,6 +37,9 @@ export mutation retire(
       == (reason is :adopted | :done and ranking.placed_ids(old db).has(seen.value.id))
   }
 
+  claim if succeeds { db.suggestions.row(seen.value.id)?.covered_by == covered_by }
+  claim identical(db.endorsements, old db.endorsements)
+
   saved = as_seen(db, user, seen, :retire)
   if covered_by is some(cover_id) {
     is_open = db.suggestions.get(cover_id)?.status == :open

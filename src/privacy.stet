@@ -6,7 +6,7 @@ import server/backend { Staff, User }
 import ./access
 import ./desk
 import ./endorsements { Endorsements }
-import ./endorsing
+import ./endorsing { Cover }
 import ./ranking
 import ./state { State }
 import ./suggestions
@@ -78,6 +78,13 @@ pub fn reading_shows_only_the_total(
   claim result
 
   if others.total(id) != db.endorsements.total(id) { return proof_only(true) }
+
+  // A duplicate's page gives its cover's total too.
+  if db.suggestions.get(id)?.covered_by is some(cover_id)
+      and others.total(cover_id) != db.endorsements.total(cover_id) {
+    return proof_only(true)
+  }
+
   first = outcome(() => suggestions.detail(user, db, id))
   db.endorsements = others
   second = outcome(() => suggestions.detail(user, db, id))
@@ -129,5 +136,28 @@ pub fn endorsing_shows_nothing(
   first = outcome(() => endorsing.endorse(user, edit db, id, seen))
   db.endorsements = others
   second = outcome(() => endorsing.endorse(user, edit db, id, seen))
+  proof_only(identical(first, second))
+}
+
+// The answer depends only on the user's own endorsements.
+pub fn moving_shows_nothing(
+  edit db: State,
+  take others: Endorsements,
+  user: User,
+  id: Text,
+  seen: Seen<Cover?>,
+) -> ProofOnly<Bool> fails nothing {
+  proved require every own: Text {
+    others.has(user.id, own) == db.endorsements.has(user.id, own)
+  }
+
+  claim result
+
+  first_check = outcome(() => access.destination(db, user, id))
+  first = outcome(() => endorsing.move(user, edit db, id, seen))
+  db.endorsements = others
+  second_check = outcome(() => access.destination(db, user, id))
+  prove identical(first_check, second_check)
+  second = outcome(() => endorsing.move(user, edit db, id, seen))
   proof_only(identical(first, second))
 }
