@@ -11,15 +11,21 @@ A suggestion that holds a place when a planner retires it as "Going ahead" or "D
 The ten newest that still stand are the recent wins. They use no place, but each counts as a choice
 that's already placed for everyone who endorses it, so groups take turns as the office works down the
 page. **Endorsing can tie you to a win,** since you can't take your endorsement back while the win is
-recent. A win ends if it's reopened or changed to "Not going ahead". NOTES.md has the rest of the rules.
+recent. A win ends if it's reopened or changed to "Not going ahead".
+
+A planner who retires a suggestion as "Duplicate" may pick the open one that covers it. The duplicate's
+page then links to that *cover*, and each supporter can move their own endorsement across with one
+press, with no deadline. If the cover has been retired since, it can't gain a supporter that way.
+NOTES.md has the rest of the rules.
 
 Of other people's endorsements, anyone is shown only each suggestion's total and the order of the ten
 places. That goes for planners and admins too, so nobody can check the count from the page.
 **A total or the order may still change as someone endorses, and that can give something away, above
 all on a small board.** Someone who knows just when you endorse can see which total went up, and if
-other places move too, they may learn what else you endorse. The order also shifts as a win is made or
-ends, which can hint at what else its supporters endorse, though not at who they are. Whoever can read
-the data folder can read every endorsement.
+other places move too, they may learn what else you endorse. The same goes for a move, where the totals
+also show whether you already endorsed the cover. The order also shifts as a win is made or ends, which
+can hint at what else its supporters endorse, though not at who they are. Whoever can read the data
+folder can read every endorsement.
 
 ## Starting it
 
@@ -64,6 +70,9 @@ rows that were there already aren't checked again:
   a reply.
 - Only a planner can reply, retire, follow up or reopen. Each change of status adds a reply that
   records it. No reply records a change that didn't happen or the wrong time, and none is ever changed.
+- A cover is picked only as a planner retires a suggestion as "Duplicate", and is another suggestion
+  that's open then. The pick is dropped at the next change of status, and never changes otherwise.
+  Retiring saves the pick that was sent, and changes no endorsement (src/planning.stet).
 - A suggestion becomes a win only as a planner agrees to it while it holds a place, and it's then newer
   than every other. Retiring a placed suggestion as "Going ahead" or "Done" always makes one
   (src/planning.stet). A win ends just when it's no longer either of those, and never gets newer.
@@ -72,6 +81,11 @@ rows that were there already aren't checked again:
 **Your own endorsements:**
 - If endorsing or taking back succeeds, that endorsement is as you asked, and no other has changed.
   Taking back is refused just when it's your endorsement of a recent win.
+- A move takes back your endorsement of the duplicate, leaves you endorsing its cover, and changes no
+  other endorsement. Otherwise it changes nothing at all. It does nothing if you don't endorse the
+  duplicate, or it has no cover that you may read. Apart from that, it's refused just when the cover or
+  its words aren't those that your page sent, or when it would give or take back an endorsement that
+  you couldn't by hand. That the page sends what it showed you is only tested.
 - The list that your private note is made from has all of your endorsements, and nobody else's.
 - Given that list and the front page, the note finds just the places that you hold, each with the
   share that the count gave you, allowing for your wins. If you hold none, it finds the share that you
@@ -82,8 +96,9 @@ rows that were there already aren't checked again:
   that give the same totals and the same order of places. Ballots are used only to work out that order
   (src/main.stet).
 - A suggestion's details, and the check of whether you may act on it, depend on no more of the
-  endorsements than its total. The answer to endorsing doesn't depend on them at all, and whether you
-  may take one back depends only on your own. That includes each refusal.
+  endorsements than its total, and for a duplicate's details, its cover's. The answer to endorsing
+  doesn't depend on them at all. Whether you may take one back, and the answer to a move, depend only
+  on your own. That includes each refusal.
 
 ## What's checked at run time
 A change that breaks either of these is refused, but it isn't proved that none tries:
@@ -97,22 +112,24 @@ Each count also checks that no recent win is listed twice or is still open, and 
 - No other call shows more of other people's endorsements than the totals and the order.
   src/privacy.tests swaps the endorser, or changes how ballots overlap, and checks that every route
   sends the same bytes to a fellow supporter, the author, an admin and a visitor. Its suggestions are
-  open, retired, removed and reopened, wins are made and ended, endorsements are taken back, and the
-  endorser is promoted and disabled. It doesn't compare how long a reply takes.
-- The log never names whoever gives or takes back an endorsement, or tries to take back a recent win,
-  though it says when people sign in. It says who changed a role, disabled or enabled an account, or
-  sent or withdrew an invitation, and when. That line is written just after the change is saved, so a
-  crash can lose it.
+  open, retired, removed and reopened, wins are made and ended, endorsements are moved and taken back,
+  and the endorser is promoted and disabled. It doesn't compare how long a reply takes.
+- The log never names whoever gives, moves or takes back an endorsement, is refused a move, or tries to
+  take back a recent win, though it says when people sign in. It says who changed a role, disabled or
+  enabled an account, or sent or withdrew an invitation, and when. That line is written just after the
+  change is saved, so a crash can lose it.
 - An inbox can't join twice by the usual aliases. Nothing stops a person who has several inboxes.
 - The row of squares for "If only totals counted". src/model.tests compares that, and the proved parts
   too, with a slow model, on generated boards and histories.
-- Authors' names and removed suggestions are hidden from other residents.
+- Authors' names and removed suggestions are hidden from other residents, even as covers.
+- A duplicate's page is sent its cover's words and total.
 - Everyone is sent the same ranking, and a valid request is accepted.
 - Groups that endorse only their own suggestions each get their share of places, rounded down, on a
   board with no wins.
 - A post, a reply or a decision is saved with the words and the reason that were sent.
 - A follow-up can only be to "Done" or "Not going ahead".
-- Data from before there were wins opens with none. test/data has some that the last such build saved.
+- Data from before there were wins or covers opens with none. test/data has some that the last such
+  builds saved.
 - Everything on the page, the lists and the desk, the limits on posting and revising, races, stale
   screens, lost replies and restarts.
 
