@@ -43,25 +43,30 @@ saved data and its rules, and src/access.stet says who may see and do what. The 
 
 ## What's proved
 
-These proofs take Stet's store and its sign-in on trust, and say nothing of a call that panics.
+The proofs are about the server, and one calculation in the private note. That the page shows what
+it's sent, and sends what it showed you, is only tested. They go by each account's role, and **who can
+get an account or a role is only tested.** They take Stet's store and its sign-in on trust, and say
+nothing of a call that panics.
 
-**The count,** from any saved rows to what the query returns (src/ranking_rules.stet):
-- The front page has ten places, or one for each open suggestion if there are fewer. No suggestion has
-  two, and a retired one has none.
-- Each place goes to the most remaining weight, with no rounding, and a tie goes to the earlier id.
-  Each recent win counts as a place that its supporters already hold.
-- The recent wins are the ten newest that stand, or all of them if there are fewer, and are sent newest
-  first (src/wins.stet).
-- Each suggestion is sent with its own words, and its total is the number of accounts that endorse it.
-  Each of them counts once, there and in the count.
-- A place is sent with a mark just when an open suggestion that's lower down, or has no place, has more
-  supporters.
-- A large group can't crowd out a smaller one. If a winner's supporters all hold *n* places or recent
-  wins, they're at least *n* + 1 times as many as any group that holds none yet and agrees on another
-  suggestion (share/count_rules.stet).
+**The front page,** as the server sends it (src/ranking_rules.stet):
+- It has ten places, or one for each open suggestion if there are fewer. No suggestion has two, and a
+  retired one has none.
+- Each place goes to the most remaining weight, with no rounding. Each recent win counts as a place
+  that its supporters already hold.
+- A tie goes to the suggestion with the earlier id. That it's the older one is checked at run time.
+- The recent wins are the ten newest that stand, or all of them if there are fewer, newest first
+  (src/wins.stet).
+- Each suggestion has its own words, and its total is the number of accounts that endorse it. Each
+  account counts once, both in the total and in the weight.
+- A place is marked as beating a bigger suggestion just when an open one that's lower down, or has no
+  place, has more supporters.
+- Suppose that 20 residents have no place or recent win yet, and agree on an open suggestion. Another
+  needs at least 20 supporters to be placed ahead of it. It needs 40 if its supporters each hold a place
+  or a recent win already, 60 if they each hold two, and so on. The same goes for a group of any size
+  (share/count_rules.stet). It isn't proved that every group ends up with its full share of the ten.
 
-**Every change that this build saves** (src/rules.stet). These are also checked as it's saved, but
-rows that were there already aren't checked again:
+**Every change that this build saves** (src/rules.stet, src/planning.stet). Older data isn't checked
+again:
 - Only you can give or take back your endorsement. Only a resident can give one, and only to an open
   suggestion.
 - Only a resident can post, and only in their own name. A suggestion gets the server's time when it's
@@ -70,35 +75,35 @@ rows that were there already aren't checked again:
   a reply.
 - Only a planner can reply, retire, follow up or reopen. Each change of status adds a reply that
   records it. No reply records a change that didn't happen or the wrong time, and none is ever changed.
-- A cover is picked only as a planner retires a suggestion as "Duplicate", and is another suggestion
-  that's open then. The pick is dropped at the next change of status, and never changes otherwise.
-  Retiring saves the pick that was sent, and changes no endorsement (src/planning.stet).
-- A suggestion becomes a win only as a planner agrees to it while it holds a place, and it's then newer
-  than every other. Retiring a placed suggestion as "Going ahead" or "Done" always makes one
-  (src/planning.stet). A win ends just when it's no longer either of those, and never gets newer.
+- A planner can pick a cover only while retiring a suggestion as "Duplicate". It has to be another
+  suggestion that's open then, though its words may have changed since the planner read them. The pick
+  is saved as it was sent, and stays until the duplicate's status changes.
+- Retiring a suggestion changes nobody's endorsements, with a pick or without.
+- A suggestion becomes a win just when it's retired as "Going ahead" or "Done" while it holds a place.
+  It's then the newest win. It keeps that age, and ends just when its status is neither of those.
 - While a win is recent, its supporters never change.
 
-**Your own endorsements:**
+**Your own endorsements** (src/endorsing.stet):
 - If endorsing or taking back succeeds, that endorsement is as you asked, and no other has changed.
-  Taking back is refused just when it's your endorsement of a recent win.
-- A move takes back your endorsement of the duplicate, leaves you endorsing its cover, and changes no
-  other endorsement. Otherwise it changes nothing at all. It does nothing if you don't endorse the
-  duplicate, or it has no cover that you may read. Apart from that, it's refused just when the cover or
-  its words aren't those that your page sent, or when it would give or take back an endorsement that
-  you couldn't by hand. That the page sends what it showed you is only tested.
-- The list that your private note is made from has all of your endorsements, and nobody else's.
-- Given that list and the front page, the note finds just the places that you hold, each with the
-  share that the count gave you, allowing for your wins. If you hold none, it finds the share that you
-  had for every place. Passing those in, listing your wins and the wording are only tested.
+- Taking back is refused just when it's your endorsement of a recent win.
+- A move is whole or nothing. It takes back your endorsement of the duplicate, leaves you endorsing the
+  cover, and changes no other endorsement.
+- A move does nothing if you don't endorse the duplicate, or it has no cover that you may see.
+  Otherwise it goes through, unless the cover or its words differ from what your page sent, or it would
+  give or take back an endorsement that you couldn't by hand.
+- The list that's sent for your private note has all of your endorsements, and nobody else's.
+- Given that list and the front page, the note finds just the places that you hold, each with the share
+  that the count gave you, allowing for your wins. If you hold none, it finds the share that you had for
+  every place. The note's list of your wins is only tested.
 
-**The secret,** in part (src/privacy.stet):
-- The front page, with its list of wins, and the desk are the same for any two sets of endorsements
-  that give the same totals and the same order of places. Ballots are used only to work out that order
-  (src/main.stet).
-- A suggestion's details, and the check of whether you may act on it, depend on no more of the
-  endorsements than its total, and for a duplicate's details, its cover's. The answer to endorsing
-  doesn't depend on them at all. Whether you may take one back, and the answer to a move, depend only
-  on your own. That includes each refusal.
+**The secret,** in part (src/privacy.stet). The totals and the order can themselves give something
+away, as the top of this page says. Beyond those:
+- The front page, its recent wins and the planners' desk show nothing of anyone's endorsements. They're
+  the same for any two sets of endorsements that give the same totals and order.
+- A suggestion's details, and what you're allowed to do to it, show no more than its total and its
+  cover's.
+- When you endorse, take back or move, the answer doesn't depend on anyone else's endorsements, even if
+  it's a refusal.
 
 ## What's checked at run time
 A change that breaks either of these is refused, but it isn't proved that none tries:
@@ -118,7 +123,9 @@ Each count also checks that no recent win is listed twice or is still open, and 
   take back a recent win, though it says when people sign in. It says who changed a role, disabled or
   enabled an account, or sent or withdrew an invitation, and when. That line is written just after the
   change is saved, so a crash can lose it.
-- An inbox can't join twice by the usual aliases. Nothing stops a person who has several inboxes.
+- Only an admin can give a role, and a planner can't disable another planner or an admin.
+- An inbox can't join twice by the usual aliases, though REVIEWS.md has one that gets through. Nothing
+  stops a person who has several inboxes.
 - The row of squares for "If only totals counted". src/model.tests compares that, and the proved parts
   too, with a slow model, on generated boards and histories.
 - Authors' names and removed suggestions are hidden from other residents, even as covers.
