@@ -56,3 +56,61 @@ README.md or NOTES.md allows each of these. I tried them, and each could hurt a 
 3. **Should there be a way to strike out fake accounts?** A planner invited pat+0@ to pat+3@ of their
    own inbox as residents, and took first place with those four. An admin disabled all four, and it kept
    its total and its place. The only cure is to retire the suggestion, which hurts any real supporters.
+
+## 2027-01-08, of f276aa6
+This looks where the review above didn't, at the same code. I found two more small bugs, both in how
+text is compared. Neither loses data, miscounts or gives away an endorsement.
+
+### What I tried
+I used the built server and Chromium. These all went right:
+- **Accounts.** Inviting again, or over an existing account or a higher role. Old links after a disabling
+  or a new password. Two admins demoting each other at once, and a promotion racing an endorsement.
+- **Mail.** A relay that refuses, defers or hangs on some addresses among good ones, and a kill while
+  it was down. Each good code and invitation arrived.
+- **The data folder.** Each file cut short, damaged or deleted, and a second server on it. The server
+  either had all the data or refused to start.
+- **Forms.** Editing in two tabs, repeated Escapes, a cover that's typed but not picked, a reply to
+  something just deleted, and a draft after signing out. Going Back to a new post empties the form if it
+  had a district, but a notice quotes the text.
+- **Odd text** in titles, districts, names, searches and addresses: HTML, control characters, line
+  breaks, other scripts and huge page numbers.
+- **A busy board.** It had 2,000 suggestions with the longest details, and 200 scripted callers polling
+  a search while others endorsed. No endorsement took over 0.2 s, and no front page over 1.3 s.
+- **The log** under `stet run`, and with other values of STET_AUDIT. It named no endorser.
+
+I couldn't try out/backup, since `stet deploy` needs a tool that isn't installed here.
+
+### Bugs, worst first
+**1. "Already suggested?" can miss an open suggestion with the very same title.**
+- **Input:** Ann posts "Free parking on Sundays", "Bike parking at the station", "Park and ride for
+  match days", "A new dog park" and "Bus to the zoo". Bo opens "Make a suggestion", and types "A new dog
+  park" as his title. He then tries "Bus to the zoo".
+- **Right answer:** Each time, Ann's suggestion with that title is shown. The panel says "Similar titles
+  show up here as you type", and it's there to stop two versions of an idea from splitting supporters.
+- **What it did:** For the dog park it showed the three about parking, and not the dog park. For the bus
+  it showed nothing, as it did for a second "A new gym". So Bo is led to think that his idea is new.
+
+**2. Capitals split a district in two if its name is Turkish or Greek.**
+- **Input:** Bo posts with the district "Kadıköy", and then Cy with "KADIKÖY", which is the same name in
+  capitals. Cy doesn't pick the spelling that the field offers.
+- **Right answer:** There's one district, with both suggestions. NOTES.md says "Capitals, extra spaces
+  and invisible characters don't make it a different one".
+- **What it did:** It listed two districts, and the filter for "Kadıköy" left out Cy's suggestion.
+  "Κυψέλη" and "ΚΥΨΕΛΗ" split too.
+- **A likelier case,** which NOTES.md doesn't rule out: "King's Cross" and "King’s Cross" are two
+  districts as well, though they look alike. Many phones type the curly apostrophe by themselves.
+
+### For the owner to decide
+README.md or NOTES.md allows each of these. I tried them, and each could hurt a user.
+1. **Should planners see each account the moment that it joins?** Di, a visitor, presses Endorse, is
+   asked to join, and then presses it again. A planner with People and the desk open sees "Di" appear,
+   and seconds later sees one total go up. README.md warns of someone who knows just when you endorse,
+   but here the app itself tells them. Di was told "Nobody is shown what you endorse" as she joined.
+2. **Should a planner be able to tell which account posted something?** Two residents join as "Sam Lee",
+   and one posts spam. The desk and the suggestion give only the name, and People lists both. A planner
+   has to guess which to disable, and a spammer can take a neighbor's name on purpose.
+3. **Should a supporter be able to take back a "Removed" suggestion?** Rule 21 allows it, but the page
+   has no way to. If it's Di's only choice, her note says "None of your choices has a place yet" while
+   "You endorsed" is empty. Her endorsement counts again if the suggestion is reopened.
+4. **Are eight colors enough?** The ninth district to be named gets the first one's color. In "Places by
+   district", their squares then look like one district's, and only a tooltip tells them apart.
