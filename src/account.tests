@@ -102,6 +102,22 @@ test "a resident can't get a second voice by adding a tag to their address" with
   })
 }
 
+test "a resident can't get a second voice by spelling their domain in ASCII" with scenarios {
+  if not anyone_may_join { return }
+  play(() => {
+    for address in ["anna@münchen.de", "k@xn--strae-oqa.de"] {
+      anonymous().send(joining_with(address))
+    }
+
+    for alias in ["anna@xn--mnchen-3ya.de", "Anna+x@XN--MNCHEN-3YA.de", "k@straße.de"] {
+      expect anonymous().send(joining_with(alias)) fails e
+        and e.message.contains("already has an account")
+    }
+
+    for other in ["anna@munchen.de", "k@strasse.de"] { anonymous().send(joining_with(other)) }
+  })
+}
+
 // Each row is one inbox. Gmail ignores dots, but elsewhere they tell people apart.
 const inboxes: List<List<Text>> = [
   ["ann@example.com", "Ann@EXAMPLE.com", "ann+city@example.com", "ANN+a+b@example.com"],
