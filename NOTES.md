@@ -63,6 +63,10 @@
 25. Nobody else is shown who moved, and the log doesn't say. Nor does it say who was refused a move,
     since only the duplicate's supporters are.
 
+### Joining
+26. Two spellings of one domain, such as münchen.de and xn--mnchen-3ya.de, never let an inbox join
+    twice, whichever came first. munchen.de is another domain, and strasse.de isn't straße.de.
+
 ### Who may do what
 | Person | Sees | Does |
 |-|-|-|
@@ -76,7 +80,8 @@
   wants more can admit people by invitation only, by setting `anyone_may_join` to false in
   share/joining.stet.
 - You can't join if your inbox already has an account or an invitation, even a disabled one. Capitals,
-  a `+tag` and the dots in a Gmail address make no difference. A planner can still invite you.
+  a `+tag` and the dots in a Gmail address make no difference. A planner can still invite you, and
+  accounts that already share an inbox stay.
 - The log says who changed a role, disabled or enabled an account, or sent or withdrew an invitation,
   with what they did, to whom and when. It gives accounts by their ids. Posts and replies aren't logged.
 - Posting a suggestion doesn't endorse it. Its author may, like any other resident.

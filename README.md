@@ -124,8 +124,8 @@ Each count also checks that no recent win is listed twice or is still open, and 
   enabled an account, or sent or withdrew an invitation, and when. That line is written just after the
   change is saved, so a crash can lose it.
 - Only an admin can give a role, and a planner can't disable another planner or an admin.
-- An inbox can't join twice by the usual aliases, though REVIEWS.md has one that gets through. Nothing
-  stops a person who has several inboxes.
+- An inbox can't join twice by the usual aliases, or by another spelling of its domain. Nothing stops a
+  person who has several inboxes.
 - The row of squares for "If only totals counted". src/model.tests compares that, and the proved parts
   too, with a slow model, on generated boards and histories.
 - Authors' names and removed suggestions are hidden from other residents, even as covers.
