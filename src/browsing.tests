@@ -1,6 +1,7 @@
-import test_tabs { css, open_tab }
+import test_tabs { BrowserTab, css, open_tab }
 import server/scenarios { anonymous }
 import ./account { joined, signed_in }
+import ./endorsing { endorse_all }
 import ./main { play }
 import ./planning { reopen_as, retire_as }
 import ./ranking { titles }
@@ -102,4 +103,38 @@ test "punctuation in a new title doesn't hide a similar one" {
       expect anonymous().send(Server.browsing.similar(title)).map(card => card.id) == [benches]
     }
   })
+}
+
+test "“Already suggested?” shows the very same title first, and then those with every word" {
+  play(() => {
+    (ann, bo, cy) = (joined("ann"), joined("bo"), joined("cy"))
+    endorse_all(cy, [
+      posted(ann, "Free parking on Sundays"),
+      posted(ann, "Bike parking at the station"),
+      posted(ann, "Park and ride for match days"),
+    ])
+
+    (dog_park, _) = (posted(ann, "A new dog park"), posted(ann, "Bus to the zoo"))
+    tab = bo.open_tab("/new")
+    for title in ["A new dog park", "dog park"] {
+      expect offered_for(tab, title)
+        == ["A new dog park", "Free parking on Sundays", "Bike parking at the station"]
+    }
+
+    for title in ["bus to the ZOO!", "zoo bus"] {
+      expect offered_for(tab, title) == ["Bus to the zoo"]
+    }
+
+    endorse_all(cy, [posted(bo, "A new dog park by the river")])
+    expect offered_for(tab, "a new dog park")
+      == ["A new dog park", "A new dog park by the river", "Free parking on Sundays"]
+    retire_as(signed_in("admin"), dog_park, :declined)
+    expect offered_for(tab, "a new dog park")
+      == ["A new dog park by the river", "Free parking on Sundays", "Bike parking at the station"]
+  })
+}
+
+fn offered_for(tab: BrowserTab, title: Str) -> List<Text> {
+  tab.type("Title", title)
+  tab.texts(css(".similar h2"))
 }
