@@ -84,6 +84,9 @@
   accounts that already share an inbox stay.
 - The log says who changed a role, disabled or enabled an account, or sent or withdrew an invitation,
   with what they did, to whom and when. It gives accounts by their ids. Posts and replies aren't logged.
+- "Already suggested?" shows up to three open suggestions. The very same title comes first, and then
+  titles that have every word that you typed, whole and however short. Capitals and punctuation don't
+  matter, and accents and emoji only decide between titles that are otherwise the same.
 - Posting a suggestion doesn't endorse it. Its author may, like any other resident.
 - A resident can have posted at most five suggestions in the last 24 hours, not counting any that
   they've deleted.

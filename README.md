@@ -27,6 +27,10 @@ also show whether you already endorsed the cover. The order also shifts as a win
 can hint at what else its supporters endorse, though not at who they are. Whoever can read the data
 folder can read every endorsement.
 
+## Limits
+- "Already suggested?" begins with the very same title, and those that have every word that you typed.
+  The rest is a guess, so it can miss the same idea in other words.
+
 ## Starting it
 
     ADMIN_EMAIL=you@example.com ADMIN_PASSWORD=a-long-password stet run --watch

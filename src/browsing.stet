@@ -3,10 +3,12 @@ import text_search
 import unicode
 import server/backend { User }
 import ../share/city { district_name }
+import ../share/visible { shows_something }
 import ./access
 import ./cards { Card }
 import ./districts { district_key }
 import ./state { State, Suggestion }
+import ./title_match { Likeness, Typed }
 import ./wording { Wording }
 
 // `endorsed` and `posted` are the user's own.
@@ -49,20 +51,25 @@ export query list(user: User?, db: State, filter: Filter) -> Listing by anyone {
   page_of(found, filter.page)
 }
 
-// Returns the three open suggestions whose titles have the most words in common with this one.
-// Short words, such as "the", don't count.
+// Returns up to three open suggestions, beginning with the same title and those that have all of
+// its words. The rest are a guess, by how many of its longer words they contain.
 export query similar(db: State, title: Text) -> List<Card> by anyone {
+  if not shows_something(title) { return [] }
+  typed = Typed(title)
   words = search_words(title, char => not unicode.is_word_char(char)).filter(word => word.size > 3)
-  var found = List<(Size, Card)>()
+  var found = List<(Likeness, Size, Card)>()
   for (id, saved) in shelved(db, none, :open) {
+    likeness = typed.likeness(saved.wording.title)
     other_title = text_search.fold(saved.wording.title)
     in_common = words.count(word => other_title.contains(word))
-    if in_common > 0 { found.push((in_common, Card(db, id, saved))) }
+    if likeness is not :unlike or in_common > 0 {
+      found.push((likeness, in_common, Card(db, id, saved)))
+    }
   }
 
-  found.sort_by(((in_common, card)) => (-in_common, -card.supporters))
+  found.sort_by(((likeness, in_common, card)) => (Int(likeness), -in_common, -card.supporters))
   found.truncate(3)
-  found.map(((_, card)) => card)
+  found.map(((_, _, card)) => card)
 }
 
 // Oldest first.
