@@ -11,3 +11,11 @@ pub fn shows_something(text: Str) -> Bool {
 
 expect shows_something(" é") and shows_something("🌳")
 expect not shows_something("") and not shows_something(" \n\u{A0}\u{200B}\u{3164}")
+
+// These include line breaks, tabs and the characters that set the direction of writing.
+pub table is_control(char: Char) -> Bool {
+  '\u{0}'..='\u{1F}' or '\u{7F}'..='\u{9F}' or '\u{2028}' or '\u{2029}' => true
+  '\u{61C}' or '\u{200E}' or '\u{200F}' => true
+  '\u{202A}'..='\u{202E}' or '\u{2066}'..='\u{2069}' => true
+  else => false
+}

@@ -38,6 +38,15 @@ fn posts_in_order(before: State, after: State) -> Bool {
   })
 }
 
+// Older ones may have some, and stay as they were saved.
+fn saves_no_controls(before: State, after: State) -> Bool {
+  after.suggestions.all_new_values(
+    before.suggestions,
+    suggestion => (suggestion.wording.title, suggestion.wording.district),
+    ((title, district)) => not title.chars.any(is_control) and not district.chars.any(is_control),
+  )
+}
+
 // Apart from its status, a suggestion changes only by its author's hand, and only while nobody has
 // endorsed or answered it.
 fn revises_only_untouched(before: State, after: State, tx: Tx) -> Bool {

@@ -6,6 +6,7 @@ import server/members
 import server/saved_state { Tx }
 import server/store
 import ../share/status { Status }
+import ../share/visible { is_control }
 import ./endorsements { Endorsements }
 import ./ranking
 import ./roles { Role }
@@ -97,6 +98,11 @@ pub State is saved_state.Stored {
 
     // This one is only guarded, since a proof knows nothing of the order of `tx.new_id()`.
     tx.guard_rule("a new suggestion comes after all the others", posts_in_order(before, after))
+
+    tx.guard_rule(
+      "a new title or district has no control characters",
+      saves_no_controls(before, after),
+    )
 
     kept_wording = tx.keeps_rule(
       "only its author can revise a suggestion, until it's endorsed or answered",

@@ -68,6 +68,20 @@ test "a new suggestion comes after all the others" {
   expect not is_allowed("ann", db => db.suggestions.put(id, benches()))
 }
 
+test "a new title or district has no control characters, though an old one may keep them" {
+  wording = each(Wording { title: "A\nB" }, Wording { title: "A", district: "\u{202B}B" })
+  spoiled = Suggestion { ..benches(), wording }
+  expect not is_allowed("ann", db => db.suggestions.put(new_id, spoiled))
+  expect not is_allowed("ann", db => { _ = db.suggestions.update("1", it => it.wording = wording) })
+
+  var before = State {}
+  before.suggestions.insert("1", spoiled)
+  expect is_allowed_from(before, "pat", Role.planner.rank(), db => {
+    _ = db.suggestions.update("1", row => row.status = :retired(:declined))
+    db.replies.insert(("1", "1"), pats_reply(new_status: :retired(:declined)))
+  })
+}
+
 fn revise(edit db: State, id: Str, is_deleting: Bool) {
   if is_deleting {
     db.suggestions.remove(id)
