@@ -67,6 +67,14 @@
 26. Two spellings of one domain, such as münchen.de and xn--mnchen-3ya.de, never let an inbox join
     twice, whichever came first. munchen.de is another domain, and strasse.de isn't straße.de.
 
+### Text
+27. Nothing that someone else typed can make my suggestion read differently from what I wrote, beyond
+    the spelling of the same district. My district never gains an invisible character that I didn't
+    type.
+28. A new or reworded title or district has a space for each line break or tab. It has no other control
+    character, and none that sets the direction of writing. The joiners that Persian and emoji need stay.
+29. What's already saved opens with the same words, totals and order, even if it couldn't be saved now.
+
 ### Who may do what
 | Person | Sees | Does |
 |-|-|-|
@@ -100,7 +108,12 @@
 - A title has up to 100 characters, a district 40, and details or a reply 2,000.
 - A district is only a label on a suggestion. The count never looks at it, and nobody is asked where
   they live. It takes the spelling that's already on the board, and a blank one means "Citywide".
-  Capitals, extra spaces and invisible characters don't make it a different one.
+  Capitals, extra spaces and invisible characters don't make it a different one, though an older
+  district that U+202E draws backward stays apart.
+- A district that you type with joiners keeps your spelling, unless the board's has the same ones. The
+  form offers each district with nothing invisible in it but the joiners that its script needs.
+- A search for a suggestion or a district ignores invisible characters, in what's saved and in what you
+  type. Details keep their line breaks.
 - A planner can follow up "Going ahead" with "Done" or "Not going ahead", whether or not it's a win.
   Any other change of reason takes a reopening.
 - Before retiring a suggestion that holds a place, a planner is told that agreeing to it makes a win,

@@ -110,10 +110,12 @@ away, as the top of this page says. Beyond those:
   it's a refusal.
 
 ## What's checked at run time
-A change that breaks either of these is refused, but it isn't proved that none tries:
+A change that breaks any of these is refused, but it isn't proved that none tries:
 - A new suggestion's id comes after all the others. That's what makes an earlier id the older
   suggestion, even if the clock has been set back.
 - Only a planner can set someone else's name.
+- A new or reworded title or district has no control character, and none that sets the direction of
+  writing.
 
 Each count also checks that no recent win is listed twice or is still open, and stops if one is.
 

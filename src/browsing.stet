@@ -1,9 +1,8 @@
 // Finding suggestions, whether or not they have a place.
-import text_search
 import unicode
 import server/backend { User }
 import ../share/city { district_name }
-import ../share/visible { shows_something }
+import ../share/visible { search_key, shows_something }
 import ./access
 import ./cards { Card }
 import ./districts { district_key }
@@ -60,7 +59,7 @@ export query similar(db: State, title: Text) -> List<Card> by anyone {
   var found = List<(Likeness, Size, Card)>()
   for (id, saved) in shelved(db, none, :open) {
     likeness = typed.likeness(saved.wording.title)
-    other_title = text_search.fold(saved.wording.title)
+    other_title = search_key(saved.wording.title)
     in_common = words.count(word => other_title.contains(word))
     if likeness is not :unlike or in_common > 0 {
       found.push((likeness, in_common, Card(db, id, saved)))
@@ -83,14 +82,14 @@ fn shelved(db: State, user: User?, shelf: Shelf) -> List<(Text, Suggestion)> {
 }
 
 fn search_words(search: Str, is_gap: fn(Char) -> Bool) -> List<Text> {
-  folded = text_search.fold(search.first_bytes(max_search_bytes))
+  folded = search_key(search.first_bytes(max_search_bytes))
   parts = unicode.split_where(folded, is_gap)
   parts.filter(word => not word.is_empty()).map(word => Text(word))
 }
 
 fn mentions_all(wording: Wording, words: [Text]) -> Bool {
   if words.is_empty() { return true }
-  text = text_search.fold("{wording.title} {wording.details} {district_name(wording.district)}")
+  text = search_key("{wording.title} {wording.details} {district_name(wording.district)}")
   words.all(word => text.contains(word))
 }
 

@@ -2,6 +2,7 @@
 import fields
 import server/backend { Staff }
 import ../share/city { district_name }
+import ../share/visible { without_invisibles }
 import ./account
 import ./ranking
 import ./state { State }
@@ -15,20 +16,28 @@ pub data DeskRow {
   supporters: Int,
   replies: Int,
   posted_at: Moment,
+
+  // The title, district and author with no invisible characters, for the table's search.
+  searchable: Text,
 }
 
 pub DeskRow is fields.Fields
 
 export query open_suggestions(_: Staff, db: State) -> List<DeskRow> {
   placed = ranking.placed_ids(db)
-  db.suggestions.all_with_key(it => it.is_open, true).to_list().map(((id, saved)) => DeskRow {
-    id,
-    place: placed.find(id).map(position => Int(position + 1)),
-    title: saved.wording.title,
-    district: district_name(saved.wording.district),
-    author: account.name_of(db, saved.author_id),
-    supporters: db.endorsements.total(id),
-    replies: db.replies.count_under(id),
-    posted_at: saved.posted_at,
+  db.suggestions.all_with_key(it => it.is_open, true).to_list().map(((id, saved)) => {
+    (title, district) = (saved.wording.title, district_name(saved.wording.district))
+    author = account.name_of(db, saved.author_id)
+    DeskRow {
+      id,
+      place: placed.find(id).map(position => Int(position + 1)),
+      title,
+      district,
+      author,
+      supporters: db.endorsements.total(id),
+      replies: db.replies.count_under(id),
+      posted_at: saved.posted_at,
+      searchable: without_invisibles("{title} {district} {author}"),
+    }
   })
 }

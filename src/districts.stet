@@ -1,10 +1,10 @@
 // A district is just a label that residents put on their suggestions.
 import unicode
 import ../share/city { citywide, district_name }
-import ../share/visible { shows_something }
+import ../share/visible { bare, shows_something, tidied, without_controls }
 import ./access
 import ./state { State }
-import ./wording { District, Wording }
+import ./wording { District, Title, Wording }
 
 // Returns the districts in the order that they were first named.
 export query all(db: State) -> List<Text> by anyone { named(db, except: "") }
@@ -12,23 +12,35 @@ export query all(db: State) -> List<Text> by anyone { named(db, except: "") }
 // The same, with every spelling that's saved for each, so that the page can give them one color.
 export query with_spellings(db: State) -> List<List<Text>> by anyone { grouped(db, except: "") }
 
-// Spells the district as the board already does, so that "old mill" doesn't become a second one.
-// `except` is a suggestion to ignore, so that its author can correct their own spelling.
+// Returns the wording to save, whose title and district have no controls. It spells the district as
+// the board already does, so that "old mill" doesn't become a second one. `except` is a suggestion
+// to ignore, so that its author can correct their own spelling.
 pub fn respelled(db: State, typed: Wording, except: Str = "") -> Wording {
-  name = unicode.trim(typed.district)
-  key = district_key(name)
-  if not shows_something(name) or key == district_key(citywide) {
-    return Wording { ..typed, district: "" }
-  }
-
-  known = named(db, except).first_where(it => district_key(it) == key)
+  title = without_controls(typed.title)
+  district = spelling(db, without_controls(typed.district), except)
   Wording {
     ..typed,
-    district: District.of(known else name) else panic("both came from a District"),
+    title: Title.of(title) else panic("it's no longer, and a control shows nothing"),
+    district: District.of(district) else panic("it's no longer than some District"),
   }
 }
 
-fn named(db: State, except: Str) -> List<Text> { grouped(db, except).map(names => names[0]) }
+fn spelling(db: State, typed: Str, except: Str) -> Text {
+  name = unicode.trim(typed)
+  key = district_key(name)
+  if not shows_something(name) or key == district_key(citywide) { return "" }
+  known = named(db, except).first_where(it => district_key(it) == key) else return name
+
+  // Someone else typed `known`, so its invisible characters come along only if `name` has the same.
+  if unicode.name_key(known) == unicode.name_key(name) { return known }
+  has_joiners = tidied(name) != bare(name)
+  if has_joiners { name } else { bare(known) }
+}
+
+// A district goes by its first spelling that has nothing hidden in it, if there is one.
+fn named(db: State, except: Str) -> List<Text> {
+  grouped(db, except).map(names => names.first_where(it => tidied(it) == it) else names[0])
+}
 
 fn grouped(db: State, except: Str) -> List<List<Text>> {
   var districts = Set<Text>()
@@ -46,13 +58,11 @@ fn grouped(db: State, except: Str) -> List<List<Text>> {
 // Compare districts by this, which ignores capitals, spacing and invisible characters. Saved
 // spellings can differ, as when a removed suggestion is reopened.
 pub fn district_key(district: Str) -> Text {
-  var shown = ""
-  for char in district_name(district).chars {
-    if not unicode.is_default_ignorable(char) or char == draws_backward { shown.push_char(char) }
-  }
-
-  unicode.name_key(unicode.words(shown).join(" "))
+  name = district_name(district)
+  unicode.name_key(
+    name.split_text(draws_backward).list().map(run => bare(run)).join(draws_backward)
+  )
 }
 
-// If this were ignored too, whoever named a district first could have everyone's drawn backward.
-const draws_backward: Char = '\u{202E}'
+// An older district may have this, and then reads as a different name.
+const draws_backward = "\u{202E}"

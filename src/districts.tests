@@ -29,8 +29,9 @@ test "whatever spellings are saved, a district is offered once and lists all of 
     for district in row {
       listing = browsing.list(none, db, Filter { district })
       expect listing.total == own.size and listing.cards.all(card => row.has(card.wording.district))
-      if offered.first() is some(name) {
-        expect respelled(db, Wording { title: "Benches", district }).district == name
+      if offered.first() is some(name) and not name.contains(draws_backward) {
+        saved = respelled(db, Wording { title: "Benches", district }).district
+        expect saved == bare(name) or (saved == name and unicode.equals_no_case(district, name))
       }
     }
   }

@@ -1,6 +1,6 @@
-// How closely a title matches one that's being typed. Capitals and punctuation never matter.
-import text_search
+// How closely a title matches one that's being typed. Capitals, punctuation and invisible characters never matter.
 import unicode
+import ../share/visible { search_key, without_invisibles }
 
 // The closest comes first. Only `same` tells accents and emoji apart.
 pub type Likeness = same | same_words | has_every_word | unlike
@@ -35,7 +35,7 @@ pub fn Typed.likeness(self, title: Str) -> Likeness {
 data Word { letters: Text, readings: List<List<Text>> }
 
 fn words_of(title: Str) -> List<Word> {
-  folded = text_search.fold(title)
+  folded = search_key(title)
   unicode.words(folded).filter_map(word => {
     parts = parts_of(word)
     letters = parts.join("")
@@ -55,7 +55,8 @@ fn parts_of(word: Str) -> List<Text> {
 fn letters_of(words: [Word]) -> Text { words.map(word => word.letters).join("") }
 
 fn characters_of(title: Str) -> Text {
-  runs = unicode.split_where(title, char => {
+  shown = without_invisibles(title)
+  runs = unicode.split_where(shown, char => {
     char.is_space() or unicode.category(char).label.starts_with("P")
   })
 

@@ -1,6 +1,7 @@
 // The planners' table of open suggestions. For anyone else the query is refused.
-import extra/data_table { DataTable }
+import extra/data_table { DataTable, Query }
 import widgets/relative_time { RelativeTime }
+import ../../share/visible { without_invisibles }
 import ../../src/desk { DeskRow }
 import ./district_tag { DistrictTag }
 import ./layout { Shell }
@@ -29,9 +30,10 @@ view DeskScreen() at "/desk" in Shell {
 
 view DeskTable(rows: List<DeskRow>) {
   var only_waiting = false
+  var query = Query {}
   live shown = rows.filter(row => not @only_waiting or row.replies == 0)
   live columns = [
-    data_table.column("title", "Suggestion", cell_class: "wrap"),
+    data_table.column("title", "Suggestion", cell_class: "wrap", also_shows: ["searchable"]),
     data_table.column("place", "Place"),
     data_table.column("supporters", "Supporters"),
     data_table.column("district", "District", filter: true),
@@ -39,7 +41,7 @@ view DeskTable(rows: List<DeskRow>) {
     data_table.column("posted_at", "Posted", searchable: false),
     data_table.column("replies", "Replies"),
   ]
-  live table = data_table.table(@shown, row => row.id, @columns, default_sort: "place")
+  live table = data_table.table(@shown, row => row.id, @columns, query: @query, default_sort: "place", on.query: @query = Query { ..value, search: without_invisibles(value.search) })
 
   <DataTable table={@table} label="Open suggestions" empty="There's nothing here for you to do.">
     view filters() {

@@ -1,8 +1,8 @@
 // A planner's forms for replying to a suggestion, retiring it, following it up and reopening it.
 import calls { Seen }
-import text_search
 import widgets/combobox
 import ../../share/status { Outcome, Reason }
+import ../../share/visible { search_key }
 import ../../src/access { Action }
 import ../../src/desk
 import ../../src/planning { Subject }
@@ -87,8 +87,8 @@ view CoverField(duplicate_id: Str) {
       name="covered_by"
       style.width="100%"
       placeholder="Search the open suggestions, or leave blank"
-      options={@others?.filter(option => text_search.contains(option.label, @search))}
-      on.search={@search = value}
+      options={@others?.filter(option => search_key(option.label).contains(@search))}
+      on.search={@search = search_key(value)}
     />
     <small class="muted">"This moves no endorsements. Each supporter can move their own."</small>
   </div>

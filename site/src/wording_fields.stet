@@ -1,7 +1,7 @@
 // The fields that posting and rewording share.
 import editing { Draft }
-import text_search
 import widgets/combobox
+import ../../share/visible { search_key, tidied }
 import ../../src/districts
 import ../../src/wording { District, Wording }
 import ./layout { Field }
@@ -23,7 +23,11 @@ pub view WordingFields(edit wording: Draft<Wording>) {
 
 view DistrictField(edit district: Draft<District>) {
   live known = Server.districts.all()
-  live matches = (@known else []).filter(name => text_search.contains(name, @district.text()))
+
+  // Picking one mustn't put someone else's hidden characters in the field.
+  live offered = Set.of((@known else []).map(name => tidied(name))).keys()
+  live search = search_key(@district.text())
+  live matches = @offered.filter(name => search_key(name).contains(@search))
 
   <div class="stack" style.gap="0.375rem">
     <label for="district">"District"</label>
