@@ -379,6 +379,48 @@ test "a planner is told if a colleague has just retired their pick" with test_ta
   })
 }
 
+test "a planner is refused once if their pick has been reworded, and is shown its new words"
+    with test_tabs {
+  play(() => {
+    var baths = Baths()
+    cy = baths.post_lido()
+    office = baths.retiring_swim()
+    pick(office, "Lido")
+    _ = cy.send(rewording(baths.id("Lido"), "Casino"))
+    wait(5s)
+
+    office.click("Retire it")
+    expect card(baths.id("Swim")).status == :open and card(baths.id("Swim")).reply_count == 0
+    expect office.has_text(css("dialog"), "Casino")
+    expect office.value("Covered by") == "Casino (Citywide, by cy)"
+    expect office.value("Explanation") == "It's the same idea."
+
+    office.click("Retire it")
+    expect baths.link() == "Casino" and card(baths.id("Swim")).reply_count == 1
+  })
+}
+
+test "choosing “Duplicate” leaves out the warning about wins, and room for the buttons"
+    with test_tabs {
+  set_time_limit(2m)
+  play(() => {
+    office = Baths().retiring_swim()
+    office.resize(1280, 800)
+    expect office.count(css(".win-notice")) == 0
+    expect_whole_buttons(office)
+    office.click("Going ahead")
+    expect office.has_text(css(".win-notice"), "This holds a place")
+  })
+}
+
+fn expect_whole_buttons(office: BrowserTab) {
+  frame = office.bounding_box(css("dialog"))
+  for label in ["Cancel", "Retire it"] {
+    box = office.bounding_box(label)
+    expect frame.y <= box.y and box.y + box.height <= min(frame.y + frame.height, 800.0)
+  }
+}
+
 test "of two suggestions with the same words, the one that's clicked is picked" with test_tabs {
   chosen = each(0, 1)
   play(() => {
