@@ -3,6 +3,7 @@ import calls { Seen }
 import tasks
 import test_tabs { BrowserTab, css }
 import server/scenarios { TestClient, anonymous, becomes_true, kill, move_clock, start, wait }
+import ../share/city { district_name }
 import ../share/status { Reason }
 import ./account { joined, signed_in }
 import ./endorsing { endorse_all, move_between }
@@ -12,7 +13,7 @@ import ./planning { cover_as, reopen_as, retire_as, seen_by }
 import ./ranking { note_lines }
 import ./suggestions { card, posted, rewording }
 import ./wins { Board, order }
-import ./wording { Wording }
+import ./wording { Title, Wording }
 
 with scenarios
 
@@ -397,6 +398,94 @@ test "a planner is refused once if their pick has been reworded, and is shown it
 
     office.click("Retire it")
     expect baths.link() == "Casino" and card(baths.id("Swim")).reply_count == 1
+  })
+}
+
+table Meanwhile | is_stopped: Bool {
+  new_title     | true
+  new_district  | true
+  no_district   | true
+  new_details   | false
+  new_supporter | false
+}
+
+fn Meanwhile.happen(self, author: TestClient, id: Str) {
+  before = card(id).wording
+  after = match self {
+    :new_title => Wording { ..before, title: Title.of("{before.title}!") else panic("it fits") }
+    :new_district => Wording { ..before, district: "Old Mill" }
+    :no_district => Wording { ..before, district: "" }
+    :new_details => Wording { ..before, details: "Heated." }
+    :new_supporter => return endorse_all(author, [id])
+  }
+
+  _ = author.send(Server.suggestions.reword(id, calls.Edit.of(before, after)))
+}
+
+// Presses, and returns whether Swim was retired.
+fn Baths.press_retire(self, office: BrowserTab) -> Bool {
+  (shown, typed) = (office.value("Covered by"), office.value("Explanation"))
+  office.click("Retire it")
+  wait(2s)
+  swim = anonymous().send(Server.suggestions.detail(@id("Swim")))
+  if swim.cover is some(cover) {
+    expect shown == label_of(cover.id) and swim.replies.map(it => Text(it.message)) == [typed]
+    return true
+  }
+
+  expect swim.card.status == :open and swim.replies.is_empty()
+  expect office.value("Explanation") == typed
+  false
+}
+
+fn label_of(id: Str) -> Text {
+  wording = card(id).wording
+  "{wording.title} ({district_name(wording.district)}, by cy)"
+}
+
+test "a cover is published only with the title and district that the planner had in the field"
+    with test_tabs {
+  set_time_limit(5m)
+  (change, delay, has_twin) = (each(Meanwhile.all), each(0s, 5s), each(false, true))
+  play(() => {
+    (baths, cy) = (Baths(), joined("cy"))
+    lido = posted(cy, "Lido", "Weir")
+    if has_twin { _ = posted(cy, "Lido", "Weir") }
+    office = baths.retiring_swim()
+    office.type("Covered by", "Lido")
+    office.click(css("[role=option]:first-child"))
+    change.happen(cy, lido)
+    wait(delay)
+
+    if change.is_stopped {
+      expect not baths.press_retire(office) and office.value("Covered by") == label_of(lido)
+
+      // Having been told once doesn't let the next change through.
+      Meanwhile.new_title.happen(cy, lido)
+      wait(delay)
+      expect not baths.press_retire(office) and office.value("Covered by") == label_of(lido)
+    }
+
+    expect baths.press_retire(office)
+    expect anonymous().send(Server.suggestions.detail(baths.id("Swim"))).cover?.id == lido
+  })
+}
+
+test "the warning is there just while a win is possible, and the buttons are always whole"
+    with test_tabs {
+  set_time_limit(2m)
+  play(() => {
+    baths = Baths()
+    long = posted(baths.ann, Title.of("A very long title ".repeat(5)) else panic("it fits"))
+    office = baths.board.planner.open_tab("/suggestions/{long}")
+    office.resize(1280, 800)
+    office.click("Retire…")
+    expect office.count(css(".win-notice")) == 1
+    for reason in Reason.all {
+      office.click(reason.label)
+      expect (office.count(css(".win-notice")) == 1) == (reason is :adopted | :done)
+      expect_whole_buttons(office)
+    }
   })
 }
 
