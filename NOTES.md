@@ -1,15 +1,7 @@
 # Notes
 
 ## Open questions
-- **What should a move do once the cover has been retired too?** The ticket lets people move for as
-  long as it stays a duplicate, but only an open suggestion can be endorsed (rule 9), and a recent
-  win's supporters never change (rule 21). Those rules are kept, so the move is refused, unless it would
-  only take back. It doesn't go on to the cover's own cover. To offer that one, a planner reopens the
-  duplicate and picks again.
-- **May a supporter who has since been made a planner move?** The ticket says anyone, but only a
-  resident can endorse (rule 9). So they're refused too, unless the move would only take back.
-- **Should a cover that's been "Removed" still be shown?** The ticket shows it to everyone, but only
-  planners and its author may see it. For anyone else it's as if it were deleted, until it's reopened.
+There are none.
 
 ## Rules that must always hold
 
@@ -56,7 +48,8 @@
 
 ### Duplicates
 22. A planner may pick a suggestion's *cover* only as they retire it as "Duplicate". The cover is a
-    different suggestion, and open when it's picked. The pick lasts until the duplicate is reopened.
+    different suggestion, is open, and has the title and district that they picked it by. The pick
+    lasts until the duplicate is reopened.
 23. A pick moves nobody's endorsement. Only my own press moves mine.
 24. A move takes back my endorsement of the duplicate, and leaves me endorsing the cover that I was
     shown. It happens whole or not at all, and touches no other endorsement.
@@ -118,7 +111,10 @@
   Any other change of reason takes a reopening.
 - Before retiring a suggestion that holds a place, a planner is told that agreeing to it makes a win,
   and what that costs its supporters. Gaining or losing a place doesn't make their screen stale, so
-  they're given the rule for any other suggestion too.
+  they're given the rule for any other suggestion too. That warning goes once they choose a reason
+  that can't make a win.
+- If a cover's title or district changes after a planner picks it, they're refused once and shown the
+  new words, and their explanation is kept. New details or supporters don't stop them.
 - Taking back a recent win that you don't endorse changes nothing, and isn't refused.
 - The front page lists the recent wins, newest first, and has no list if there are none. My private
   note lists those that I endorse, and its shares allow for them.
@@ -127,6 +123,10 @@
   button is disabled and says why.
 - Being picked doesn't stop a cover's author from rewording or deleting it. Deleting it, or reopening
   the duplicate, takes away the link and the button. Whoever has moved stays moved.
+- A move to a retired cover, or by a supporter who's now a planner, is refused unless it only takes
+  back. It never goes on to the cover's own cover.
+- A "Removed" cover is shown only to planners and its author. For anyone else it's as if it were
+  deleted, until it's reopened.
 - A move changes nothing, and isn't refused, if you don't endorse the duplicate or its link has gone.
 - A move is refused once if the cover's words changed after your screen showed them, or if it's now a
   different suggestion, even one with the same words.

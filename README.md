@@ -80,8 +80,8 @@ again:
 - Only a planner can reply, retire, follow up or reopen. Each change of status adds a reply that
   records it. No reply records a change that didn't happen or the wrong time, and none is ever changed.
 - A planner can pick a cover only while retiring a suggestion as "Duplicate". It has to be another
-  suggestion that's open then, though its words may have changed since the planner read them. The pick
-  is saved as it was sent, and stays until the duplicate's status changes.
+  suggestion that's open then, with the title and district that the planner's page sent. The pick is
+  saved as it was sent, and stays until the duplicate's status changes.
 - Retiring a suggestion changes nobody's endorsements, with a pick or without.
 - A suggestion becomes a win just when it's retired as "Going ahead" or "Done" while it holds a place.
   It's then the newest win. It keeps that age, and ends just when its status is neither of those.

@@ -392,7 +392,8 @@ test "a planner is refused once if their pick has been reworded, and is shown it
 
     office.click("Retire it")
     expect card(baths.id("Swim")).status == :open and card(baths.id("Swim")).reply_count == 0
-    expect office.has_text(css("dialog"), "Casino")
+    expect office.has_text(css("dialog"), "Your pick has been reworded")
+    expect office.is_visible("It now says “Casino” (Citywide).")
     expect office.value("Covered by") == "Casino (Citywide, by cy)"
     expect office.value("Explanation") == "It's the same idea."
 

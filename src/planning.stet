@@ -2,6 +2,8 @@
 // changed since.
 import calls { Seen }
 import server/backend { Tx, User }
+import ../share/city { district_name }
+import ../share/pick { Pick }
 import ../share/status { Outcome, Reason, Status }
 import ./access
 import ./ranking
@@ -22,7 +24,7 @@ export mutation reply(
   record(edit db, edit tx, seen.value.id, message, new_status: none)
 }
 
-// `covered_by` is the id of the suggestion that covers a duplicate, if the planner picks one.
+// `covered_by` is the suggestion that covers a duplicate, if the planner picks one.
 export mutation retire(
   user: User,
   edit db: State,
@@ -30,25 +32,42 @@ export mutation retire(
   seen: Seen<Subject>,
   reason: Reason,
   message: Message,
-  covered_by: Text? = none,
+  covered_by: Pick? = none,
 ) {
   claim if succeeds and not old db.wins.has(seen.value.id) {
     db.wins.has(seen.value.id)
       == (reason is :adopted | :done and ranking.placed_ids(old db).has(seen.value.id))
   }
 
-  claim if succeeds { db.suggestions.row(seen.value.id)?.covered_by == covered_by }
+  claim if succeeds {
+    db.suggestions.row(seen.value.id)?.covered_by == covered_by?.id
+  }
+
+  claim if succeeds and covered_by is some(pick) {
+    db.suggestions.row(pick.id) is some(cover)
+      and cover.wording.title == pick.title
+      and district_name(cover.wording.district) == pick.district
+  }
+
   claim identical(db.endorsements, old db.endorsements)
 
   saved = as_seen(db, user, seen, :retire)
-  if covered_by is some(cover_id) {
-    is_open = db.suggestions.get(cover_id)?.status == :open
-    if picking_refusal(reason, is_itself: cover_id == seen.value.id, is_open) is some(why) {
-      fail calls.invalid(why, field: "covered_by")
-    }
+  if covered_by is some(pick) { check_pick(db, seen.value.id, reason, pick) }
+  decide(edit db, edit tx, seen.value.id, saved, :retired(reason), message, covered_by?.id)
+}
+
+fn check_pick(db: State, duplicate_id: Str, reason: Reason, pick: Pick) {
+  cover = db.suggestions.get(pick.id)
+  is_open = cover?.status == :open
+  if picking_refusal(reason, is_itself: pick.id == duplicate_id, is_open) is some(why) {
+    fail calls.invalid(why, field: "covered_by")
   }
 
-  decide(edit db, edit tx, seen.value.id, saved, :retired(reason), message, covered_by)
+  wording = cover?.wording else panic("it's open")
+  Seen.of(pick).check_unchanged(
+    Pick { id: pick.id, title: wording.title, district: district_name(wording.district) },
+    message: "Your pick has been reworded. Read it, and press again if it still covers this one.",
+  )
 }
 
 table picking_refusal(reason: Reason, is_itself: Bool, is_open: Bool) -> Text? {

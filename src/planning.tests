@@ -28,7 +28,18 @@ pub fn retire_as(planner: TestClient, id: Str, reason: Reason) {
 }
 
 pub fn cover_as(planner: TestClient, id: Str, cover_id: Str, reason: Reason = :duplicate) {
-  planner.send(Server.planning.retire(seen_by(planner, id), reason, "Here's why.", cover_id))
+  pick = pick_of(planner, cover_id)
+  planner.send(Server.planning.retire(seen_by(planner, id), reason, "Here's why.", pick))
+}
+
+pub fn pick_of(planner: TestClient, id: Str) -> Pick {
+  detail = planner.send(Server.suggestions.detail(id)) catch e {
+    expect e.kind is :not_found
+    return Pick { id, title: "Made up", district: "Citywide" }
+  }
+
+  wording = detail.card.wording
+  Pick { id, title: wording.title, district: district_name(wording.district) }
 }
 
 pub fn follow_up_as(planner: TestClient, id: Str, outcome: Outcome) {

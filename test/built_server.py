@@ -186,7 +186,8 @@ def check_moves(ids, ballots, residents):
 
     def pick():
         admin = sign_in_admin()
-        decide("retire", admin, duplicate, reason="duplicate", covered_by=cover)
+        picked = {"id": cover, "title": LONGEST["title"], "district": LONGEST["district"]}
+        decide("retire", admin, duplicate, reason="duplicate", covered_by=picked)
         return admin, [person["id"] for person in result("people/list", admin)]
 
     def move():
@@ -259,7 +260,8 @@ def check_data_from_before_covers():
 
         admin = sign_in_admin()
         decide("reopen", admin, swim["id"])
-        decide("retire", admin, swim["id"], reason="duplicate", covered_by=pool)
+        picked = {"id": pool, "title": "Pool", "district": "Citywide"}
+        decide("retire", admin, swim["id"], reason="duplicate", covered_by=picked)
         assert result("endorsing/move", ann, choice=swim["id"], seen=seen)
         assert shown_places() == [(pool, 1)]
 
