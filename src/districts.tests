@@ -1,5 +1,11 @@
+import test_tabs { css, open_tab }
+import server/scenarios
+import ./account { joined }
 import ./browsing { Filter }
+import ./main { play }
 import ./model { Idea }
+import ./ranking { titles }
+import ./suggestions { card, posted }
 
 // Each row is one district, in spellings that a reader would take to be the same.
 const spellings: List<List<District>> = [
@@ -35,4 +41,30 @@ test "whatever spellings are saved, a district is offered once and lists all of 
       }
     }
   }
+}
+
+const first_and_second: List<(District, District)> = [
+  ("Kadıköy", "KADIKÖY"),
+  ("Κυψέλη", "ΚΥΨΕΛΗ"),
+  ("King's Cross", "King’s Cross"),
+  ("İzmit", "izmit"),
+  ("Bär", "Bar"),
+]
+
+test "Turkish and Greek capitals and a curly apostrophe don't split a district, but an umlaut does"
+    with scenarios, test_tabs {
+  play(() => {
+    (bo, cy) = (joined("bo"), joined("cy"))
+    for (first, _) in first_and_second { _ = posted(bo, "Bo's", first) }
+    saved = first_and_second.map(pair => Text(card(posted(cy, "Cy's", pair.1)).wording.district))
+    expect saved == ["Kadıköy", "Κυψέλη", "King's Cross", "İzmit", "Bar"]
+
+    tab = open_tab("/suggestions")
+    expect tab.texts(css("[aria-label=District] option"))[1..]
+      == ["Bar", "Bär", "Kadıköy", "King's Cross", "İzmit", "Κυψέλη"]
+    for (first, _) in first_and_second[..4] {
+      tab.type("District", first)
+      expect titles(tab) == ["Cy's", "Bo's"]
+    }
+  })
 }
