@@ -13,10 +13,13 @@ const spellings: List<List<District>> = [
   ["Oldmill", "Old\u{AD}mill"],
   ["Côte", "CO\u{302}TE"],
   ["Cote"],
+  ["Kadıköy", "KADIKÖY", "kadiköy", "KADİKÖY"],
+  ["Κυψέλη", "ΚΥΨΕΛΗ"],
+  ["King's Cross", "King’s Cross"],
   ["\u{202E}Old Mill"],  // This is drawn backward.
 ]
 
-type Row = Int where 0 <= it < 5
+type Row = Int where 0 <= it < 8
 
 // Old rows and reopened ones can have any spelling, so these are saved just as they are.
 test "whatever spellings are saved, a district is offered once and lists all of its own" (
@@ -32,6 +35,7 @@ test "whatever spellings are saved, a district is offered once and lists all of 
     own = board.filter(idea => row.has(idea.district))
     offered = all(db).filter(name => row.any(spelling => spelling == name))
     expect offered.size == min(own.size, 1)
+    expect with_spellings(db).count(names => row.any(it => names.has(it))) == offered.size
     for district in row {
       listing = browsing.list(none, db, Filter { district })
       expect listing.total == own.size and listing.cards.all(card => row.has(card.wording.district))
@@ -41,6 +45,44 @@ test "whatever spellings are saved, a district is offered once and lists all of 
       }
     }
   }
+}
+
+// Each row is one letter. A name is drawn as some rows, and spelled with any choice from each.
+const letters: List<Text> = [
+  "i I ı İ I\u{307} i\u{307}",
+  "í Í i\u{301} ı\u{301}",
+  "' ’ ‘ ʼ",
+  "a A",
+  "ä Ä a\u{308}",
+  "ε Ε έ Έ ε\u{301} ἔ",
+  "ι Ι ί ϊ ΐ Ϊ Ϊ\u{301} ῖ",
+  "σ ς Σ",
+  "ε\u{336}",  // This is struck through, which is no accent.
+  "и И",
+  "й Й и\u{306}",
+]
+
+type Letter = Int where 0 <= it < 11
+
+fn spelled(name: [(Letter, u8)]) -> Text {
+  name
+    .map(((letter, choice)) => {
+      forms = letters[letter].words().list()
+      Text(forms[Int(choice) % forms.size])
+    })
+    .join("")
+}
+
+test "two names are one district just when they have the same letters" (
+  name: [(Letter, u8); 3],
+  choices: [u8; 3],
+  last: Letter,
+) {
+  other = [(name[0].0, choices[0]), (name[1].0, choices[1]), (name[2].0, choices[2])]
+  expect district_key(spelled(name)) == district_key(spelled(other))
+
+  changed = [other[0], other[1], (last, choices[2])]
+  expect (district_key(spelled(name)) == district_key(spelled(changed))) == (last == name[2].0)
 }
 
 const first_and_second: List<(District, District)> = [
