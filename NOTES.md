@@ -102,7 +102,9 @@ There are none.
 - A district is only a label on a suggestion. The count never looks at it, and nobody is asked where
   they live. It takes the spelling that's already on the board, and a blank one means "Citywide".
   Capitals, extra spaces and invisible characters don't make it a different one, though an older
-  district that U+202E draws backward stays apart.
+  district that U+202E draws backward stays apart. Nor do the differences that README.md lists.
+- A district that's saved in several spellings has one color, and each filter offers it once. Each
+  suggestion keeps the spelling that it was saved with.
 - A district that you type with joiners keeps your spelling, unless the board's has the same ones. The
   form offers each district with nothing invisible in it but the joiners that its script needs.
 - A search for a suggestion or a district ignores invisible characters, in what's saved and in what you

@@ -30,6 +30,9 @@ folder can read every endorsement.
 ## Limits
 - "Already suggested?" begins with the very same title, and those that have every word that you typed.
   The rest is a guess, so it can miss the same idea in other words.
+- In comparing districts, I, İ, ı and i are one letter, accents on Greek letters don't count, and
+  straight and curly apostrophes are the same. Other accents count, so "Bär" and "Bar" are two districts,
+  and so are "Côte" and "COTE".
 
 ## Starting it
 

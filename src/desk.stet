@@ -1,9 +1,10 @@
 // The planners' overview of what's open.
 import fields
 import server/backend { Staff }
-import ../share/city { district_name }
+import ../share/city { citywide, district_name }
 import ../share/visible { without_invisibles }
 import ./account
+import ./districts
 import ./ranking
 import ./state { State }
 
@@ -12,6 +13,7 @@ pub data DeskRow {
   place: Int?,
   title: Text,
   district: Text,
+  listed_under: Text,  // The one name that the filter has for every spelling of the district.
   author: Text,
   supporters: Int,
   replies: Int,
@@ -25,6 +27,7 @@ pub DeskRow is fields.Fields
 
 export query open_suggestions(_: Staff, db: State) -> List<DeskRow> {
   placed = ranking.placed_ids(db)
+  names = districts.names_by_spelling(db)
   db.suggestions.all_with_key(it => it.is_open, true).to_list().map(((id, saved)) => {
     (title, district) = (saved.wording.title, district_name(saved.wording.district))
     author = account.name_of(db, saved.author_id)
@@ -33,6 +36,7 @@ export query open_suggestions(_: Staff, db: State) -> List<DeskRow> {
       place: placed.find(id).map(position => Int(position + 1)),
       title,
       district,
+      listed_under: names.get(saved.wording.district) else citywide,
       author,
       supporters: db.endorsements.total(id),
       replies: db.replies.count_under(id),

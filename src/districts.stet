@@ -32,14 +32,27 @@ fn spelling(db: State, typed: Str, except: Str) -> Text {
   known = named(db, except).first_where(it => district_key(it) == key) else return name
 
   // Someone else typed `known`, so its invisible characters come along only if `name` has the same.
-  if unicode.name_key(known) == unicode.name_key(name) { return known }
+  if folded(known) == folded(name) { return known }
   has_joiners = tidied(name) != bare(name)
   if has_joiners { name } else { bare(known) }
 }
 
+fn named(db: State, except: Str) -> List<Text> { grouped(db, except).map(names => name_of(names)) }
+
+// Returns the name that each saved spelling is listed under.
+pub fn names_by_spelling(db: State) -> Map<Text, Text> {
+  var names = Map<Text, Text>()
+  for spellings in grouped(db, except: "") {
+    name = name_of(spellings)
+    for saved in spellings { names[saved] = name }
+  }
+
+  names
+}
+
 // A district goes by its first spelling that has nothing hidden in it, if there is one.
-fn named(db: State, except: Str) -> List<Text> {
-  grouped(db, except).map(names => names.first_where(it => tidied(it) == it) else names[0])
+fn name_of(spellings: [Text]) -> Text {
+  spellings.first_where(it => tidied(it) == it) else spellings[0]
 }
 
 fn grouped(db: State, except: Str) -> List<List<Text>> {
@@ -55,13 +68,28 @@ fn grouped(db: State, except: Str) -> List<List<Text>> {
   by_key.values()
 }
 
-// Compare districts by this, which ignores capitals, spacing and invisible characters. Saved
-// spellings can differ, as when a removed suggestion is reopened.
+// Compare districts by this, which ignores spacing, invisible characters and all that `folded`
+// does. Saved spellings can differ, as when a removed suggestion is reopened.
 pub fn district_key(district: Str) -> Text {
   name = district_name(district)
-  unicode.name_key(
-    name.split_text(draws_backward).list().map(run => bare(run)).join(draws_backward)
-  )
+  folded(name.split_text(draws_backward).list().map(run => bare(run)).join(draws_backward))
+}
+
+// Ignores capitals and the kind of apostrophe. Turkish pairs I with ı and İ with i, so those are
+// all one letter, and Greek leaves its accents off capitals.
+fn folded(name: Str) -> Text {
+  var key = ""
+  for char in unicode.name_key(name.replace("ı", "i")).replace("i\u{307}", "i").chars {
+    if char is '‘' | '’' | 'ʼ' {
+      key.push('\'')
+    } else if unicode.script(char) is :greek {
+      key.add(unicode.nfd("{char}").first_chars(1))
+    } else {
+      key.push_char(char)
+    }
+  }
+
+  key
 }
 
 // An older district may have this, and then reads as a different name.

@@ -36,7 +36,7 @@ view DeskTable(rows: List<DeskRow>) {
     data_table.column("title", "Suggestion", cell_class: "wrap", also_shows: ["searchable"]),
     data_table.column("place", "Place"),
     data_table.column("supporters", "Supporters"),
-    data_table.column("district", "District", filter: true),
+    data_table.column("listed_under", "District", filter: true),
     data_table.column("author", "Posted by"),
     data_table.column("posted_at", "Posted", searchable: false),
     data_table.column("replies", "Replies"),
@@ -50,7 +50,7 @@ view DeskTable(rows: List<DeskRow>) {
     view cell(row, field) {
       match field {
         "title" => <a class="row-link" href="/suggestions/{row.id}">{row.title}</a>
-        "district" => <DistrictTag district={row.district}/>
+        "listed_under" => <DistrictTag district={row.district}/>
         "posted_at" => <RelativeTime at={row.posted_at} is_past={true}/>
         "replies" if row.replies == 0 => <span class="badge warning">"Waiting"</span>
         else => "{@table.cell_text(row, field)}"
