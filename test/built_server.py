@@ -1,7 +1,7 @@
 #!/usr/bin/env python3
 """Runs the built server with the longest suggestions that it accepts, kills it, and then compares
 its front page with one that's worked out in Python's exact fractions. It also reads the log, and
-opens data that was saved before there were wins or covers."""
+opens data that was saved before there were wins or covers, or before text was cleaned."""
 import http.client
 import json
 import os
@@ -222,9 +222,9 @@ def use_saved_data(name):
         saved.extractall(name)
 
 
-def retired_cards():
-    retired = {"shelf": "retired", "search": "", "district": "", "order": "newest", "page": 1}
-    return result("browsing/list", filter=retired)["cards"]
+def listed(shelf, search="", district=""):
+    wanted = {"shelf": shelf, "search": search, "district": district, "order": "newest", "page": 1}
+    return result("browsing/list", filter=wanted)["cards"]
 
 
 def check_data_from_before_wins():
@@ -237,7 +237,7 @@ def check_data_from_before_wins():
 
     def steps():
         assert shown_wins() == [] and titles() == ["Bus", "Shelter"]
-        [park] = retired_cards()
+        [park] = listed("retired")
         decide("follow_up", sign_in_admin(), park["id"], reason="done")
         assert result("suggestions/detail", id=park["id"])["card"]["status"] == {"retired": "done"}
         assert shown_wins() == [] and titles() == ["Bus", "Shelter"]
@@ -250,7 +250,7 @@ def check_data_from_before_covers():
     use_saved_data("before_covers")
 
     def steps():
-        [swim], [(pool, _)] = retired_cards(), shown_places()
+        [swim], [(pool, _)] = listed("retired"), shown_places()
         assert swim["status"] == {"retired": "duplicate"} and swim["supporters"] == 1
         assert result("suggestions/detail", id=swim["id"]).get("cover") is None
 
@@ -268,6 +268,54 @@ def check_data_from_before_covers():
     with_server(steps)
 
 
+def check_data_from_before_clean_text():
+    """The last build that saved text as it came saved this. Both of Anna's accounts endorse Ferry."""
+    use_saved_data("before_clean_text")
+    backward = "\u202B" + "\u200F".join("Old Mill")
+
+    def titles_in(district):
+        return [card["wording"]["title"] for card in listed("open", district=district)]
+
+    def steps():
+        cards = [place["card"] for place in result("ranking/front_page")["places"]]
+        assert [(it["wording"]["title"], it["wording"]["district"], it["supporters"]) for it in cards] == [
+            ("Ferry", "Kadıköy", 2),
+            ("Benches", backward, 0),
+            ("New\nlibrary", "", 0),
+            ("Tram", "KADIKÖY", 0),
+        ], cards
+        for email in ["anna@münchen.de", "anna@xn--mnchen-3ya.de"]:
+            anna = cookie_of(call("account/sign_in", email=email, password=PASSWORD))
+            assert result("endorsing/mine", anna) == [cards[0]["id"]]
+
+        assert result("districts/all") == [backward, "Kadıköy"]
+        assert titles_in("Kadıköy") == ["Tram", "Ferry"]
+
+        typed = {"title": "Library", "details": "", "district": "Old Mill"}
+        id = result("suggestions/post", join("bo"), typed=typed)
+        assert result("suggestions/detail", id=id)["card"]["wording"] == typed
+        assert result("districts/all") == ["Old Mill", "Kadıköy"]
+        assert titles_in("Old Mill") == ["Library", "Benches"]
+
+        # The page gives each of these lists one color.
+        assert result("districts/with_spellings") == [[backward, "Old Mill"], ["Kadıköy", "KADIKÖY"]]
+
+        picked = {"id": cards[1]["id"], "title": "Benches", "district": backward}
+        decide("retire", sign_in_admin(), cards[2]["id"], reason="duplicate", covered_by=picked)
+        assert listed("retired")[0]["wording"] == cards[2]["wording"]
+
+    with_server(steps)
+
+
+def check_longest_searches(ids):
+    def steps():
+        assert len(listed("open", search=LONGEST["details"], district=LONGEST["district"])) == 20
+        similar = result("browsing/similar", title=LONGEST["title"])
+        assert len(similar) == 3 and all(card["id"] in ids for card in similar), similar
+
+    with_server(steps)
+
+
 def check_full_audit_is_refused():
     settings = os.environ | {"STET_AUDIT": "all"}
     run = subprocess.run([os.environ["PROGRAM"]], env=settings, capture_output=True, timeout=30)
@@ -279,9 +327,11 @@ places = with_server(lambda: result("ranking/front_page"))["places"]
 shown = [(place["card"]["id"], place["card"]["supporters"]) for place in places]
 assert shown == expected_places(ids, ballots), shown
 assert places[0]["card"]["wording"] == LONGEST
+check_longest_searches(ids)
 check_log_names_only_the_office(ids[0])
 check_moves(ids, ballots, residents)
 check_wins(ids, ballots, residents)
 check_full_audit_is_refused()
 check_data_from_before_wins()
 check_data_from_before_covers()
+check_data_from_before_clean_text()
