@@ -40,6 +40,7 @@ test "a title still shows something once its controls are dropped" {
 }
 
 fn is_invisible(char: Char) -> Bool {
+  if char is ' '..='~' { return false }  // A search asks this of every character on the board.
   unicode.is_default_ignorable(char) or (is_control(char) and not char.is_space())
 }
 
@@ -76,4 +77,7 @@ table is_joiner(char: Char) -> Bool {
 expect tidied("\u{202B}River\u{200D}side \u{200B}\u{A0}❤\u{FE0F}") == "Riverside ❤\u{FE0F}"
 
 // A search compares these, so that it ignores capitals, accents and invisible characters.
-pub fn search_key(text: Str) -> Text { text_search.fold(without_invisibles(text)) }
+pub fn search_key(text: Str) -> Text {
+  if not text.chars.any(is_invisible) { return text_search.fold(text) }
+  text_search.fold(without_invisibles(text))
+}
