@@ -33,6 +33,12 @@ folder can read every endorsement.
 - In comparing districts, I, İ, ı and i are one letter, accents on Greek letters don't count, and
   straight and curly apostrophes are the same. Other accents count, so "Bär" and "Bar" are two districts,
   and so are "Côte" and "COTE".
+- Authors' names beside the order, or a new account on People, can hint to a planner at what someone
+  endorses.
+- Disabling a fake account doesn't strike out its endorsements.
+- A planner can't tell apart two authors with one name.
+- The page can't take back an endorsement of a "Removed" suggestion.
+- Colors repeat after eight districts.
 
 ## Starting it
 
@@ -142,10 +148,14 @@ Each count also checks that no recent win is listed twice or is still open, and 
 - Everyone is sent the same ranking, and a valid request is accepted.
 - Groups that endorse only their own suggestions each get their share of places, rounded down, on a
   board with no wins.
-- A post, a reply or a decision is saved with the words and the reason that were sent.
+- A post, a reply or a decision is saved with the words and the reason that were sent, apart from the
+  control characters in a title or a district, and the district's spelling.
+- A district gains no invisible character from anyone else's, and a search ignores them.
+- Which spellings are one district, and the order of "Already suggested?".
+- A planner's page sends the cover's words that are in its field, and shows the new ones if it's refused.
 - A follow-up can only be to "Done" or "Not going ahead".
-- Data from before there were wins or covers opens with none. test/data has some that the last such
-  builds saved.
+- Data from before there were wins or covers opens with none, and older titles and districts open as
+  they were saved. test/data has some that the last such builds saved.
 - Everything on the page, the lists and the desk, the limits on posting and revising, races, stale
   screens, lost replies and restarts.
 

@@ -1,5 +1,8 @@
 # Reviews
 
+The five bugs below have been fixed. The owner has settled the questions, and NOTES.md and README.md's
+"Limits" have the answers.
+
 ## 2027-01-08, of d5a53a0
 I found three small bugs, and none in the count, the wins or the move itself.
 
