@@ -1,7 +1,10 @@
 # Notes
 
 ## Open questions
-There are none.
+- **Does picking a district from the form's list count as typing it?** Rule 27 says that mine never
+  gains an invisible character, and rule 28 that joiners stay. The list drops all that's invisible but
+  the joiners after an emoji or in a script such as Persian, which would be misspelled without them. So a
+  pick can put those in my field. A name that I type out never gains them.
 
 ## Rules that must always hold
 
@@ -101,12 +104,12 @@ There are none.
 - A title has up to 100 characters, a district 40, and details or a reply 2,000.
 - A district is only a label on a suggestion. The count never looks at it, and nobody is asked where
   they live. It takes the spelling that's already on the board, and a blank one means "Citywide".
-  Capitals, extra spaces and invisible characters don't make it a different one, though an older
-  district that U+202E draws backward stays apart. Nor do the differences that README.md lists.
+  Capitals, extra spaces, invisible characters and the differences under README.md's "Limits" don't make
+  it a different one. But an older district that U+202E draws backward stays apart.
 - A district that's saved in several spellings has one color, and each filter offers it once. Each
   suggestion keeps the spelling that it was saved with.
-- A district that you type with joiners keeps your spelling, unless the board's has the same ones. The
-  form offers each district with nothing invisible in it but the joiners that its script needs.
+- A Persian or emoji district that you type with joiners keeps your spelling, unless the board's has the
+  same ones.
 - A search for a suggestion or a district ignores invisible characters, in what's saved and in what you
   type. Details keep their line breaks.
 - A planner can follow up "Going ahead" with "Done" or "Not going ahead", whether or not it's a win.

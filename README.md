@@ -150,7 +150,7 @@ Each count also checks that no recent win is listed twice or is still open, and 
   board with no wins.
 - A post, a reply or a decision is saved with the words and the reason that were sent, apart from the
   control characters in a title or a district, and the district's spelling.
-- A district gains no invisible character from anyone else's, and a search ignores them.
+- A district that you type gains no invisible character from anyone else's, and a search ignores them.
 - Which spellings are one district, and the order of "Already suggested?".
 - A planner's page sends the cover's words that are in its field, and shows the new ones if it's refused.
 - A follow-up can only be to "Done" or "Not going ahead".

@@ -472,6 +472,21 @@ test "a cover is published only with the title and district that the planner had
   })
 }
 
+test "a double click doesn't get past the refusal of a reworded pick" with test_tabs {
+  play(() => {
+    var baths = Baths()
+    cy = baths.post_lido()
+    office = baths.retiring_swim()
+    pick(office, "Lido")
+    _ = cy.send(rewording(baths.id("Lido"), "Casino"))
+    wait(5s)
+    office.double_click("Retire it")
+    wait(2s)
+    expect card(baths.id("Swim")).status == :open
+    expect baths.press_retire(office) and baths.link() == "Casino"
+  })
+}
+
 test "the warning is there just while a win is possible, and the buttons are always whole"
     with test_tabs {
   set_time_limit(2m)

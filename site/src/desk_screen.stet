@@ -41,7 +41,14 @@ view DeskTable(rows: List<DeskRow>) {
     data_table.column("posted_at", "Posted", searchable: false),
     data_table.column("replies", "Replies"),
   ]
-  live table = data_table.table(@shown, row => row.id, @columns, query: @query, default_sort: "place", on.query: @query = Query { ..value, search: without_invisibles(value.search) })
+  live table = data_table.table(
+    @shown,
+    row => row.id,
+    @columns,
+    query: @query,
+    default_sort: "place",
+    on.query: @query = Query { ..value, search: without_invisibles(value.search) },
+  )
 
   <DataTable table={@table} label="Open suggestions" empty="There's nothing here for you to do.">
     view filters() {

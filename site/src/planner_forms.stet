@@ -75,6 +75,7 @@ view RetireDialog(seen: Seen<Subject>, on.close) {
 
   <FormDialog label="Retire this suggestion" form_id="retire" on.close={on.close()}>
     <h2>"Retire “{seen.value.wording.title}”"</h2>
+    // allow(unchecked-edit): only the pick has a first value, and the server checks its words.
     <form id="retire" on.submit={await retire(form)}>
       <ReasonField
         question="Why is it leaving the count?"
@@ -131,7 +132,9 @@ fn option_for(row: DeskRow) -> combobox.Option {
   }
 }
 
-fn pick_of(row: DeskRow) -> Pick { Pick { id: row.id, title: row.title, district: row.district } }
+fn pick_of(row: DeskRow) -> Pick {
+  Pick { id: row.id, title: row.title, district: row.district }
+}
 
 // It may gain a place just before the planner presses, so they're given the rule either way.
 view WinNotice(id: Str) {
