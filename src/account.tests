@@ -5,7 +5,7 @@ import server/scenarios {
   Checkpoint, Reply, TestClient, anonymous, as_user, becomes_true, checkpoint, last_as_reply,
 }
 import ./main { play }
-import ./people { invited }
+import ./people { id_of, invited }
 import ./suggestions { posted }
 
 // `Server.FILE.NAME(…)` makes the call that the page would. A client's `send` sends it and returns
@@ -115,6 +115,24 @@ test "a resident can't get a second voice by spelling their domain in ASCII" wit
     }
 
     for other in ["anna@munchen.de", "k@strasse.de"] { anonymous().send(joining_with(other)) }
+  })
+}
+
+test "an invitation or a disabled account uses up an inbox, though a planner can still invite it"
+    with scenarios {
+  if not anyone_may_join { return }
+  play(() => {
+    (planner, since) = (invited("pat", :planner).0, checkpoint())
+    planner.send(Server.people.invite("bo", "bo@example.com", :resident))
+    _ = (mailed_code("bo", since), joined("cy"))
+    planner.send(Server.people.set_disabled(id_of(planner, "cy"), true))
+    for alias in ["bo+2@example.com", "cy+2@example.com"] {
+      expect anonymous().send(joining_with(alias)) fails e
+        and e.message.contains("already has an account")
+    }
+
+    planner.send(Server.people.invite("cy", "cy+2@example.com", :resident))
+    expect planner.send(Server.people.list()).any(it => it.email == "cy+2@example.com")
   })
 }
 

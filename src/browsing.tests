@@ -99,6 +99,26 @@ test "searching for Citywide finds what's labeled that" {
   })
 }
 
+test "a search ignores accents and line breaks, but the district filter tells accents apart" {
+  play(() => {
+    ann = joined("ann")
+    tables = Wording { title: "Café tables", details: "Outside the\nlibrary", district: "Bär" }
+    _ = (ann.send(Server.suggestions.post(tables)), posted(ann, "Cafeteria", "Bar"))
+
+    tab = open_tab("/suggestions")
+    for search in ["cafe", "bar"] {
+      tab.type("Search", search)
+      expect titles(tab) == ["Cafeteria", "Café tables"]
+    }
+
+    tab.type("Search", "CAFÉ library")
+    expect titles(tab) == ["Café tables"]
+    tab.type("Search", "cafe zoo")
+    expect titles(tab).is_empty()
+    expect titles(open_tab("/suggestions?district=Bar")) == ["Cafeteria"]
+  })
+}
+
 test "punctuation in a new title doesn't hide a similar one" {
   play(() => {
     benches = posted(joined("ann"), "Benches")
@@ -134,6 +154,25 @@ test "“Already suggested?” shows the very same title first, and then those w
     retire_as(signed_in("admin"), dog_park, :declined)
     expect offered_for(tab, "a new dog park")
       == ["A new dog park by the river", "Free parking on Sundays", "Bike parking at the station"]
+  })
+}
+
+test "a guess goes by the longer words in common, then by supporters, and then by age" {
+  play(() => {
+    ann = joined("ann")
+    ids = [
+      posted(ann, "Mend the benches"),
+      posted(ann, "Paint the benches"),
+      posted(ann, "Benches for the park"),
+      posted(ann, "Move the benches"),
+      posted(ann, "Bus to the zoo"),
+    ]
+
+    endorse_all(joined("cy"), [ids[3]])
+    tab = joined("bo").open_tab("/new")
+    expect offered_for(tab, "More park benches")
+      == ["Benches for the park", "Move the benches", "Mend the benches"]
+    expect offered_for(tab, "New bus").is_empty()
   })
 }
 

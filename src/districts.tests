@@ -110,3 +110,16 @@ test "Turkish and Greek capitals and a curly apostrophe don't split a district, 
     }
   })
 }
+
+test "districts take eight colors in turn, and the whole city is gray" with scenarios, test_tabs {
+  play(() => {
+    authors = [joined("ann"), joined("bo")]
+    for ward in 1..=9 { _ = posted(authors[ward % 2], "An idea", "Ward {ward}") }
+    _ = posted(authors[0], "An idea")
+
+    tab = open_tab("/")
+    swatches = List.filled_by(10, i => css(".sheet > li:nth-child({i + 1}) .swatch"))
+    expect swatches.map(swatch => tab.attribute(swatch, "class"))
+      == [1, 2, 3, 4, 5, 6, 7, 8, 1, 0].map(tint => some("swatch tint-{tint}"))
+  })
+}

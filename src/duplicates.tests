@@ -250,6 +250,19 @@ test "once the cover is retired, a move is refused unless it only takes back" {
   })
 }
 
+test "a move never goes on to the cover's own cover" with test_tabs {
+  play(() => {
+    (ann, bo, planner) = (joined("ann"), joined("bo"), signed_in("admin"))
+    (swim, pool, lido) = (posted(bo, "Swim"), posted(bo, "Pool"), posted(bo, "Lido"))
+    endorse_all(ann, [swim])
+    cover_as(planner, swim, pool)
+    cover_as(planner, pool, lido)
+    expect shown_cover(ann.open_tab("/suggestions/{swim}")) == ["Pool", "0 supporters"]
+    expect ann.send(move_between(swim, pool)) fails e and e.message.contains("has been retired")
+    expect [swim, pool, lido].map(id => card(id).supporters) == [1, 0, 0]
+  })
+}
+
 fn Baths.promote(self, name: Str) {
   @board.planner.send(Server.people.set_role(id_of(@board.planner, name), :planner))
 }

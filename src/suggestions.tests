@@ -1,11 +1,11 @@
 import tasks
-import test_tabs { css }
+import test_tabs { BrowserTab, css }
 import server/backend { fake_user }
-import server/scenarios { TestClient, anonymous, kill, move_clock, start, wait }
+import server/scenarios { Reply, TestClient, anonymous, kill, move_clock, start, wait }
 import ./account { joined, signed_in }
 import ./endorsing { endorse_all, endorsement_of }
 import ./main { play }
-import ./planning { reply_as }
+import ./planning { reply_as, retire_as }
 import ./wording { District, Title }
 
 // Returns the new suggestion's id.
@@ -54,6 +54,21 @@ test "a resident's sixth suggestion has to wait until their first is a day old"
   })
 }
 
+test "deleting a suggestion makes room under the daily limit, but having one removed doesn't"
+    with scenarios {
+  play(() => {
+    ann = joined("ann")
+    ids = List.filled_by(5, _ => posted(ann, "An idea"))
+    expect posted(ann, "The sixth") fails e and e.message.contains("five suggestions")
+    retire_as(signed_in("admin"), ids[0], :removed)
+    expect posted(ann, "The sixth") fails e and e.message.contains("five suggestions")
+
+    ann.send(deletion_of(ids[1]))
+    _ = posted(ann, "The sixth")
+    expect posted(ann, "The seventh") fails e and e.message.contains("five suggestions")
+  })
+}
+
 test "posts from when the clock was months ahead don't use up today's limit" with scenarios {
   play(() => {
     move_clock(2400h)
@@ -88,9 +103,12 @@ pub fn rewording(id: Str, title: Title) -> calls.ExportCall<Wording> {
   Server.suggestions.reword(id, Edit.of(card(id).wording, Wording { title }))
 }
 
+pub fn deletion_of(id: Str) -> calls.ExportCall<()> {
+  Server.suggestions.delete(id, Seen.of(card(id).wording))
+}
+
 fn expect_no_revising(person: TestClient, id: Str, reason: Str) {
-  deleting = Server.suggestions.delete(id, Seen.of(card(id).wording))
-  expect person.send(deleting) fails e and e.message.contains(reason)
+  expect person.send(deletion_of(id)) fails e and e.message.contains(reason)
   expect person.send(rewording(id, "A casino")) fails e and e.message.contains(reason)
   expect not person.send(Server.suggestions.detail(id)).allowed.has(:revise)
 }
@@ -138,6 +156,19 @@ test "an author can revise 20 times at once, and then every two minutes" with sc
   })
 }
 
+test "rewording and deleting share one limit, which a restart resets" with scenarios {
+  play(() => {
+    ann = joined("ann")
+    (a, b) = (posted(ann, "A"), posted(ann, "B"))
+    for _ in 0..20 { _ = ann.send(rewording(a, "A again")) }
+    expect ann.send(deletion_of(b)) fails e and e.message.ends_with("Try again in two minutes.")
+
+    start([])
+    ann.send(deletion_of(b))
+    expect card(b) fails e and e.kind is :not_found
+  })
+}
+
 test "if an endorsement races a rewording, nobody ends up endorsing the new words" with scenarios {
   play(() => {
     simulate(only: [], () => {
@@ -175,6 +206,47 @@ test "an invisible district, or one called Citywide, means the whole city" with 
 }
 
 // ## Through the page
+
+fn post_by_form(author: TestClient, title: Str, district: Str) -> BrowserTab {
+  tab = author.open_tab("/new")
+  tab.type("Title", title)
+  tab.type("District", district)
+  tab.click("Post suggestion")
+  tab
+}
+
+// Sends what the page's types wouldn't let it.
+fn post_unchecked(author: TestClient, title: Str, district: Str) -> Reply {
+  var call = Server.suggestions.post(Wording { title: "TITLE", district: "DISTRICT" })
+  call.body = call.body.replace("TITLE", title).replace("DISTRICT", district)
+  author.post_call(call)
+}
+
+test "a title has up to 100 characters that show something, and a district up to 40"
+    with scenarios, test_tabs {
+  (title, district, refusal) = each(
+    ("é".repeat(101), "é".repeat(40), "Enter a title of up to 100 characters."),
+    ("é".repeat(100), "é".repeat(41), "Keep the district to 40 characters."),
+    ("\u{202E}\u{200B}", "", "Enter a title of up to 100 characters."),
+  )
+
+  play(() => {
+    ann = joined("ann")
+    expect post_unchecked(ann, "é".repeat(100), "é".repeat(40)).status() == 200
+    reply = post_unchecked(ann, title, district)
+    expect reply.status() == 400 and reply.contains(refusal)
+    expect post_by_form(ann, title, district).is_visible(refusal)
+  })
+}
+
+test "Citywide with hidden characters is saved as no district" with scenarios, test_tabs {
+  play(() => {
+    ann = joined("ann")
+    id = posted(ann, "Benches", " CITY\u{200B}wide\t")
+    expect card(id).wording.district == ""
+    expect ann.open_tab("/suggestions/{id}").texts(css(".district")) == ["Citywide"]
+  })
+}
 
 test "a resident posts a suggestion, but not without a title" with scenarios, test_tabs {
   play(() => {
