@@ -2,10 +2,11 @@
 import unicode
 import server/backend { User }
 import ../share/city { district_name }
-import ../share/visible { search_key, shows_something }
+import ../share/clean
+import ../share/visible { shows_something }
 import ./access
 import ./cards { Card }
-import ./districts { district_key }
+import ./spelling
 import ./state { State, Suggestion }
 import ./title_match { Likeness, Typed }
 import ./wording { Wording }
@@ -32,10 +33,13 @@ const max_search_bytes = 200
 
 export query list(user: User?, db: State, filter: Filter) -> Listing by anyone {
   words = search_words(filter.search, char => char.is_space())
-  district = district_key(filter.district)
+  district = spelling.for_comparing(filter.district)
   var found = List<Card>()
   for (id, saved) in shelved(db, user, filter.shelf).reversed() {
-    if filter.district != "" and district != district_key(saved.wording.district) { continue }
+    if filter.district != "" and district != spelling.for_comparing(saved.wording.district) {
+      continue
+    }
+
     if access.may_read(user, saved) and mentions_all(saved.wording, words) {
       found.push(Card(db, id, saved))
     }
@@ -59,7 +63,7 @@ export query similar(db: State, title: Text) -> List<Card> by anyone {
   var found = List<(Likeness, Size, Card)>()
   for (id, saved) in shelved(db, none, :open) {
     likeness = typed.likeness(saved.wording.title)
-    other_title = search_key(saved.wording.title)
+    other_title = clean.for_searching(saved.wording.title)
     in_common = words.count(word => other_title.contains(word))
     if likeness is not :unlike or in_common > 0 {
       found.push((likeness, in_common, Card(db, id, saved)))
@@ -82,14 +86,14 @@ fn shelved(db: State, user: User?, shelf: Shelf) -> List<(Text, Suggestion)> {
 }
 
 fn search_words(search: Str, is_gap: fn(Char) -> Bool) -> List<Text> {
-  folded = search_key(search.first_bytes(max_search_bytes))
+  folded = clean.for_searching(search.first_bytes(max_search_bytes))
   parts = unicode.split_where(folded, is_gap)
   parts.filter(word => not word.is_empty()).map(word => Text(word))
 }
 
 fn mentions_all(wording: Wording, words: [Text]) -> Bool {
   if words.is_empty() { return true }
-  text = search_key("{wording.title} {wording.details} {district_name(wording.district)}")
+  text = clean.for_searching("{wording.title} {wording.details} {district_name(wording.district)}")
   words.all(word => text.contains(word))
 }
 

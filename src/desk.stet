@@ -19,7 +19,8 @@ pub data DeskRow {
   replies: Int,
   posted_at: Moment,
 
-  // The title, district and author with no invisible characters, for the table's search.
+  // The title, district and author with no invisible characters, for the table's search. That
+  // ignores capitals and accents by itself.
   searchable: Text,
 }
 
@@ -27,7 +28,7 @@ pub DeskRow is fields.Fields
 
 export query open_suggestions(_: Staff, db: State) -> List<DeskRow> {
   placed = ranking.placed_ids(db)
-  names = districts.names_by_spelling(db)
+  names = filter_names(db)
   db.suggestions.all_with_key(it => it.is_open, true).to_list().map(((id, saved)) => {
     (title, district) = (saved.wording.title, district_name(saved.wording.district))
     author = account.name_of(db, saved.author_id)
@@ -44,4 +45,15 @@ export query open_suggestions(_: Staff, db: State) -> List<DeskRow> {
       searchable: without_invisibles("{title} {district} {author}"),
     }
   })
+}
+
+// Maps each saved spelling of a district to the name that the filter has for it.
+fn filter_names(db: State) -> Map<Text, Text> {
+  var names = Map<Text, Text>()
+  for _, district in districts.on_board(db) {
+    name = district.name()
+    for saved in district.spellings { names[saved] = name }
+  }
+
+  names
 }

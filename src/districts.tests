@@ -1,11 +1,13 @@
 import test_tabs { css, open_tab }
 import server/scenarios
+import ../share/visible { without_invisibles }
 import ./account { joined }
 import ./browsing { Filter }
 import ./main { play }
 import ./model { Idea }
 import ./ranking { titles }
-import ./suggestions { card, posted }
+import ./suggestions { card, posted, wording_to_save }
+import ./wording { District, Wording }
 
 // Each row is one district, in spellings that a reader would take to be the same.
 const spellings: List<List<District>> = [
@@ -39,50 +41,13 @@ test "whatever spellings are saved, a district is offered once and lists all of 
     for district in row {
       listing = browsing.list(none, db, Filter { district })
       expect listing.total == own.size and listing.cards.all(card => row.has(card.wording.district))
-      if offered.first() is some(name) and not name.contains(draws_backward) {
-        saved = respelled(db, Wording { title: "Benches", district }).district
-        expect saved == bare(name) or (saved == name and unicode.equals_no_case(district, name))
+      if offered.first() is some(name) and not name.contains("\u{202E}") {
+        saved = wording_to_save(db, Wording { title: "Benches", district }).district
+        plain = unicode.words(without_invisibles(name)).join(" ")
+        expect saved == plain or (saved == name and unicode.equals_no_case(district, name))
       }
     }
   }
-}
-
-// Each row is one letter. A name is drawn as some rows, and spelled with any choice from each.
-const letters: List<Text> = [
-  "i I ı İ I\u{307} i\u{307}",
-  "í Í i\u{301} ı\u{301}",
-  "' ’ ‘ ʼ",
-  "a A",
-  "ä Ä a\u{308}",
-  "ε Ε έ Έ ε\u{301} ἔ",
-  "ι Ι ί ϊ ΐ Ϊ Ϊ\u{301} ῖ",
-  "σ ς Σ",
-  "ε\u{336}",  // This is struck through, which is no accent.
-  "и И",
-  "й Й и\u{306}",
-]
-
-type Letter = Int where 0 <= it < 11
-
-fn spelled(name: [(Letter, u8)]) -> Text {
-  name
-    .map(((letter, choice)) => {
-      forms = letters[letter].words().list()
-      Text(forms[Int(choice) % forms.size])
-    })
-    .join("")
-}
-
-test "two names are one district just when they have the same letters" (
-  name: [(Letter, u8); 3],
-  choices: [u8; 3],
-  last: Letter,
-) {
-  other = [(name[0].0, choices[0]), (name[1].0, choices[1]), (name[2].0, choices[2])]
-  expect district_key(spelled(name)) == district_key(spelled(other))
-
-  changed = [other[0], other[1], (last, choices[2])]
-  expect (district_key(spelled(name)) == district_key(spelled(changed))) == (last == name[2].0)
 }
 
 const first_and_second: List<(District, District)> = [

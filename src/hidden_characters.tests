@@ -8,7 +8,7 @@ import ./districts
 import ./main { play }
 import ./model { Idea }
 import ./ranking { titles }
-import ./suggestions { card, posted, rewording }
+import ./suggestions { card, posted, rewording, wording_to_save }
 import ./wording { District, Title, Wording }
 import ./browsing
 
@@ -154,7 +154,7 @@ test "whatever others have saved, my district has nothing in it that I didn't ty
 ) {
   board = List.filled_by(others.size, i => Idea { id: i.zero_pad(6), district: others[i].of(name) })
   typed = mine.of(name)
-  saved = districts.respelled(model.saved(board), Wording { title: "A", district: typed }).district
+  saved = wording_to_save(model.saved(board), Wording { title: "A", district: typed }).district
   expect is_within(comparable(saved), comparable(typed))
   expect is_within(comparable(Spelling { ..mine, hidden: [none; 2] }.of(name)), comparable(saved))
   expect not saved.contains("\u{2003}") or mine.has_wide_space
@@ -175,7 +175,7 @@ test "the joiners that I type stay, and nobody else's are added" {
   spellings = [both(name), both(plain.join(""))]
   (theirs, mine) = (each(spellings), each(spellings))
   db = model.saved([Idea { id: "1", district: theirs.district }])
-  expect districts.respelled(db, mine) == mine and districts.all(db) == [theirs.district]
+  expect wording_to_save(db, mine) == mine and districts.all(db) == [theirs.district]
 }
 
 test "every search ignores an invisible character, in what's saved or in what's typed"

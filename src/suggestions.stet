@@ -1,13 +1,14 @@
 // Posting a suggestion, revising it, and reading it.
 import calls { Edit, Seen }
 import server/backend { After, Now, Tx, User }
+import ../share/clean
 import ../share/status { Status }
 import ./access
 import ./account
 import ./cards { Card }
 import ./districts
 import ./state { State, Suggestion }
-import ./wording { Wording }
+import ./wording { District, Title, Wording }
 
 // Lets the form say so before anything has been typed.
 export query why_not_post(user: User, now: Now, db: State) -> Text? {
@@ -17,9 +18,22 @@ export query why_not_post(user: User, now: Now, db: State) -> Text? {
 // Returns the new suggestion's id.
 export mutation post(user: User, edit db: State, edit tx: Tx, typed: Wording) -> Text {
   if access.posting_refusal(db, user, tx.now) is some(reason) { fail calls.forbidden(reason) }
-  (id, wording) = (tx.new_id(), districts.respelled(db, typed))
+  (id, wording) = (tx.new_id(), wording_to_save(db, typed))
   db.suggestions.insert(id, Suggestion { wording, author_id: user.id, posted_at: tx.now })
   id
+}
+
+// Cleans the title and the district, and gives the district the board's spelling. `replacing` is
+// the suggestion that's being reworded, whose own spelling doesn't count, so its author can correct
+// it.
+pub fn wording_to_save(db: State, typed: Wording, replacing: Str? = none) -> Wording {
+  title = clean.for_saving(typed.title)
+  district = districts.respelled(db, clean.for_saving(typed.district), ignoring: replacing)
+  Wording {
+    ..typed,
+    title: Title.of(title) else panic("it's no longer, and a control shows nothing"),
+    district: District.of(district) else panic("it's no longer than some District"),
+  }
 }
 
 // The limit on revisions needs a port, which a transaction can't use. So `reword` and `delete`
@@ -34,7 +48,7 @@ data Rewording { id: Text, change: Edit<Wording> }
 Rewording is backend.Change {
   fn save(self, user: User, edit db: State, edit _tx: Tx) -> Wording {
     saved = access.suggestion(db, user, @id, :revise)
-    wording = districts.respelled(db, @change.over(saved.wording), except: @id)
+    wording = wording_to_save(db, @change.over(saved.wording), replacing: @id)
     db.suggestions.put(@id, Suggestion { ..saved, wording })
     wording
   }

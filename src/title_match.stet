@@ -1,7 +1,8 @@
 // How closely a title matches one that's being typed. Capitals, punctuation and invisible
 // characters never matter.
 import unicode
-import ../share/visible { search_key, without_invisibles }
+import ../share/clean
+import ../share/visible { without_invisibles }
 
 // The closest comes first. Only `same` tells accents and emoji apart.
 pub type Likeness = same | same_words | has_every_word | unlike
@@ -14,12 +15,12 @@ const max_bytes = 400
 
 pub fn Typed.new(text: Str) -> Typed {
   title = text.first_bytes(max_bytes)
-  key = search_key(title)
+  key = clean.for_searching(title)
   Typed { characters: characters_of(title), parts: parts_of(key), words: words_of(key) }
 }
 
 pub fn Typed.likeness(self, title: Str) -> Likeness {
-  key = search_key(title)
+  key = clean.for_searching(title)
   letters = unicode.split_where(key, is_gap).join("")
 
   // This rules out most titles, and is much quicker than what follows.

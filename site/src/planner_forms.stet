@@ -2,9 +2,9 @@
 import calls { Seen }
 import json
 import widgets/combobox
+import ../../share/clean
 import ../../share/pick { Pick }
 import ../../share/status { Outcome, Reason, Status }
-import ../../share/visible { search_key }
 import ../../src/access { Action }
 import ../../src/desk { DeskRow }
 import ../../src/planning { Subject }
@@ -109,8 +109,8 @@ view CoverField(duplicate_id: Str, reworded: DeskRow?) {
       style.width="100%"
       placeholder="Search the open suggestions, or leave blank"
       initial={reworded.map(row => option_for(row))}
-      options={@others?.filter(option => search_key(option.label).contains(@search))}
-      on.search={@search = search_key(value)}
+      options={@others?.filter(option => clean.for_searching(option.label).contains(@search))}
+      on.search={@search = clean.for_searching(value)}
       on.change={@has_picked_again = true}
     />
     if reworded is some(row) and not @has_picked_again {

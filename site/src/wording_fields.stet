@@ -1,7 +1,7 @@
 // The fields that posting and rewording share.
 import editing { Draft }
 import widgets/combobox
-import ../../share/visible { search_key, tidied }
+import ../../share/clean
 import ../../src/districts
 import ../../src/wording { District, Wording }
 import ./layout { Field }
@@ -25,9 +25,9 @@ view DistrictField(edit district: Draft<District>) {
   live known = Server.districts.all()
 
   // Picking one mustn't put someone else's hidden characters in the field.
-  live offered = Set.of((@known else []).map(name => tidied(name))).keys()
-  live search = search_key(@district.text())
-  live matches = @offered.filter(name => search_key(name).contains(@search))
+  live offered = Set.of((@known else []).map(name => clean.for_showing(name))).keys()
+  live search = clean.for_searching(@district.text())
+  live matches = @offered.filter(name => clean.for_searching(name).contains(@search))
 
   <div class="stack" style.gap="0.375rem">
     <label for="district">"District"</label>
