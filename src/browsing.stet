@@ -3,12 +3,11 @@ import unicode
 import server/backend { User }
 import ../share/city { district_name }
 import ../share/clean
-import ../share/visible { shows_something }
 import ./access
+import ./already_suggested
 import ./cards { Card }
 import ./spelling
 import ./state { State, Suggestion }
-import ./title_match { Likeness, Typed }
 import ./wording { Wording }
 
 // `endorsed` and `posted` are the user's own.
@@ -32,7 +31,7 @@ const page_size = 20
 const max_search_bytes = 200
 
 export query list(user: User?, db: State, filter: Filter) -> Listing by anyone {
-  words = search_words(filter.search, char => char.is_space())
+  words = search_words(filter.search)
   district = spelling.for_comparing(filter.district)
   var found = List<Card>()
   for (id, saved) in shelved(db, user, filter.shelf).reversed() {
@@ -54,25 +53,9 @@ export query list(user: User?, db: State, filter: Filter) -> Listing by anyone {
   page_of(found, filter.page)
 }
 
-// Returns up to three open suggestions, beginning with the same title and those that have all of
-// its words. The rest are a guess, by how many of its longer words they contain.
+// What “Already suggested?” shows for a title that's being typed.
 export query similar(db: State, title: Text) -> List<Card> by anyone {
-  if not shows_something(title) { return [] }
-  typed = Typed(title)
-  words = search_words(title, char => not unicode.is_word_char(char)).filter(word => word.size > 3)
-  var found = List<(Likeness, Size, Card)>()
-  for (id, saved) in shelved(db, none, :open) {
-    likeness = typed.likeness(saved.wording.title)
-    other_title = clean.for_searching(saved.wording.title)
-    in_common = words.count(word => other_title.contains(word))
-    if likeness is not :unlike or in_common > 0 {
-      found.push((likeness, in_common, Card(db, id, saved)))
-    }
-  }
-
-  found.sort_by(((likeness, in_common, card)) => (Int(likeness), -in_common, -card.supporters))
-  found.truncate(3)
-  found.map(((_, _, card)) => card)
+  already_suggested.closest(db, title)
 }
 
 // Oldest first.
@@ -85,9 +68,9 @@ fn shelved(db: State, user: User?, shelf: Shelf) -> List<(Text, Suggestion)> {
   }
 }
 
-fn search_words(search: Str, is_gap: fn(Char) -> Bool) -> List<Text> {
-  folded = clean.for_searching(search.first_bytes(max_search_bytes))
-  parts = unicode.split_where(folded, is_gap)
+fn search_words(search: Str) -> List<Text> {
+  cleaned = clean.for_searching(search.first_bytes(max_search_bytes))
+  parts = unicode.split_where(cleaned, char => char.is_space())
   parts.filter(word => not word.is_empty()).map(word => Text(word))
 }
 
