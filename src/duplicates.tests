@@ -415,6 +415,30 @@ test "a planner is refused once if their pick has been reworded, and is shown it
   })
 }
 
+test "the note of a pick's new words goes once the planner picks again, or changes the reason"
+    with test_tabs {
+  next = each("Casino", "Pool", "")
+  play(() => {
+    var baths = Baths()
+    cy = baths.post_lido()
+    office = baths.retiring_swim()
+    pick(office, "Lido")
+    _ = cy.send(rewording(baths.id("Lido"), "Casino"))
+    wait(5s)
+    expect not baths.press_retire(office) and office.has_text(css("dialog"), "It now says")
+
+    if next == "" {
+      for reason in ["Done", "Duplicate"] { office.click(reason) }
+    } else {
+      pick(office, next)
+    }
+
+    expect not office.has_text(css("dialog"), "It now says")
+    office.click("Retire it")
+    expect card(baths.id("Swim")).status == :retired(:duplicate) and (baths.link() else "") == next
+  })
+}
+
 table Meanwhile | is_stopped: Bool {
   new_title     | true
   new_district  | true

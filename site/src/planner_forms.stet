@@ -1,15 +1,12 @@
 // A planner's forms for replying to a suggestion, retiring it, following it up and reopening it.
 import calls { Seen }
-import json
-import widgets/combobox
-import ../../share/clean
 import ../../share/pick { Pick }
 import ../../share/status { Outcome, Reason, Status }
 import ../../src/access { Action }
-import ../../src/desk { DeskRow }
 import ../../src/planning { Subject }
 import ../../src/ranking
 import ../../src/wording { Message }
+import ./cover_field { CoverField, cover_picker }
 import ./form_dialog { FormDialog }
 
 pub view ReplyForm(subject: Subject) {
@@ -51,26 +48,15 @@ pub view DecisionButton(subject: Subject, allowed: [Action]) {
 
 view RetireDialog(seen: Seen<Subject>, on.close) {
   var chosen: Reason? = none
-
-  // The pick as it was found to have been reworded. The field starts over with it each time.
-  var reworded: DeskRow? = none
-  var rewordings = 0
+  live picker = cover_picker()
 
   fn retire(reason: Reason, message: Message, covered_by: Pick?) {
     await Server.planning.retire(seen, reason, message, covered_by) catch e {
-      if covered_by is some(pick) and e.code == "changed_elsewhere" { await read_again(pick) }
+      if covered_by is some(pick) and e.code == "changed_elsewhere" { await @picker.read_again(pick) }
       fail e
     }
 
     await on.close()
-  }
-
-  fn read_again(pick: Pick) {
-    rows = await Server.desk.open_suggestions()
-    if rows.first_where(row => row.id == pick.id) is some(row) and pick_of(row) != pick {
-      @reworded = row
-      @rewordings += 1
-    }
   }
 
   <FormDialog label="Retire this suggestion" form_id="retire" on.close={on.close()}>
@@ -80,10 +66,13 @@ view RetireDialog(seen: Seen<Subject>, on.close) {
       <ReasonField
         question="Why is it leaving the count?"
         reasons={Reason.all}
-        on.choose={(@chosen, @reworded) = (value, none)}
+        on.choose={
+          @chosen = value
+          @picker.forget()
+        }
       />
       if @chosen == :duplicate {
-        <CoverField key={@rewordings} duplicate_id={seen.value.id} reworded={@reworded}/>
+        <CoverField duplicate_id={seen.value.id} picker={@picker}/>
       }
       if @chosen.map(reason => Status.retired(reason).is_agreed()) else true {
         <WinNotice id={seen.value.id}/>
@@ -92,48 +81,6 @@ view RetireDialog(seen: Seen<Subject>, on.close) {
       <Buttons verb="Retire" on.cancel={on.close()}/>
     </form>
   </FormDialog>
-}
-
-view CoverField(duplicate_id: Str, reworded: DeskRow?) {
-  var search = ""
-  var has_picked_again = false
-  live open = Server.desk.open_suggestions()
-  live others = @open?.filter(row => row.id != duplicate_id).map(row => option_for(row))
-
-  <div class="stack" style.gap="0.375rem">
-    <label for="cover">"Covered by"</label>
-    <combobox.SearchableSelect
-      id="cover"
-      name="covered_by"
-      form-json=""
-      style.width="100%"
-      placeholder="Search the open suggestions, or leave blank"
-      initial={reworded.map(row => option_for(row))}
-      options={@others?.filter(option => clean.for_searching(option.label).contains(@search))}
-      on.search={@search = clean.for_searching(value)}
-      on.change={@has_picked_again = true}
-    />
-    if reworded is some(row) and not @has_picked_again {
-      // A long title doesn't fit in the field.
-      <small class="warning" style.overflow-wrap="anywhere">
-        "It now says “{row.title}” ({row.district})."
-      </small>
-    }
-    <small class="muted">"This moves no endorsements. Each supporter can move their own."</small>
-  </div>
-}
-
-// The value has the words too, so the form sends those that are in the field. Versions of one idea
-// often share a title, so the label says more than that.
-fn option_for(row: DeskRow) -> combobox.Option {
-  combobox.Option {
-    value: json.encode(pick_of(row)),
-    label: "{row.title} ({row.district}, by {row.author})",
-  }
-}
-
-fn pick_of(row: DeskRow) -> Pick {
-  Pick { id: row.id, title: row.title, district: row.district }
 }
 
 // It may gain a place just before the planner presses, so they're given the rule either way.
