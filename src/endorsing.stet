@@ -35,9 +35,9 @@ export mutation take_back(user: User, edit db: State, choice: Text) {
   db.endorsements.take_back(user, choice)
 }
 
-// A cover as a supporter saw it. Moving endorses all of its words, so unlike a planner's `Pick`, this
-// has the details. It has the id too, since a planner may swap one cover for another that has the
-// same words.
+// A cover as a supporter saw it. Moving endorses all of its words, so unlike a planner's `Pick`,
+// this has the details. It has the id too, since a planner may swap one cover for another that has
+// the same words.
 pub data Cover { id: Text, wording: Wording }
 
 // Moves the user's endorsement from a duplicate to its cover, and returns whether there was one to

@@ -52,35 +52,40 @@ view RetireDialog(seen: Seen<Subject>, on.close) {
 
   fn retire(reason: Reason, message: Message, covered_by: Pick?) {
     await Server.planning.retire(seen, reason, message, covered_by) catch e {
-      if covered_by is some(pick) and e.code == "changed_elsewhere" { await @picker.read_again(pick) }
+      if covered_by is some(pick) and e.code == "changed_elsewhere" {
+        await @picker.read_again(pick)
+      }
+
       fail e
     }
 
     await on.close()
   }
 
-  <FormDialog label="Retire this suggestion" form_id="retire" on.close={on.close()}>
-    <h2>"Retire “{seen.value.wording.title}”"</h2>
-    // allow(unchecked-edit): only the pick has a first value, and the server checks its words.
-    <form id="retire" on.submit={await retire(form)}>
-      <ReasonField
-        question="Why is it leaving the count?"
-        reasons={Reason.all}
-        on.choose={
-          @chosen = value
-          @picker.forget()
-        }
-      />
-      if @chosen == :duplicate {
-        <CoverField duplicate_id={seen.value.id} picker={@picker}/>
+  // allow(unchecked-edit): only the pick has a first value, and the server checks its words.
+  <DecisionDialog
+    verb="Retire"
+    button="Retire it"
+    form_id="retire"
+    subject={seen.value}
+    on.submit={await retire(form)}
+    on.close={on.close()}
+  >
+    <ReasonField
+      question="Why is it leaving the count?"
+      reasons={Reason.all}
+      on.choose={
+        @chosen = value
+        @picker.forget()
       }
-      if @chosen.map(reason => Status.retired(reason).is_agreed()) else true {
-        <WinNotice id={seen.value.id}/>
-      }
-      <MessageField label="Explanation"/>
-      <Buttons verb="Retire" on.cancel={on.close()}/>
-    </form>
-  </FormDialog>
+    />
+    if @chosen == :duplicate {
+      <CoverField duplicate_id={seen.value.id} picker={@picker}/>
+    }
+    if @chosen.map(reason => Status.retired(reason).is_agreed()) else true {
+      <WinNotice id={seen.value.id}/>
+    }
+  </DecisionDialog>
 }
 
 // It may gain a place just before the planner presses, so they're given the rule either way.
@@ -104,41 +109,62 @@ view WinNotice(id: Str) {
 }
 
 view FollowUpDialog(seen: Seen<Subject>, on.close) {
-  <FormDialog label="Follow up this suggestion" form_id="follow-up" on.close={on.close()}>
-    <h2>"Follow up “{seen.value.wording.title}”"</h2>
-    <form
-      id="follow-up"
-      on.submit={
-        await Server.planning.follow_up(seen, form)
-        on.close()
-      }
-    >
-      <ReasonField
-        question="What became of it?"
-        reasons={Reason.all.filter(it => Outcome.of(it) is not none)}
-      />
-      <p class="muted">"If it's a win, “Done” leaves it as one, and “Not going ahead” ends it."</p>
-      <MessageField label="Explanation"/>
-      <Buttons verb="Change" on.cancel={on.close()}/>
-    </form>
-  </FormDialog>
+  <DecisionDialog
+    verb="Follow up"
+    button="Change it"
+    form_id="follow-up"
+    subject={seen.value}
+    on.submit={
+      await Server.planning.follow_up(seen, form)
+      on.close()
+    }
+    on.close={on.close()}
+  >
+    <ReasonField
+      question="What became of it?"
+      reasons={Reason.all.filter(it => Outcome.of(it) is not none)}
+    />
+    <p class="muted">"If it's a win, “Done” leaves it as one, and “Not going ahead” ends it."</p>
+  </DecisionDialog>
 }
 
 view ReopenDialog(seen: Seen<Subject>, on.close) {
-  <FormDialog label="Reopen this suggestion" form_id="reopen" on.close={on.close()}>
-    <h2>"Reopen “{seen.value.wording.title}”"</h2>
-    <form
-      id="reopen"
-      on.submit={
-        await Server.planning.reopen(seen, form)
-        on.close()
-      }
-    >
-      <p>
-        "It goes back into the count, with the endorsements that it still has. If it's a win, that ends."
-      </p>
+  <DecisionDialog
+    verb="Reopen"
+    button="Reopen it"
+    form_id="reopen"
+    subject={seen.value}
+    on.submit={
+      await Server.planning.reopen(seen, form)
+      on.close()
+    }
+    on.close={on.close()}
+  >
+    <p>
+      "It goes back into the count, with the endorsements that it still has. If it's a win, that ends."
+    </p>
+  </DecisionDialog>
+}
+
+// What each decision's dialog has. `children` go between the heading and the explanation.
+view DecisionDialog(
+  verb: Str,
+  button: Str,
+  form_id: Literal,
+  subject: Subject,
+  on.close,
+  children: view(),
+  ...form,
+) {
+  <FormDialog label="{verb} this suggestion" form_id={form_id} on.close={on.close()}>
+    <h2>"{verb} “{subject.wording.title}”"</h2>
+    <form id={form_id} ...>
+      children()
       <MessageField label="Explanation"/>
-      <Buttons verb="Reopen" on.cancel={on.close()}/>
+      <footer>
+        <button type="button" on.click={on.close()}>"Cancel"</button>
+        <button class="primary">{button}</button>
+      </footer>
     </form>
   </FormDialog>
 }
@@ -172,11 +198,4 @@ view MessageField(label: Str) {
       <small>"This is published under your name, and can't be changed afterward."</small>
     </label>
   </div>
-}
-
-view Buttons(verb: Str, on.cancel) {
-  <footer>
-    <button type="button" on.click={on.cancel()}>"Cancel"</button>
-    <button class="primary">"{verb} it"</button>
-  </footer>
 }
