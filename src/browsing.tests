@@ -3,7 +3,7 @@ import server/scenarios { anonymous }
 import ./account { joined, signed_in }
 import ./main { play }
 import ./planning { reopen_as, retire_as }
-import ./ranking { titles }
+import ./shown { titles }
 import ./suggestions { posted }
 import ./town { settled_town }
 

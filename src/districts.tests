@@ -5,7 +5,7 @@ import ./account { joined }
 import ./browsing { Filter }
 import ./main { play }
 import ./model { Idea }
-import ./ranking { titles }
+import ./shown { titles }
 import ./suggestions { card, posted, wording_to_save }
 import ./wording { District, Wording }
 

@@ -6,13 +6,13 @@ import server/scenarios { TestClient, anonymous, becomes_true, kill, move_clock,
 import ../share/city { district_name }
 import ../share/status { Reason }
 import ./account { joined, signed_in }
+import ./board { Board }
 import ./endorsing { endorse_all, move_between }
 import ./main { play }
 import ./people { id_of, invited }
 import ./planning { cover_as, reopen_as, retire_as, seen_by }
-import ./ranking { note_lines }
+import ./shown { note_lines, order }
 import ./suggestions { card, posted, rewording }
-import ./wins { Board, order }
 import ./wording { Title, Wording }
 
 with scenarios

@@ -12,6 +12,14 @@ pub fn endorse_all(resident: TestClient, ids: [Text]) {
   for id in ids { resident.send(endorsement_of(id)) }
 }
 
+// Returns `size` new residents, who all endorse these.
+pub fn new_supporters(name: Str, size: Size, ids: [Text]) -> List<TestClient> {
+  residents = List.filled_by(size, number => joined("{name}{number}"))
+  for resident in residents { endorse_all(resident, ids) }
+
+  residents
+}
+
 // The call that a page which is up to date would send.
 pub fn endorsement_of(id: Str) -> calls.ExportCall<()> {
   Server.endorsing.endorse(id, Seen.of(card(id).wording))

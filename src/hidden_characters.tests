@@ -7,7 +7,7 @@ import ./account { joined, signed_in }
 import ./districts
 import ./main { play }
 import ./model { Idea }
-import ./ranking { titles }
+import ./shown { titles }
 import ./suggestions { card, posted, rewording, wording_to_save }
 import ./wording { District, Title, Wording }
 import ./browsing

@@ -2,12 +2,12 @@
 import test_tabs { BrowserTab }
 import server/scenarios { checkpoint, kill, send_sigterm, set_disk_fault, start, wait }
 import ./account { joined, signed_in }
+import ./board { Board }
 import ./endorsing { endorse_all, move_between }
 import ./main { play }
 import ./people { id_of, invited }
 import ./planning { cover_as, reopen_as, retire_as }
 import ./suggestions { card, posted, rewording }
-import ./wins { Board }
 
 type Trouble = nothing | lost_request | lost_reply | repeat | slow_disk | crash | restart
 

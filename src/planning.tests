@@ -5,7 +5,7 @@ import ./account { joined, signed_in }
 import ./endorsing { endorse_all, endorsement_of }
 import ./main { play }
 import ./people { invited }
-import ./ranking
+import ./shown { front }
 import ./suggestions { card, posted, rewording }
 import ./town { settled_town }
 import ./districts
@@ -54,22 +54,19 @@ pub fn reopen_as(planner: TestClient, id: Str) {
   planner.send(Server.planning.reopen(seen_by(planner, id), "That was a mistake."))
 }
 
-fn placed_ids() -> List<Text> {
-  anonymous().send(Server.ranking.front_page()).places.map(place => place.card.id)
-}
-
 test "declining a suggestion gives its supporters their weight back, and reopening undoes that" {
   play(() => {
     (town, planner) = (settled_town(), signed_in("admin"))
     (flood_wall, towpath) = (town.riverside.ids[0], town.riverside.ids[1])
-    at_first = placed_ids()
+    at_first = front().places.map(it => it.card.id)
     expect at_first[1] == flood_wall and at_first[5] == towpath
 
     retire_as(planner, flood_wall, :declined)
-    expect placed_ids()[1] == towpath and not placed_ids().has(flood_wall)
+    meanwhile = front().places.map(it => it.card.id)
+    expect meanwhile[1] == towpath and not meanwhile.has(flood_wall)
 
     reopen_as(planner, flood_wall)
-    expect placed_ids() == at_first
+    expect front().places.map(it => it.card.id) == at_first
   })
 }
 
@@ -164,7 +161,7 @@ test "an author can't keep abuse on the board by rewording it over and over" {
       if planner.post_call(removing).status() == 200 { break }
     }
 
-    expect placed_ids().is_empty()
+    expect front().places.is_empty()
   })
 }
 
@@ -192,7 +189,7 @@ test "however an author dodges, a planner removes their suggestion within 30 tri
       if planner.post_call(Server.planning.retire(seen, :removed, "No.")).status() == 200 { break }
     }
 
-    expect placed_ids().is_empty()
+    expect front().places.is_empty()
   })
 }
 

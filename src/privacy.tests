@@ -13,8 +13,8 @@ import ./model { Idea, Sketch }
 import ./people { invited }
 import ./planning { cover_as, follow_up_as, reopen_as, reply_as, retire_as }
 import ./ranking
+import ./shown { listed_wins, order, totals }
 import ./suggestions { posted }
-import ./wins
 
 // A suggestion for each thing that can happen to an endorsement.
 data Fates {
@@ -165,18 +165,12 @@ test "nobody can tell which of a duplicate's supporters moved, not even another 
       () => bo.post_call(moving),
     )
 
-    expect standings() == ["Pool 1"]
+    expect order() == "Pool" and totals() == [1]
   })
 }
 
 // ## How ballots overlap
 // These worlds have the same totals and the same order, but no swap of whole ballots links them.
-
-// Each place's title and total, as a visitor is sent them.
-fn standings() -> List<Text> {
-  places = anonymous().send(Server.ranking.front_page()).places
-  places.map(place => "{place.card.wording.title} {place.card.supporters}")
-}
 
 test "watching someone endorse first place shows none of their other choices" with scenarios {
   set_time_limit(10m)
@@ -201,10 +195,10 @@ test "watching someone endorse first place shows none of their other choices" wi
       },
     )
 
-    expect standings() == ["Park 3", "Bus 3", "Shelter 1"]
+    expect order() == "Park Bus Shelter" and totals() == [3, 3, 1]
     if is_watched {
       endorse_all(ann, [park])
-      expect standings() == ["Park 4", "Bus 3", "Shelter 1"]
+      expect order() == "Park Bus Shelter" and totals() == [4, 3, 1]
     }
   })
 }
@@ -228,10 +222,10 @@ test "no call shows whether a suggestion shares a supporter with another, or wit
       () => send_all(cy, [for_park]),
     )
 
-    expect standings() == ["Park 2", "Pond 1"]
+    expect order() == "Park Pond" and totals() == [2, 1]
     if is_agreed_to {
       retire_as(signed_in("admin"), park, :adopted)
-      expect standings() == ["Pond 1"] and wins.listed_wins() == "Park"
+      expect order() == "Pond" and totals() == [1] and listed_wins() == "Park"
     }
   })
 }

@@ -1,13 +1,12 @@
 import test_tabs { BrowserTab, css, open_tab }
-import server/scenarios { anonymous, becomes_true, kill, move_clock, served_routes, start, wait }
+import server/scenarios { becomes_true, kill, move_clock, served_routes, start, wait }
 import ./account { joined, signed_in }
-import ./endorsing { endorse_all }
+import ./endorsing { endorse_all, new_supporters }
 import ./main { play }
 import ./planning { reopen_as, retire_as }
+import ./shown { front, note_lines, titles }
 import ./suggestions { card, posted, rewording }
 import ./town { settled_town }
-
-pub fn titles(tab: BrowserTab) -> List<Text> { tab.texts(css(".sheet h2")) }
 
 test "five, three and two residents get five, three and two places" with scenarios, test_tabs {
   play(() => {
@@ -70,7 +69,7 @@ test "a tie goes to what was posted first, whatever happens to it or to the cloc
 
     third = card(posted(ann, "Benches"))
     expect third.posted_at < first.posted_at and card(first.id).posted_at == first.posted_at
-    places = anonymous().send(Server.ranking.front_page()).places
+    places = front().places
     expect places.map(place => place.card.id) == [first.id, second.id, third.id]
   })
 }
@@ -137,18 +136,13 @@ test "the count has no screen, link or call" with scenarios, test_tabs {
 
 fn marked_titles(tab: BrowserTab) -> List<Text> { tab.texts(css(".sheet li:has(.mark) h2")) }
 
-// `size` new residents all endorse these.
-fn endorse_as_group(name: Str, size: Size, ids: [Text]) {
-  for number in 0..size { endorse_all(joined("{name}{number}"), ids) }
-}
-
 test "three supporters who beat five are marked, until the bigger suggestion is retired"
     with scenarios, test_tabs {
   play(() => {
     ann = joined("ann")
     (park, bus, shelter) = (posted(ann, "Park"), posted(ann, "Bus"), posted(ann, "Shelter"))
-    endorse_as_group("many", 5, [park, bus])
-    endorse_as_group("few", 3, [shelter])
+    _ = new_supporters("many", 5, [park, bus])
+    _ = new_supporters("few", 3, [shelter])
     tab = open_tab("/")
     expect titles(tab) == ["Park", "Shelter", "Bus"] and marked_titles(tab) == ["Shelter"]
     expect tab.texts(css(".supporters")) == ["5 supporters", "3 supporters", "5 supporters"]
@@ -177,8 +171,8 @@ test "the winner of a tie is marked only if it has fewer supporters" with scenar
       (posted(ann, "Bus"), older)
     }
 
-    endorse_as_group("many", 4, [park, bus])
-    endorse_as_group("few", 2, [shelter])
+    _ = new_supporters("many", 4, [park, bus])
+    _ = new_supporters("few", 2, [shelter])
     tab = open_tab("/")
     if is_bus_older {
       expect titles(tab) == ["Park", "Bus", "Shelter"] and marked_titles(tab).is_empty()
@@ -202,7 +196,7 @@ test "two residents win sixth place from eleven, and only that place is marked"
     authors = ["ann", "bo", "cy"].map(name => joined(name))
     northgate = List.filled_by(10, i => posted(authors[i % 3], "An idea", "Northgate"))
     pond = posted(authors[1], "Pond", "Riverside")
-    endorse_as_group("many", 11, northgate)
+    _ = new_supporters("many", 11, northgate)
     endorse_all(joined("di"), [pond])
     tab = open_tab("/")
     all_northgate = List.filled(10, Text("Northgate"))
@@ -219,7 +213,7 @@ test "two residents win sixth place from eleven, and only that place is marked"
 test "last place is marked if the bigger suggestion has no place" with scenarios, test_tabs {
   play(() => {
     authors = ["ann", "bo", "cy"].map(name => joined(name))
-    endorse_as_group("many", 9, List.filled_by(10, i => posted(authors[i % 3], "An idea")))
+    _ = new_supporters("many", 9, List.filled_by(10, i => posted(authors[i % 3], "An idea")))
     endorse_all(authors[1], [posted(authors[1], "Pond")])
     tab = open_tab("/")
     expect titles(tab)[9] == "Pond" and marked_titles(tab) == ["Pond"]
@@ -284,13 +278,6 @@ test "a resident who holds all ten places is told each share, down to a tenth"
       "You counted as a tenth",
     ]
   })
-}
-
-// Each line is a place, its title, and what the reader counted for.
-pub fn note_lines(tab: BrowserTab) -> List<Text> {
-  [places, names, shares] = ["b", "ol a", "small"].map(tag => tab.texts(css(".private-note {tag}")))
-    else panic("there are three")
-  List.filled_by(places.size, i => "{places[i]}. {names[i]}: {shares[i]}")
 }
 
 test "an open note follows the count as choices move, are retired and are taken back"

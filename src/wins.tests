@@ -1,65 +1,22 @@
 // The boards here were worked out by hand, and name each suggestion by its title.
 import tasks
 import test_tabs { BrowserTab, css, open_tab }
-import server/scenarios { TestClient, anonymous, kill, move_clock, start, wait }
+import server/scenarios { TestClient, kill, move_clock, start, wait }
 import ../share/status { Reason, Status }
 import ./account { joined, signed_in }
+import ./board { Board, series }
 import ./endorsing { endorse_all, endorsement_of }
 import ./main { play }
 import ./people { invited }
 import ./planning { follow_up_as, reopen_as, retire_as, seen_by }
-import ./ranking { note_lines }
+import ./shown { front, listed_wins, note_lines, order }
 import ./suggestions { card, posted }
 
 // This lets other tests misnumber a win, as no mutation can.
 pub fn forge(edit all: Wins, id: Str, number: Int) { all.rows.put(id, Win { number }) }
 
-pub data Board { planner: TestClient, ids: Map<Text, Text> }
-
-// Posts these in order. It takes several authors to stay within the daily limit.
-pub fn Board.new(titles: Str) -> Board {
-  var ids = Map<Text, Text>()
-  for number, batch in titles.words().list().chunks(5) {
-    author = joined("author{number}")
-    for title in batch { ids[title] = posted(author, title) }
-  }
-
-  Board { planner: signed_in("admin"), ids }
-}
-
-// Returns `size` new residents, who all endorse these.
-pub fn Board.group(self, name: Str, size: Size, titles: Str) -> List<TestClient> {
-  residents = List.filled_by(size, number => joined("{name}{number}"))
-  for resident in residents {
-    endorse_all(resident, titles.words().list().map(it => @ids[it]))
-  }
-
-  residents
-}
-
-pub fn Board.agree_to(self, titles: Str) {
-  for title in titles.words() { retire_as(@planner, @ids[title], :adopted) }
-}
-
-// As in "N1 N2 N3".
-pub fn series(letter: Str, last: Size = 10) -> Text {
-  List.filled_by(last, i => "{letter}{i + 1}").join(" ")
-}
-
-// A place that's marked has a star.
-pub fn order() -> Text {
-  places = anonymous().send(Server.ranking.front_page()).places
-  places
-    .map(it => "{it.card.wording.title}{if it.beats_a_bigger_one { "*" } else { "" }}")
-    .join(" ")
-}
-
-pub fn listed_wins() -> Text {
-  anonymous().send(Server.ranking.front_page()).recent_wins.map(it => it.wording.title).join(" ")
-}
-
 // Returns the board and one of the five.
-pub fn five_three_and_two() -> (Board, TestClient) {
+fn five_three_and_two() -> (Board, TestClient) {
   board = Board("{series("N")} {series("R")} {series("O")}")
   five = board.group("n", 5, series("N"))
   _ = (board.group("r", 3, series("R")), board.group("o", 2, series("O")))
@@ -67,7 +24,7 @@ pub fn five_three_and_two() -> (Board, TestClient) {
 }
 
 // Returns the board and one of the five, once Park has been agreed to.
-pub fn park_has_won() -> (Board, TestClient) {
+fn park_has_won() -> (Board, TestClient) {
   board = Board("Park Bus Shelter")
   five = board.group("many", 5, "Park Bus")
   _ = board.group("few", 3, "Shelter")
@@ -83,7 +40,7 @@ test "agreeing to first place ten times gives five, three and two wins" with sce
   play(() => {
     (board, supporter) = five_three_and_two()
     for _ in 0..10 {
-      first = anonymous().send(Server.ranking.front_page()).places[0]
+      first = front().places[0]
       board.agree_to(first.card.wording.title)
     }
 
