@@ -1,8 +1,9 @@
 // Scenes get their users from `joined`, `signed_in` and `join_by_form`, and from people.tests.
+import smtp
 import tasks
 import test_tabs { BrowserTab, open_tab }
 import server/scenarios {
-  Checkpoint, Reply, TestClient, anonymous, as_user, becomes_true, checkpoint, last_as_reply,
+  Checkpoint, TestClient, anonymous, as_user, becomes_true, checkpoint, last_as_reply,
 }
 import ./main { play }
 import ./people { id_of, invited }
@@ -12,19 +13,25 @@ import ./suggestions { posted }
 // the result, or fails as it would on the page. `post_call` returns the whole reply.
 pub fn joined(name: Str) -> TestClient {
   if not anyone_may_join { return invited(name).0 }
+  as_user(name).with_login(anonymous().post_call(joining_with("{name}@example.com", name)))
+}
+
+// Asks for a code, and returns the call that brings it.
+fn joining_with(address: Str, name: Str = "Someone") -> calls.ExportCall<()> {
   since = checkpoint()
-  _ = post_join(name, none)
-  as_user(name).with_login(post_join(name, mailed_code(name, since)))
+  anonymous().send(join_call(address, name, none))
+  join_call(address, name, mailed_code(address, since))
 }
 
-fn post_join(name: Str, code: Text?) -> Reply {
-  anonymous().post_call(Server.account.join(name, "{name}@example.com", "a-password", code))
+fn join_call(address: Str, name: Str, code: Text?) -> calls.ExportCall<()> {
+  Server.account.join(name, address, "a-password", code)
 }
 
-// Returns the code in the newest mail to them, which starts with that or with a link that ends in
-// it.
-pub fn mailed_code(name: Str, since: Checkpoint) -> Text {
-  to_them: Text = "MAIL {name.lower_ascii()}@example.com"
+// Returns the code in the newest mail to this address, which starts with that or with a link that
+// ends in it.
+pub fn mailed_code(address: Str, since: Checkpoint) -> Text {
+  parsed = smtp.Address.parse_international(address) else panic("it's an address")
+  to_them: Text = "MAIL {parsed.with_ascii_domain().as_str().lower_ascii()}"
   expect becomes_true(20s, () => not since.outgoing_calls(to_them).is_empty())
   line = copy last_as_reply(since.outgoing_calls(to_them)).body.lines()[0]
   Text(line.cut('#').1 else line)
@@ -48,7 +55,7 @@ pub fn join_by_form(tab: BrowserTab, name: Str) {
   tab.type("Password", "a-password")
   since = checkpoint()
   tab.click("Join")
-  tab.type("Code", mailed_code(name, since))
+  tab.type("Code", mailed_code("{name}@example.com", since))
   tab.click("Join")
 }
 
@@ -76,21 +83,12 @@ test "signing in takes the right password, which its owner can change" with scen
 test "nobody joins without the code that was mailed to their address" with scenarios {
   play(() => {
     since = checkpoint()
-    _ = post_join("ann", none)
-    code = if anyone_may_join { mailed_code("ann", since) } else { "" }
+    _ = anonymous().post_call(join_call("ann@example.com", "ann", none))
+    code = if anyone_may_join { mailed_code("ann@example.com", since) } else { "" }
     refusal = if anyone_may_join { "That code is wrong" } else { "You need an invitation" }
-    expect post_join("bo", code).contains(refusal)
+    expect anonymous().post_call(join_call("bo@example.com", "bo", code)).contains(refusal)
     expect anonymous().send(Server.account.sign_in("bo@example.com", "a-password")) fails _
   })
-}
-
-// Returns the call that brings the mailed code.
-fn joining_with(address: Str) -> calls.ExportCall<()> {
-  since = checkpoint()
-  anonymous().send(Server.account.join("Someone", address, "a-password", none))
-  expect becomes_true(20s, () => not since.outgoing_calls("MAIL").is_empty())
-  code = copy last_as_reply(since.outgoing_calls("MAIL")).body.lines()[0]
-  Server.account.join("Someone", address, "a-password", code)
 }
 
 test "a resident can't get a second voice by adding a tag to their address" with scenarios {
@@ -124,7 +122,7 @@ test "an invitation or a disabled account uses up an inbox, though a planner can
   play(() => {
     (planner, since) = (invited("pat", :planner).0, checkpoint())
     planner.send(Server.people.invite("bo", "bo@example.com", :resident))
-    _ = (mailed_code("bo", since), joined("cy"))
+    _ = (mailed_code("bo@example.com", since), joined("cy"))
     planner.send(Server.people.set_disabled(id_of(planner, "cy"), true))
     for alias in ["bo+2@example.com", "cy+2@example.com"] {
       expect anonymous().send(joining_with(alias)) fails e

@@ -1,6 +1,6 @@
 // What the server's log says, and what it mustn't.
 import test_tabs { BrowserTab }
-import server/scenarios { checkpoint, kill, send_sigterm, set_disk_fault, start, wait }
+import server/scenarios { Checkpoint, checkpoint, kill, send_sigterm, set_disk_fault, start, wait }
 import ./account { joined, signed_in }
 import ./board { Board }
 import ./endorsing { endorse_all, move_between }
@@ -32,6 +32,11 @@ fn Trouble.click(self, tab: BrowserTab, button: Str) {
   set_disk_fault(:ok)
 }
 
+// Ann joins as "annabel", since "ann" could be part of any word.
+fn lines_naming_ann(since: Checkpoint, ann_id: Str) -> List<Text> {
+  since.log_lines().filter(line => line.contains(ann_id) or line.contains("annabel"))
+}
+
 test "no way of giving or taking back an endorsement puts its owner in the log" (
   troubles: [Trouble; 3],
 ) with scenarios, test_tabs {
@@ -43,15 +48,14 @@ test "no way of giving or taking back an endorsement puts its owner in the log" 
     wait(1m)
 
     // Signing in is logged, which shows that this would find her.
-    expect before_joining.was_logged(ann_id)
+    expect before_joining.was_logged(ann_id) and lines_naming_ann(before_joining, ann_id) != []
     since = checkpoint()
     for presses, trouble in troubles {
       trouble.click(tab, "Endorse Park")
       expect card(park).supporters == (presses + 1) % 2
     }
 
-    expect since.log_lines().first_where(it => it.contains(ann_id) or it.contains("annabel"))
-      == none
+    expect lines_naming_ann(since, ann_id) == []
   })
 }
 
@@ -67,8 +71,7 @@ test "trying to take back a recent win doesn't put its supporter in the log" wit
     expect ann.send(Server.endorsing.take_back(board.ids["Park"])) fails e
       and e.message.contains("recent win")
     wait(1m)
-    expect since.log_lines().first_where(it => it.contains(ann_id) or it.contains("annabel"))
-      == none
+    expect lines_naming_ann(since, ann_id) == []
   })
 }
 
@@ -92,8 +95,7 @@ test "no move puts its owner in the log, whether it's refused or meets any troub
 
     trouble.click(ann.open_tab("/suggestions/{swim}"), "Move my endorsement")
     expect card(swim).supporters == 0 and card(pool).supporters == 1
-    expect since.log_lines().first_where(it => it.contains(ann_id) or it.contains("annabel"))
-      == none
+    expect lines_naming_ann(since, ann_id) == []
   })
 }
 

@@ -10,7 +10,8 @@ import ./roles { Role }
 pub fn invited(name: Str, role: Role = :resident) -> (TestClient, Text) {
   (admin, since) = (signed_in("admin"), checkpoint())
   admin.send(Server.people.invite(name, "{name}@example.com", role))
-  anonymous().send(Server.reset.set_password(mailed_code(name, since), "a-password"))
+  anonymous()
+    .send(Server.reset.set_password(mailed_code("{name}@example.com", since), "a-password"))
   (signed_in(name), id_of(admin, name))
 }
 
@@ -30,7 +31,7 @@ test "an admin invites someone as a planner, demotes them, and disables them"
     office.type("Their email", "ann@example.com")
     office.type("Their role", "planner")
     office.click("Invite")
-    anonymous().send(Server.reset.set_password(mailed_code("ann", since), "a-password"))
+    anonymous().send(Server.reset.set_password(mailed_code("ann@example.com", since), "a-password"))
 
     ann = signed_in("ann")
     expect ann.send(Server.people.list()).size == 2
@@ -68,7 +69,7 @@ test "withdrawing an invitation ends its link, and can't remove someone who has 
   play(() => {
     ((ann, ann_id), admin, since) = (invited("ann"), signed_in("admin"), checkpoint())
     admin.send(Server.people.invite("bo", "bo@example.com", :planner))
-    code = mailed_code("bo", since)
+    code = mailed_code("bo@example.com", since)
     withdrawing = Server.people.withdraw(id_of(admin, "bo"))
     expect invited("pat", :planner).0.send(withdrawing) fails e and e.kind is :forbidden
     admin.send(withdrawing)
