@@ -1,10 +1,12 @@
-// Each dialog that people write in, and each way of closing it.
+// The dialogs that people write in: each way of closing them, and how the longest is laid out.
 import test_tabs { BrowserTab, css }
 import server/scenarios
+import ../share/status { Reason }
 import ./account { joined, signed_in }
 import ./main { play }
 import ./planning { retire_as }
 import ./suggestions { posted }
+import ./wording { Title }
 
 with scenarios, test_tabs
 
@@ -69,4 +71,33 @@ test "a dialog drops what's been written only if the writer says so" {
 
     expect tab.count(css("dialog")) == 0
   })
+}
+
+test "the warning about wins is there just while one is possible, and the buttons are always whole" {
+  set_time_limit(2m)
+  title = Title.of(each("Swim", "A very long title ".repeat(5))) else panic("it fits")
+  play(() => {
+    office = signed_in("admin").open_tab("/suggestions/{posted(joined("ann"), title)}")
+    office.resize(1280, 800)
+    office.click("Retire…")
+    expect office.count(css(".win-notice")) == 1
+    office.type("Explanation", "It's the same idea.")
+
+    // Going back to “Going ahead” has to bring the warning back.
+    for reason in Reason.all[..] + [Reason.duplicate, :adopted] {
+      office.click(reason.label)
+      expect office.count(css(".win-notice")) == if reason is :adopted | :done { 1 } else { 0 }
+      expect_whole_buttons(office)
+    }
+
+    expect office.has_text(css(".win-notice"), "This holds a place")
+  })
+}
+
+fn expect_whole_buttons(office: BrowserTab) {
+  frame = office.bounding_box(css("dialog"))
+  for label in ["Cancel", "Retire it"] {
+    box = office.bounding_box(label)
+    expect frame.y <= box.y and box.y + box.height <= min(frame.y + frame.height, 800.0)
+  }
 }
