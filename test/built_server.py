@@ -1,7 +1,9 @@
 #!/usr/bin/env python3
 """Runs the built server with the longest suggestions that it accepts, kills it, and then compares
 its front page with one that's worked out in Python's exact fractions. It also reads the log, and
-opens data that was saved before there were wins or covers, or before text was cleaned."""
+opens data that was saved before there were wins or covers, or before text was cleaned.
+
+Each check is given a data folder of its own, so they can run in any order."""
 import http.client
 import json
 import os
@@ -11,11 +13,15 @@ import subprocess
 import tarfile
 import time
 import uuid
+from contextlib import contextmanager
 from datetime import datetime
 from fractions import Fraction
 
 LONGEST = {"title": "🌳" * 100, "details": "🌳" * 2000, "district": "🌳" * 40}
 ADMIN, PASSWORD = "admin@example.com", "a-long-password"
+
+
+# ## The server
 
 
 def call(route, cookie="", **arguments):
@@ -37,7 +43,7 @@ def wait_for(find):
         if found := find():
             return found
         time.sleep(0.05)
-    raise TimeoutError(open("server.log").read())
+    raise TimeoutError(read_log())
 
 
 def is_serving():
@@ -47,20 +53,35 @@ def is_serving():
         return False
 
 
-def with_server(steps, stop=subprocess.Popen.kill):
+@contextmanager
+def server(data, stop=subprocess.Popen.kill):
+    settings = {"DATA": data, "SMTP": "log", "ADMIN_EMAIL": ADMIN, "ADMIN_PASSWORD": PASSWORD}
     with open("server.log", "w") as log:
-        settings = os.environ | {"SMTP": "log", "ADMIN_EMAIL": ADMIN, "ADMIN_PASSWORD": PASSWORD}
-        server = subprocess.Popen([os.environ["PROGRAM"]], env=settings, stdout=log, stderr=log)
+        process = subprocess.Popen([os.environ["PROGRAM"]], env=os.environ | settings, stdout=log, stderr=log)
     try:
         wait_for(is_serving)
-        return steps()
+        yield
     finally:
-        stop(server)
-        server.wait()
+        stop(process)
+        process.wait()
+
+
+def server_with_whole_log(data):
+    """Some lines wait in a batch, which a kill would lose."""
+    return server(data, stop=subprocess.Popen.terminate)
+
+
+def read_log():
+    """Each start of the server begins a new log."""
+    with open("server.log") as log:
+        return log.read()
+
+
+# ## What people do
 
 
 def mailed_codes():
-    return re.findall(r"mail: +(\w{4}-\w{4}-\w{4})\n", open("server.log").read())
+    return re.findall(r"mail: +(\w{4}-\w{4}-\w{4})\n", read_log())
 
 
 def cookie_of(response):
@@ -75,16 +96,56 @@ def join(name):
     return cookie_of(call("account/join", code=code, **account))
 
 
-def fill_board():
-    residents = [join(f"resident{number}") for number in range(5)]
-    too_long = LONGEST | {"details": "x" * 2001}
-    assert call("suggestions/post", residents[0], typed=too_long).status == 400
+def sign_in(email):
+    return cookie_of(call("account/sign_in", email=email, password=PASSWORD))
 
-    ids = [result("suggestions/post", resident, typed=LONGEST) for resident in residents * 5]
-    ballots = [random.Random(seed).sample(ids, 16) for seed in range(len(residents))]
-    for resident, ballot in zip(residents, ballots):
-        for id in ballot:
-            result("endorsing/endorse", resident, choice=id, seen=LONGEST)
+
+def decide(route, admin, id, **decision):
+    card = result("suggestions/detail", id=id)["card"]
+    seen = {field: card[field] for field in ["id", "wording", "status", "reply_count"]}
+    result(f"planning/{route}", admin, seen=seen, message="🌳" * 2000, **decision)
+
+
+# ## What they're shown
+
+
+def placed_cards():
+    return [place["card"] for place in result("ranking/front_page")["places"]]
+
+
+def shown_places():
+    return [(card["id"], card["supporters"]) for card in placed_cards()]
+
+
+def shown_wins():
+    return [card["id"] for card in result("ranking/front_page")["recent_wins"]]
+
+
+def listed(shelf, search="", district=""):
+    wanted = {"shelf": shelf, "search": search, "district": district, "order": "newest", "page": 1}
+    return result("browsing/list", filter=wanted)["cards"]
+
+
+def titles(cards):
+    return [card["wording"]["title"] for card in cards]
+
+
+def account_ids(admin):
+    return {person["name"]: person["id"] for person in result("people/list", admin)}
+
+
+# ## A board of the longest suggestions
+
+
+def fill_board(data):
+    """Five residents each post five suggestions and endorse 16, and then the server is killed."""
+    with server(data):
+        residents = [join(f"resident{number}") for number in range(5)]
+        ids = [result("suggestions/post", resident, typed=LONGEST) for resident in residents * 5]
+        ballots = [random.Random(seed).sample(ids, 16) for seed in range(len(residents))]
+        for resident, ballot in zip(residents, ballots):
+            for id in ballot:
+                result("endorsing/endorse", resident, choice=id, seen=LONGEST)
     return ids, ballots, residents
 
 
@@ -102,50 +163,115 @@ def expected_places(ids, ballots, wins=()):
     return [(id, sum(id in ballot for ballot in ballots)) for id in placed]
 
 
-def shown_places():
-    places = result("ranking/front_page")["places"]
-    return [(place["card"]["id"], place["card"]["supporters"]) for place in places]
+def check_front_page_after_a_kill(data):
+    ids, ballots, _ = fill_board(data)
+    with server(data):
+        assert shown_places() == expected_places(ids, ballots), shown_places()
+        assert placed_cards()[0]["wording"] == LONGEST
 
 
-def shown_wins():
-    return [card["id"] for card in result("ranking/front_page")["recent_wins"]]
+def check_longer_details_are_refused(data):
+    with server(data):
+        too_long = LONGEST | {"details": "x" * 2001}
+        assert call("suggestions/post", join("ann"), typed=too_long).status == 400
 
 
-def sign_in_admin():
-    return cookie_of(call("account/sign_in", email=ADMIN, password=PASSWORD))
+def check_longest_searches(data):
+    ids, _, _ = fill_board(data)
+    with server(data):
+        assert len(listed("open", search=LONGEST["details"], district=LONGEST["district"])) == 20
+        similar = result("browsing/similar", title=LONGEST["title"])
+        assert len(similar) == 3 and all(card["id"] in ids for card in similar), similar
 
 
-def decide(route, admin, id, **decision):
-    card = result("suggestions/detail", id=id)["card"]
-    seen = {field: card[field] for field in ["id", "wording", "status", "reply_count"]}
-    result(f"planning/{route}", admin, seen=seen, message="🌳" * 2000, **decision)
+def make_twelve_wins(admin, ids, ballots):
+    """Agrees to first place each time, and checks each new count. Returns the newest win first."""
+    wins = []
+    for _ in range(12):
+        wins.insert(0, shown_places()[0][0])
+        decide("retire", admin, wins[0], reason="adopted")
+        assert shown_places() == expected_places(ids, ballots, wins)
+    return wins
 
 
-def sign_everyone_in():
-    ann, _, _ = join("annabel"), join("bo"), join("cy")
-    admin = sign_in_admin()
-    return ann, admin, {person["name"]: person["id"] for person in result("people/list", admin)}
+def check_wins(data):
+    ids, ballots, residents = fill_board(data)
+    with server(data):
+        admin = sign_in(ADMIN)
+        wins = make_twelve_wins(admin, ids, ballots)
+        decide("follow_up", admin, wins[5], reason="done")
+        accounts = account_ids(admin)
+
+    assert {wins[0] in ballot for ballot in ballots} == {True, False}
+    with server_with_whole_log(data):
+        for resident, ballot in zip(residents, ballots):
+            status = call("endorsing/take_back", resident, choice=wins[0]).status
+            assert status == (403 if wins[0] in ballot else 200), status
+        assert shown_wins() == wins[:10] and shown_places() == expected_places(ids, ballots, wins)
+    assert_not_logged(*accounts.values())
 
 
-def check_log_names_only_the_office(park):
+def check_moves(data):
+    """Everyone tries to move. The duplicate is then reopened, with no supporters."""
+    ids, ballots, residents = fill_board(data)
+    duplicate, cover = ids[1], ids[5]
+    kinds = {(duplicate in ballot, cover in ballot) for ballot in ballots}
+    assert kinds >= {(True, True), (True, False), (False, False)}, kinds
+
+    with server(data):
+        admin = sign_in(ADMIN)
+        picked = {"id": cover, "title": LONGEST["title"], "district": LONGEST["district"]}
+        decide("retire", admin, duplicate, reason="duplicate", covered_by=picked)
+        accounts = account_ids(admin)
+
+    with server_with_whole_log(data):
+        seen = {"id": cover, "wording": LONGEST}
+        stale = seen | {"wording": LONGEST | {"title": "Older words"}}
+        for resident, ballot in zip(residents, ballots):
+            answer = json.load(call("endorsing/move", resident, choice=duplicate, seen=stale))
+            assert answer["code"] == "changed_elsewhere" if duplicate in ballot else answer is False
+            has_moved = result("endorsing/move", resident, choice=duplicate, seen=seen)
+            assert has_moved == (duplicate in ballot)
+    assert_not_logged(*accounts.values(), duplicate, cover)
+
+    moved = [{*ballot, cover} - {duplicate} if duplicate in ballot else ballot for ballot in ballots]
+    with server(data):
+        shown = result("suggestions/detail", id=duplicate)["cover"]
+        assert shown["id"] == cover and shown["wording"] == LONGEST
+        for resident, ballot in zip(residents, moved):
+            assert result("endorsing/mine", resident) == sorted(ballot)
+        decide("reopen", admin, duplicate)
+        assert shown_places() == expected_places(ids, moved)
+
+    # The moves and the reopening last through a kill, and the count goes on from them.
+    with server(data):
+        make_twelve_wins(admin, ids, moved)
+
+
+# ## The log
+
+
+def assert_not_logged(*secrets):
+    leaks = [line for line in read_log().splitlines() if any(secret in line for secret in secrets)]
+    assert not leaks, leaks[0]
+
+
+def check_log_names_only_the_office(data):
     """Ann signs in before a restart, so that the log has only what follows."""
-    ann, admin, accounts = with_server(sign_everyone_in)
+    with server(data):
+        ann, bo, _, admin = join("annabel"), join("bo"), join("cy"), sign_in(ADMIN)
+        park = result("suggestions/post", bo, typed=LONGEST)
+        accounts = account_ids(admin)
 
-    def steps():
+    began = time.time()
+    with server_with_whole_log(data):
         result("endorsing/endorse", ann, choice=park, seen=LONGEST)
         result("endorsing/take_back", ann, choice=park)
         result("people/set_role", admin, id=accounts["bo"], role="planner")
         result("people/set_disabled", admin, id=accounts["cy"], is_disabled=True)
+    assert_not_logged(accounts["annabel"], "annabel", park)
 
-    # Some lines wait in a batch, which a kill would lose.
-    began = time.time()
-    with_server(steps, stop=subprocess.Popen.terminate)
-    lines = open("server.log").readlines()
-    secrets = [accounts["annabel"], "annabel", park]
-    leaks = [line for line in lines if any(secret in line for secret in secrets)]
-    assert not leaks, leaks[0]
-
-    changes = [line.strip().split(" people: ") for line in lines if " people: " in line]
+    changes = [line.split(" people: ") for line in read_log().splitlines() if " people: " in line]
     assert [change for _, change in changes] == [
         f"{accounts['Admin']} changed the role of {accounts['bo']} to planner",
         f"{accounts['Admin']} disabled {accounts['cy']}",
@@ -154,130 +280,58 @@ def check_log_names_only_the_office(park):
         assert began <= datetime.strptime(stamp, "%Y-%m-%dT%H:%M:%S.%f%z").timestamp() <= time.time()
 
 
-def check_wins(ids, ballots, residents):
-    wins = []
-
-    def agree_to_first_place():
-        admin = sign_in_admin()
-        for _ in range(12):
-            wins.insert(0, shown_places()[0][0])
-            decide("retire", admin, wins[0], reason="adopted")
-            assert shown_places() == expected_places(ids, ballots, wins)
-        decide("follow_up", admin, wins[5], reason="done")
-        return [person["id"] for person in result("people/list", admin)]
-
-    def try_to_take_back():
-        for resident, ballot in zip(residents, ballots):
-            status = call("endorsing/take_back", resident, choice=wins[0]).status
-            assert status == (403 if wins[0] in ballot else 200), status
-        assert shown_wins() == wins[:10] and shown_places() == expected_places(ids, ballots, wins)
-
-    accounts = with_server(agree_to_first_place)
-    with_server(try_to_take_back, stop=subprocess.Popen.terminate)
-    log = open("server.log").read()
-    assert not any(account in log for account in accounts), log
+def check_full_audit_is_refused(data):
+    settings = os.environ | {"DATA": data, "STET_AUDIT": "all"}
+    run = subprocess.run([os.environ["PROGRAM"]], env=settings, capture_output=True, timeout=30)
+    assert run.returncode == 2 and b"who endorses" in run.stderr, run
 
 
-def check_moves(ids, ballots, residents):
-    """Everyone tries to move. The duplicate is then reopened, with no supporters."""
-    duplicate, cover = ids[1], ids[5]
-    kinds = {(duplicate in ballot, cover in ballot) for ballot in ballots}
-    assert kinds >= {(True, True), (True, False), (False, False)}, kinds
-
-    def pick():
-        admin = sign_in_admin()
-        picked = {"id": cover, "title": LONGEST["title"], "district": LONGEST["district"]}
-        decide("retire", admin, duplicate, reason="duplicate", covered_by=picked)
-        return admin, [person["id"] for person in result("people/list", admin)]
-
-    def move():
-        seen = {"id": cover, "wording": LONGEST}
-        stale = seen | {"wording": LONGEST | {"title": "Older words"}}
-        for resident, ballot in zip(residents, ballots):
-            answer = json.load(call("endorsing/move", resident, choice=duplicate, seen=stale))
-            assert answer["code"] == "changed_elsewhere" if duplicate in ballot else answer is False
-            has_moved = result("endorsing/move", resident, choice=duplicate, seen=seen)
-            assert has_moved == (duplicate in ballot)
-            if has_moved:
-                ballot[:] = {*ballot, cover} - {duplicate}
-
-    def read_back():
-        shown = result("suggestions/detail", id=duplicate)["cover"]
-        assert shown["id"] == cover and shown["wording"] == LONGEST
-        for resident, ballot in zip(residents, ballots):
-            assert result("endorsing/mine", resident) == sorted(ballot)
-        decide("reopen", admin, duplicate)
-        assert shown_places() == expected_places(ids, ballots)
-
-    admin, accounts = with_server(pick)
-    with_server(move, stop=subprocess.Popen.terminate)
-    log = open("server.log").read()
-    assert not any(secret in log for secret in [*accounts, duplicate, cover]), log
-    with_server(read_back)
+# ## Boards that older builds saved
 
 
-def use_saved_data(name):
-    os.environ["DATA"] = name
+def unpack(name, data):
     with tarfile.open(os.path.join(os.path.dirname(__file__), f"data/{name}.tar.gz")) as saved:
-        saved.extractall(name)
+        saved.extractall(data)
 
 
-def listed(shelf, search="", district=""):
-    wanted = {"shelf": shelf, "search": search, "district": district, "order": "newest", "page": 1}
-    return result("browsing/list", filter=wanted)["cards"]
-
-
-def check_data_from_before_wins():
+def check_data_from_before_wins(data):
     """The last build without wins saved this, just after a planner agreed to Park. Five residents
     endorse Park and Bus, and three others Shelter."""
-    use_saved_data("before_wins")
-
-    def titles():
-        return [it["card"]["wording"]["title"] for it in result("ranking/front_page")["places"]]
-
-    def steps():
-        assert shown_wins() == [] and titles() == ["Bus", "Shelter"]
+    unpack("before_wins", data)
+    with server(data):
+        assert shown_wins() == [] and titles(placed_cards()) == ["Bus", "Shelter"]
         [park] = listed("retired")
-        decide("follow_up", sign_in_admin(), park["id"], reason="done")
+        decide("follow_up", sign_in(ADMIN), park["id"], reason="done")
         assert result("suggestions/detail", id=park["id"])["card"]["status"] == {"retired": "done"}
-        assert shown_wins() == [] and titles() == ["Bus", "Shelter"]
-
-    with_server(steps)
+        assert shown_wins() == [] and titles(placed_cards()) == ["Bus", "Shelter"]
 
 
-def check_data_from_before_covers():
+def check_data_from_before_covers(data):
     """The last build without covers saved this. Pool is open, and Ann endorses Swim, a duplicate."""
-    use_saved_data("before_covers")
-
-    def steps():
+    unpack("before_covers", data)
+    with server(data):
         [swim], [(pool, _)] = listed("retired"), shown_places()
         assert swim["status"] == {"retired": "duplicate"} and swim["supporters"] == 1
         assert result("suggestions/detail", id=swim["id"]).get("cover") is None
 
-        ann = cookie_of(call("account/sign_in", email="ann@example.com", password=PASSWORD))
+        ann = sign_in("ann@example.com")
         seen = {"id": pool, "wording": {"title": "Pool", "details": "", "district": ""}}
         assert not result("endorsing/move", ann, choice=swim["id"], seen=seen)
 
-        admin = sign_in_admin()
+        admin = sign_in(ADMIN)
         decide("reopen", admin, swim["id"])
         picked = {"id": pool, "title": "Pool", "district": "Citywide"}
         decide("retire", admin, swim["id"], reason="duplicate", covered_by=picked)
         assert result("endorsing/move", ann, choice=swim["id"], seen=seen)
         assert shown_places() == [(pool, 1)]
 
-    with_server(steps)
 
-
-def check_data_from_before_clean_text():
+def check_data_from_before_clean_text(data):
     """The last build that saved text as it came saved this. Both of Anna's accounts endorse Ferry."""
-    use_saved_data("before_clean_text")
+    unpack("before_clean_text", data)
     backward = "\u202B" + "\u200F".join("Old Mill")
-
-    def titles_in(district):
-        return [card["wording"]["title"] for card in listed("open", district=district)]
-
-    def steps():
-        cards = [place["card"] for place in result("ranking/front_page")["places"]]
+    with server(data):
+        cards = placed_cards()
         assert [(it["wording"]["title"], it["wording"]["district"], it["supporters"]) for it in cards] == [
             ("Ferry", "Kadıköy", 2),
             ("Benches", backward, 0),
@@ -285,53 +339,37 @@ def check_data_from_before_clean_text():
             ("Tram", "KADIKÖY", 0),
         ], cards
         for email in ["anna@münchen.de", "anna@xn--mnchen-3ya.de"]:
-            anna = cookie_of(call("account/sign_in", email=email, password=PASSWORD))
-            assert result("endorsing/mine", anna) == [cards[0]["id"]]
+            assert result("endorsing/mine", sign_in(email)) == [cards[0]["id"]]
 
         assert result("districts/all") == [backward, "Kadıköy"]
-        assert titles_in("Kadıköy") == ["Tram", "Ferry"]
+        assert titles(listed("open", district="Kadıköy")) == ["Tram", "Ferry"]
 
         typed = {"title": "Library", "details": "", "district": "Old Mill"}
         id = result("suggestions/post", join("bo"), typed=typed)
         assert result("suggestions/detail", id=id)["card"]["wording"] == typed
         assert result("districts/all") == ["Old Mill", "Kadıköy"]
-        assert titles_in("Old Mill") == ["Library", "Benches"]
+        assert titles(listed("open", district="Old Mill")) == ["Library", "Benches"]
 
         # The page gives each of these lists one color.
         assert result("districts/with_spellings") == [[backward, "Old Mill"], ["Kadıköy", "KADIKÖY"]]
 
         picked = {"id": cards[1]["id"], "title": "Benches", "district": backward}
-        decide("retire", sign_in_admin(), cards[2]["id"], reason="duplicate", covered_by=picked)
+        decide("retire", sign_in(ADMIN), cards[2]["id"], reason="duplicate", covered_by=picked)
         assert listed("retired")[0]["wording"] == cards[2]["wording"]
 
-    with_server(steps)
 
+CHECKS = [
+    check_front_page_after_a_kill,
+    check_longer_details_are_refused,
+    check_longest_searches,
+    check_wins,
+    check_moves,
+    check_log_names_only_the_office,
+    check_full_audit_is_refused,
+    check_data_from_before_wins,
+    check_data_from_before_covers,
+    check_data_from_before_clean_text,
+]
 
-def check_longest_searches(ids):
-    def steps():
-        assert len(listed("open", search=LONGEST["details"], district=LONGEST["district"])) == 20
-        similar = result("browsing/similar", title=LONGEST["title"])
-        assert len(similar) == 3 and all(card["id"] in ids for card in similar), similar
-
-    with_server(steps)
-
-
-def check_full_audit_is_refused():
-    settings = os.environ | {"STET_AUDIT": "all"}
-    run = subprocess.run([os.environ["PROGRAM"]], env=settings, capture_output=True, timeout=30)
-    assert run.returncode == 2 and b"who endorses" in run.stderr, run
-
-
-ids, ballots, residents = with_server(fill_board)
-places = with_server(lambda: result("ranking/front_page"))["places"]
-shown = [(place["card"]["id"], place["card"]["supporters"]) for place in places]
-assert shown == expected_places(ids, ballots), shown
-assert places[0]["card"]["wording"] == LONGEST
-check_longest_searches(ids)
-check_log_names_only_the_office(ids[0])
-check_moves(ids, ballots, residents)
-check_wins(ids, ballots, residents)
-check_full_audit_is_refused()
-check_data_from_before_wins()
-check_data_from_before_covers()
-check_data_from_before_clean_text()
+for check in CHECKS:
+    check(data=check.__name__)
