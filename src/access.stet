@@ -1,7 +1,8 @@
 // Who may see and do what. Queries and mutations ask these functions, and don't test the user
-// themselves.
+// themselves. The server's library tests two things for them: that a `Staff` caller is at least a
+// planner, and whose account that caller may change. `State.rules` then checks each change again.
 import calls
-import server/backend { User }
+import server/backend { Staff, User }
 import server/rate
 import ../share/status { Status }
 import ./roles { Role }
@@ -20,6 +21,8 @@ pub fn standing(user: User?) -> Standing {
 }
 
 fn is_planner(user: User) -> Bool { user.role >= Role.planner.rank() }
+
+// ## Suggestions
 
 // Returns why `user` may not post a suggestion now, or none if they may.
 pub fn posting_refusal(db: State, user: User, now: Moment) -> Text? {
@@ -161,4 +164,21 @@ table planning_refusal(action: Action, by_planner: Bool, status: Status) -> Text
   :follow_up | _     | _                  => "Only a suggestion that's going ahead can be followed up."
   :reopen    | _     | :open              => "This suggestion is already open."
   _          | _     | _                  => none
+}
+
+// ## Accounts
+
+pub fn is_admin(rank: Int) -> Bool { rank >= Role.admin.rank() }
+
+pub fn check_may_give_role(staff: Staff) {
+  if not is_admin(staff.role) { fail calls.forbidden("You aren't allowed to do that.") }
+}
+
+pub fn check_may_invite(staff: Staff, role: Role) {
+  if role is not :resident { check_may_give_role(staff) }
+}
+
+// The library refuses any other change, so this only decides which accounts get a menu on the page.
+pub fn may_change_account(staff: Staff, id: Str, rank: Int) -> Bool {
+  rank < staff.role or (rank == staff.role and is_admin(rank) and id != staff.id)
 }

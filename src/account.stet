@@ -6,7 +6,6 @@ import ../share/joining { anyone_may_join }
 import ./access { Standing }
 import ./account_mail
 import ./inbox
-import ./roles { Role }
 import ./state { database, State }
 
 pub type UserName = state.UserName
@@ -22,7 +21,7 @@ export query me(user: User?, db: State) -> Me by anyone {
   Me { name: name_of(db, user?.id else ""), standing: access.standing(user) }
 }
 
-export query is_admin(user: User) -> Bool { user.role >= Role.admin.rank() }
+export query is_admin(user: User) -> Bool { access.is_admin(user.role) }
 
 // The page calls this twice: the first call mails a code, and the second brings it. Without that, a
 // stranger could take someone's address, and be given their records by staff who go by it. The

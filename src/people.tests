@@ -55,6 +55,18 @@ test "planners can't give a role, or change their equals or an admin" with scena
   })
 }
 
+test "the list offers to change lower ranks, and to an admin the other admins" with scenarios {
+  play(() => {
+    (pat, _) = (invited("pat", :planner).0, invited("quinn", :planner))
+    ((ann, _), _) = (invited("ann", :admin), invited("bo"))
+    offered = [pat, ann].map(staff => {
+      staff.send(Server.people.list()).filter(it => it.may_change).map(it => it.name).sorted()
+    })
+
+    expect offered == [["bo"], ["Admin", "bo", "pat", "quinn"]]
+  })
+}
+
 test "an admin can disable another, even the first, but not themselves" with scenarios {
   play(() => {
     ((ann, ann_id), first) = (invited("ann", :admin), signed_in("admin"))
