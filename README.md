@@ -86,6 +86,7 @@ again:
   posted, and that never changes.
 - Only its author can reword or delete a suggestion, and not while anyone else endorses it or it has
   a reply.
+- Only a planner can set someone else's name.
 - Only a planner can reply, retire, follow up or reopen. Each change of status adds a reply that
   records it. No reply records a change that didn't happen or the wrong time, and none is ever changed.
 - A planner can pick a cover only while retiring a suggestion as "Duplicate". It has to be another
@@ -122,7 +123,6 @@ away, as the top of this page says. Beyond those:
 A change that breaks any of these is refused, but it isn't proved that none tries:
 - A new suggestion's id comes after all the others. That's what makes an earlier id the older
   suggestion, even if the clock has been set back.
-- Only a planner can set someone else's name.
 - A new or reworded title or district has no control character, and none that sets the direction of
   writing.
 

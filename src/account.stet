@@ -23,10 +23,9 @@ export query me(user: User?, db: State) -> Me by anyone {
 
 export query is_admin(user: User) -> Bool { access.is_admin(user.role) }
 
-// The page calls this twice: the first call mails a code, and the second brings it. Without that, a
-// stranger could take someone's address, and be given their records by staff who go by it. The
-// function that's passed last runs in the transaction that adds the user. It can refuse them or
-// save rows.
+// The page calls this twice: the first call mails a code, and the second brings it. Without that,
+// anyone could make up addresses, and get a voice for each. The function that's passed last runs in
+// the transaction that adds the user.
 export mutation join(
   edit session: Session,
   name: UserName,

@@ -4,7 +4,7 @@ import ./account { joined, signed_in }
 import ./ranking
 import ./town { settled_town }
 
-// Starts the server and runs a scene. Put any settings that the server needs here, as in "LIMIT=5".
+// Starts the server, with an admin and a fake mail relay, and runs a scene.
 pub fn play(scene: fn()) {
   settings: [Str] = [
     "ADMIN_EMAIL=admin@example.com",

@@ -3,7 +3,7 @@
 
 pub type Role = resident | planner | admin
 
-// The gap is for roles that you add later, since a saved rank can't change its meaning.
+// Accounts are saved with these numbers, so they mustn't change. No role has 2, 3 or 4.
 pub table Role.rank(self) -> Int {
   :resident => 0
   :planner  => 1

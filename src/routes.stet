@@ -14,10 +14,9 @@ import ./reset
 import ./state { database }
 import ./suggestions
 
-// To keep one user from filling the server, add `calls_per_tenant` (`stet doc OVERLOAD`).
 pub fn config() -> http.Config {
   http.Config {
-    // Those lines would say who endorsed, and when. people.stet logs its own changes.
+    // A log of writes would say who endorsed, and when. people.stet logs its own changes.
     audit_before_write: false,
   }
 }

@@ -62,8 +62,7 @@ pub const store_options: saved_state.Options = saved_state.Options {
   members: members.Options {
     token_transport: :cookie,
     names: :confirmed_emails,
-    // So that an admin who leaves can be removed by another. Any admin can then demote or disable
-    // the rest, so say that in your README.
+    // This lets any admin demote or disable the rest, so that one who leaves can be removed.
     top_role: Role.admin.rank(),
   },
 }
@@ -79,10 +78,11 @@ pub State is saved_state.Stored {
     // A new table won't compile until it's listed here, as a reminder to give it rules.
     State { names: _, suggestions: _, replies: _, endorsements: _, wins: _ } = after
 
-    tx.guard_rule(
+    kept_names = tx.keeps_rule(
       "only a planner can set someone else's name",
       sets_only_own_name(before, after, tx),
     )
+    proved require kept_names
 
     kept_authors = tx.keeps_rule(
       "only a resident can post, and only in their own name",
@@ -99,6 +99,8 @@ pub State is saved_state.Stored {
     // This one is only guarded, since a proof knows nothing of the order of `tx.new_id()`.
     tx.guard_rule("a new suggestion comes after all the others", posts_in_order(before, after))
 
+    // This one is only guarded too. A district can take its spelling from an older row, and no
+    // claim says which characters are left once that has been cleaned.
     tx.guard_rule(
       "a new title or district has no control characters",
       saves_no_controls(before, after),
