@@ -1,11 +1,73 @@
 # Front Page
 
-A city suggestion board whose ten top places go to groups of supporters in proportion to their size.
-Residents post and endorse suggestions, and each gets a private note of where they're represented.
-Planners reply to suggestions or retire them.
+Front Page is a city suggestion board whose ten top places go to groups of supporters in proportion to
+their size, so that the largest district can't take them all. Residents post and endorse suggestions,
+and each gets a private note of where they're represented. Planners reply to suggestions or retire them.
 
-Once one of a resident's choices is placed, their endorsements count as a half, then a third, and so
-on. That method is known as sequential proportional approval voting.
+The places are filled one at a time. Once one of a resident's choices is placed, their endorsements
+count as a half, then a third, and so on. That method is known as sequential proportional approval
+voting.
+
+## Starting it
+
+You need Stet, and Node 22.15 or later. Run this in the project's folder:
+
+    ADMIN_EMAIL=you@example.com ADMIN_PASSWORD=a-long-password stet run --watch
+
+Then open http://127.0.0.1:8081. The admin is the first planner, and makes others on the People screen.
+Admins can demote or disable each other. To be a resident, create another account, with the code that
+the server prints in place of mailing it.
+
+## An example of the count
+
+Three residents want a park and a bus, and two others want a shelter. Stop any server that you've
+started, and start one on an empty board of its own:
+
+```sh
+rm -rf tmp/example && DATA=tmp/example stet run 2>&1 | tee example.log
+```
+
+Once it says that it's listening, paste this into a second terminal, in the same folder. It makes the
+calls that the page would, and needs curl and jq.
+
+```sh
+call() {
+  curl -sS -b "tmp/$1.cookie" -c "tmp/$1.cookie" -H "content-type: application/json" \
+    -d "$3" "http://127.0.0.1:8080/_calls/$2"
+}
+join_as() {
+  account=$(jq -n --arg name "$1" '{$name, email: "\($name)@example.com", password: "a-long-password"}')
+  call "$1" account/join "$account" && sleep 1
+  code=$(grep -oE 'mail: +\w{4}-\w{4}-\w{4}' example.log | tail -n 1 | awk '{print $2}')
+  call "$1" account/join "$(echo "$account" | jq --arg code "$code" '. + {$code}')"
+}
+words() { jq -n --arg title "$1" '{$title, details: "", district: ""}'; }
+post() { call "$1" suggestions/post "{\"typed\": $(words "$2")}"; }
+endorse() { call "$1" endorsing/endorse "{\"choice\": $2, \"seen\": $(words "$3")}"; }
+
+{
+  for name in ann bo cy di ed; do join_as $name; done
+  park=$(post ann Park) bus=$(post ann Bus) shelter=$(post di Shelter)
+  for name in ann bo cy; do endorse $name $park Park; endorse $name $bus Bus; done
+  for name in di ed; do endorse $name $shelter Shelter; done
+} > /dev/null
+call visitor ranking/front_page '{}' | jq -r '.places[].card | "\(.wording.title) \(.supporters)"'
+```
+
+It prints each place, with its number of supporters:
+
+```
+Park 3
+Shelter 2
+Bus 3
+```
+
+Park ties with Bus for first place, and takes it because it's older. Its three supporters then count as
+a half each, which leaves Bus a weight of one and a half, so Shelter's two supporters win second place.
+Open http://127.0.0.1:8080 to see that front page, where Shelter is marked as beating a bigger
+suggestion. To see a private note, sign in as ann@example.com, with the password `a-long-password`.
+
+## Wins and duplicates
 
 A suggestion that holds a place when a planner retires it as "Going ahead" or "Done" becomes a *win*.
 The ten newest that still stand are the recent wins. They use no place, but each counts as a choice
@@ -16,7 +78,8 @@ recent. A win ends if it's reopened or changed to "Not going ahead".
 A planner who retires a suggestion as "Duplicate" may pick the open one that covers it. The duplicate's
 page then links to that *cover*, and each supporter can move their own endorsement across with one
 press, with no deadline. If the cover has been retired since, it can't gain a supporter that way.
-NOTES.md has the rest of the rules.
+
+## What the board can give away
 
 Of other people's endorsements, anyone is shown only each suggestion's total and the order of the ten
 places. That goes for planners and admins too, so nobody can check the count from the page.
@@ -40,19 +103,16 @@ folder can read every endorsement.
 - The page can't take back an endorsement of a "Removed" suggestion.
 - Colors repeat after eight districts.
 
-## Starting it
-
-    ADMIN_EMAIL=you@example.com ADMIN_PASSWORD=a-long-password stet run --watch
-
-Open http://127.0.0.1:8081. The admin is the first planner, and makes others on the People screen.
-Admins can demote or disable each other. To be a resident, create another account, with the code that
-the server prints in place of mailing it. This and the tests need Node 22.15 or later.
-
-    stet prove --thorough
-    stet test --thorough --scripts    # These need Python 3.9 and Chromium.
+## Working on it
 
 Start reading at share/count.stet, which is the count. src/state.stet and src/rules.stet have the
 saved data and its rules, and src/access.stet says who may see and do what. The page is in site/.
+NOTES.md has the rest of the board's rules, and AGENTS.md says where a change belongs.
+
+These run the proofs and the tests, which also need Python 3.9 and Chromium:
+
+    stet prove --thorough
+    stet test --thorough --scripts
 
 ## What's proved
 
@@ -61,7 +121,7 @@ it's sent, and sends what it showed you, is only tested. They go by each account
 get an account or a role is only tested.** They take Stet's store and its sign-in on trust, and say
 nothing of a call that panics.
 
-**The front page,** as the server sends it (src/ranking_rules.stet):
+**The front page** that the server sends has these properties (src/ranking_rules.stet):
 - It has ten places, or one for each open suggestion if there are fewer. No suggestion has two, and a
   retired one has none.
 - Each place goes to the most remaining weight, with no rounding. Each recent win counts as a place
@@ -78,8 +138,8 @@ nothing of a call that panics.
   or a recent win already, 60 if they each hold two, and so on. The same goes for a group of any size
   (share/count_rules.stet). It isn't proved that every group ends up with its full share of the ten.
 
-**Every change that this build saves** (src/rules.stet, src/planning.stet). Older data isn't checked
-again:
+**Every change that this build saves** keeps these rules (src/rules.stet, src/planning.stet), though
+older data isn't checked again:
 - Only you can give or take back your endorsement. Only a resident can give one, and only to an open
   suggestion.
 - Only a resident can post, and only in their own name. A suggestion gets the server's time when it's
@@ -97,7 +157,7 @@ again:
   It's then the newest win. It keeps that age, and ends just when its status is neither of those.
 - While a win is recent, its supporters never change.
 
-**Your own endorsements** (src/endorsing.stet):
+**Your own endorsements** change only as you ask (src/endorsing.stet):
 - If endorsing or taking back succeeds, that endorsement is as you asked, and no other has changed.
 - Taking back is refused just when it's your endorsement of a recent win.
 - A move is whole or nothing. It takes back your endorsement of the duplicate, leaves you endorsing the
@@ -110,8 +170,8 @@ again:
   that the count gave you, allowing for your wins. If you hold none, it finds the share that you had for
   every place. The note's list of your wins is only tested.
 
-**The secret,** in part (src/privacy.stet). The totals and the order can themselves give something
-away, as the top of this page says. Beyond those:
+**The secret** is proved in part (src/privacy.stet). The totals and the order can themselves give
+something away, as the warning above says. Beyond those, this much holds:
 - The front page, its recent wins and the planners' desk show nothing of anyone's endorsements. They're
   the same for any two sets of endorsements that give the same totals and order.
 - A suggestion's details, and what you're allowed to do to it, show no more than its total and its
@@ -129,36 +189,45 @@ A change that breaks any of these is refused, but it isn't proved that none trie
 Each count also checks that no recent win is listed twice or is still open, and stops if one is.
 
 ## What's only tested
-- No other call shows more of other people's endorsements than the totals and the order.
-  src/privacy.tests swaps the endorser, or changes how ballots overlap, and checks that every route
-  sends the same bytes to a fellow supporter, the author, an admin and a visitor. Its suggestions are
-  open, retired, removed and reopened, wins are made and ended, endorsements are moved and taken back,
-  and the endorser is promoted and disabled. It doesn't compare how long a reply takes.
-- The log never names whoever gives, moves or takes back an endorsement, is refused a move, or tries to
-  take back a recent win, though it says when people sign in. It says who changed a role, disabled or
-  enabled an account, or sent or withdrew an invitation, and when. That line is written just after the
-  change is saved, so a crash can lose it.
-- Only an admin can give a role, and a planner can't disable another planner or an admin.
-- An inbox can't join twice by the usual aliases, or by another spelling of its domain. Nothing stops a
-  person who has several inboxes.
-- The row of squares for "If only totals counted". src/model.tests compares that, and the proved parts
-  too, with a slow model, on generated boards and histories.
-- Authors' names and removed suggestions are hidden from other residents, even as covers.
-- A duplicate's page is sent its cover's words and total.
-- Everyone is sent the same ranking, and a valid request is accepted.
-- Groups that endorse only their own suggestions each get their share of places, rounded down, on a
-  board with no wins.
-- A post, a reply or a decision is saved with the words and the reason that were sent, apart from the
-  control characters in a title or a district, and the district's spelling.
-- A district that you type gains no invisible character from anyone else's, and a search ignores them.
-- Which spellings are one district, and the order of "Already suggested?".
-- A planner's page sends the cover's words that are in its field, and shows the new ones if it's refused.
-- A follow-up can only be to "Done" or "Not going ahead".
-- Data from before there were wins or covers opens with none, and older titles and districts open as
-  they were saved. test/data has some that the last such builds saved.
-- Everything on the page, the lists and the desk, the limits on posting and revising, races, stale
-  screens, lost replies and restarts.
 
+**The count.** src/model.tests compares the front page with a slow model, on generated boards and
+histories. That covers the proved parts, and also the row of squares for "If only totals counted".
+Other tests check that everyone is sent the same ranking. They also check that groups which endorse only
+their own suggestions each get their share of places, rounded down, on a board with no wins.
+
+**The rest of the secret.** No other call shows more of other people's endorsements than the totals and
+the order. src/privacy.tests swaps the endorser, or changes how ballots overlap, and checks that every
+route sends the same bytes to a fellow supporter, the author, an admin and a visitor. Its suggestions
+are open, retired, removed and reopened, wins are made and ended, endorsements are moved and taken back,
+and the endorser is promoted and disabled. It doesn't compare how long a reply takes. Other tests check
+that residents aren't shown other authors' names or removed suggestions, even as covers.
+
+**The log.** It never names whoever gives, moves or takes back an endorsement, is refused a move, or
+tries to take back a recent win, though it says when people sign in. It says who changed a role,
+disabled or enabled an account, or sent or withdrew an invitation, to whom and when. That line is
+written just after the change is saved, so a crash can lose it.
+
+**Accounts.** Only an admin can give a role, and a planner can't disable another planner or an admin. An
+inbox can't join twice by the usual aliases, or by another spelling of its domain. Nothing stops a
+person who has several inboxes.
+
+**Posts and decisions.** A valid request is accepted, within the limits on posting and revising. A post,
+a reply or a decision is saved with the words and the reason that were sent, apart from the control
+characters in a title or a district, and the district's spelling. A follow-up can only be to "Done" or
+"Not going ahead".
+
+**Districts and searches.** A district that you type gains no invisible character from anyone else's,
+and a search ignores such characters. Tests also check which spellings are one district, what the lists
+and the desk show, and the order of "Already suggested?".
+
+**The page.** All that it shows and sends is only tested, as is how it copes with races, stale screens,
+lost replies and restarts. A duplicate's page is sent its cover's words and total. A planner's page
+sends the cover's words that are in its field, and shows the new ones if it's refused.
+
+**Older data.** A board from before there were wins or covers opens with none, and older titles and
+districts open as they were saved. test/data has boards that the last such builds saved.
+
+## Speed
 The front page is counted afresh for each request. By hand, that took about 0.15 s with 20,000
 residents, 2,000 suggestions and 200,000 endorsements. A much larger or busier board would need a cache.
 Wins add under a tenth to that. Making one runs the count twice, since the rules check it.
