@@ -1,8 +1,9 @@
 # Front Page
 
 Front Page is a city suggestion board whose ten top places go to groups of supporters in proportion to
-their size, so that the largest district can't take them all. Residents post and endorse suggestions,
-and each gets a private note of where they're represented. Planners reply to suggestions or retire them.
+their size. It's for a planning office whose largest district would otherwise fill every top spot.
+Residents post and endorse suggestions, and each gets a private note of where they're represented.
+Planners reply to suggestions or retire them.
 
 The places are filled one at a time. Once one of a resident's choices is placed, their endorsements
 count as a half, then a third, and so on. That method is known as sequential proportional approval
